@@ -1,0 +1,1 @@
+// Steps a scooter's automatic belt drive, for a program in C.
