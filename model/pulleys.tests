@@ -1,0 +1,90 @@
+import ./samples { stock_belt, stock_driven, stock_variator }
+
+fn build(
+  variator: Variator = stock_variator,
+  driven: DrivenPulley = stock_driven,
+  belt: Belt = stock_belt,
+  wear: Wear = 0.0,
+) -> Pulleys {
+  Pulleys(variator, driven, belt, 0.26, wear)
+}
+
+// Holds a speed and a torque for ten seconds, as on a test bench.
+fn settled(take pulleys: Pulleys, speed: F64, torque: F64) -> Pulleys {
+  for _ in 0..2000 { pulleys.shift(speed, torque, pulleys.wear, 0.005) }
+  pulleys
+}
+
+test "the forces in the lowest gear agree with a hand calculation" {
+  // 78 g of rollers at 28 mm, which move 4.7 mm while the sheave moves 4.2.
+  expect build().roller_force(500.0).is_near(611.0, 0.01)
+
+  // The cam adds 11 N m / 2 / 22 mm.
+  loaded = settled(build(), 0.0, 11.0)
+  expect build().clamp_force() == 500.0 and loaded.clamp_force().is_near(750.0, 0.01)
+
+  // The radii are 24 and 60.9 mm, so the wraps are 163.7 and 196.3 degrees.
+  expect loaded.belt_force().is_near(625.3, 0.5) and loaded.grip().is_near(35.49, 0.05)
+}
+
+test "the belt stays on the hub when it's slow, and reaches the stop when it's fast" {
+  expect settled(build(), 200.0, 0.0).fit.driver_radius.is_near(0.024, 1e-9)
+  expect settled(build(), 1000.0, 0.0).fit.driver_radius.is_near(0.04751, 1e-5)
+}
+
+test "between the stops, the sheave settles where only friction separates the forces" {
+  pulleys = settled(build(), 650.0, 10.0)
+  expect 0.001 < pulleys.travel < 0.012
+  expect (pulleys.roller_force(650.0) / pulleys.belt_force()).is_near(1.03, 1e-3)
+}
+
+test "lighter rollers, a stiffer spring, a flatter cam and more torque each hold a lower gear" {
+  changed = each(
+    settled(build(variator: Variator { ..stock_variator, roller_mass: 0.012 }), 650.0, 10.0),
+    settled(build(driven: DrivenPulley { ..stock_driven, spring_rate: 25_000.0 }), 650.0, 10.0),
+    settled(build(driven: DrivenPulley { ..stock_driven, cam_degrees: 38.0 }), 650.0, 10.0),
+    settled(build(), 650.0, 14.0),
+  )
+  expect changed.fit.ratio() > settled(build(), 650.0, 10.0).fit.ratio() + 0.02
+}
+
+test "a belt that isn't turning can't shift back" {
+  top = settled(build(), 1000.0, 0.0)
+  expect settled(top, 0.0, 0.0).fit.ratio() == top.fit.ratio()
+  expect settled(top, 200.0, 0.0).fit.driver_radius.is_near(0.024, 1e-9)
+}
+
+test "a worn belt loses the top of its range, and some of its grip" {
+  worn = build(wear: 1.0)
+  expect settled(worn, 1000.0, 0.0).fit.ratio() > settled(build(), 1000.0, 0.0).fit.ratio() + 0.1
+  expect worn.clamp_force() < 470.0
+}
+
+test "parts that can't work together are named" {
+  expect build(belt: Belt { ..stock_belt, length: 0.5 }) fails BadValue { field: "belt.length", .. }
+  expect build(belt: Belt { ..stock_belt, worn_stretch: 0.4 }) fails BadValue {
+    field: "belt.worn_stretch",
+    ..,
+  }
+
+  expect build(belt: Belt { ..stock_belt, worn_narrowing: 0.02 }) fails BadValue {
+    field: "belt.worn_narrowing",
+    ..,
+  }
+}
+
+test "a ramp that starts late, falls or is too long is named" {
+  (at, point, field) = each(
+    (0, Point { x: 0.001, y: 0.028 }, "variator.ramp[0].x"),
+    (2, Point { x: 0.0084, y: 0.03 }, "variator.ramp[2].y"),
+    (3, Point { x: 0.04, y: 0.04 }, "variator.ramp"),
+  )
+  var variator = stock_variator
+  variator.ramp[at] = point
+  _ = build(variator) catch e {
+    expect e.field == field
+    return
+  }
+
+  expect false
+}
