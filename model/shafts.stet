@@ -1,0 +1,117 @@
+// Turns the drive's three shafts for one tick: the engine, the clutch's shoes and its drum. The
+// belt joins the first two, and the clutch the last two. Speeds are in rad/s and torques in N m.
+//
+// Each friction is worked out against the speeds at the end of the tick. So it can stop a shaft or
+// bring two to one speed, but never overshoots, however light the shaft or long the tick.
+
+// One shaft, and what acts on it during the tick, apart from the belt and the clutch.
+pub data Shaft {
+  inertia: F64,
+  speed: F64,
+  torque: F64 = 0.0,
+  // The most torque that can oppose its turning, in either direction.
+  friction: F64 = 0.0,
+}
+
+pub data Shafts {
+  // As it's felt at the driven pulley, through the belt's ratio.
+  engine: Shaft,
+  shoes: Shaft,
+  drum: Shaft,
+  // The most torque that the belt can carry.
+  belt_grip: F64,
+  seconds: F64,
+}
+
+// The speeds at the end of a tick, and the torques that were passed toward the wheel.
+pub data Motion {
+  engine_speed: F64,
+  shoe_speed: F64,
+  drum_speed: F64,
+  belt_torque: F64,
+  clutch_torque: F64,
+}
+
+// Returns the motion if the clutch passes whatever torque brings its two speeds together.
+pub fn Shafts.with_clutch_joined(self) -> Motion {
+  claim identical(result.shoe_speed, result.drum_speed)
+
+  (belt_torque, engine_speed, speed) = @pull_belt(@shoes.joined(@drum))
+  clutch_torque = joining_torque(@shoes.pushed(belt_torque), @drum, @seconds)
+  Motion { engine_speed, shoe_speed: speed, drum_speed: speed, belt_torque, clutch_torque }
+}
+
+// Returns the motion if the clutch passes just this torque.
+pub fn Shafts.with_clutch_torque(self, clutch_torque: F64) -> Motion {
+  claim identical(result.clutch_torque, clutch_torque)
+
+  (belt_torque, engine_speed, shoe_speed) = @pull_belt(@shoes.pushed(-clutch_torque))
+  drum_speed = @drum.pushed(clutch_torque).speed_after(@seconds)
+  Motion { engine_speed, shoe_speed, drum_speed, belt_torque, clutch_torque }
+}
+
+// Returns the shafts as a motion leaves them, still under the same loads.
+pub fn Shafts.after(self, motion: Motion) -> Shafts {
+  Shafts {
+    ..self,
+    engine: Shaft { ..@engine, speed: motion.engine_speed },
+    shoes: Shaft { ..@shoes, speed: motion.shoe_speed },
+    drum: Shaft { ..@drum, speed: motion.drum_speed },
+  }
+}
+
+// Returns this shaft as it's felt by one that turns `ratio` times more slowly.
+pub fn Shaft.geared_down(self, ratio: F64) -> Shaft {
+  Shaft {
+    inertia: @inertia * ratio * ratio,
+    speed: @speed / ratio,
+    torque: @torque * ratio,
+    friction: @friction * ratio,
+  }
+}
+
+// Returns the belt's torque, and then the speeds of the engine and of the load that it drives.
+fn Shafts.pull_belt(self, load: Shaft) -> (F64, F64, F64) {
+  needed = joining_torque(@engine, load, @seconds)
+  if needed.abs() <= @belt_grip {
+    speed = @engine.joined(load).speed_after(@seconds)
+    return (needed, speed, speed)
+  }
+
+  torque = @belt_grip.copysign(needed)
+  (torque, @engine.pushed(-torque).speed_after(@seconds), load.pushed(torque).speed_after(@seconds))
+}
+
+fn Shaft.pushed(self, torque: F64) -> Shaft { Shaft { ..self, torque: @torque + torque } }
+
+// Returns one shaft that has the momentum and the loads of both.
+fn Shaft.joined(self, other: Shaft) -> Shaft {
+  inertia = @inertia + other.inertia
+  Shaft {
+    inertia,
+    speed: (@inertia * @speed + other.inertia * other.speed) / inertia,
+    torque: @torque + other.torque,
+    friction: @friction + other.friction,
+  }
+}
+
+// Returns the torque that it would take to stop this shaft within the tick.
+fn Shaft.stopping_torque(self, seconds: F64) -> F64 { @inertia * @speed / seconds + @torque }
+
+fn Shaft.friction_used(self, seconds: F64) -> F64 {
+  @stopping_torque(seconds).clamp(-@friction, @friction)
+}
+
+fn Shaft.speed_after(self, seconds: F64) -> F64 {
+  (@stopping_torque(seconds) - @friction_used(seconds)) * seconds / @inertia
+}
+
+// Returns the torque from one shaft to another that leaves them at the same speed.
+fn joining_torque(from: Shaft, to: Shaft, seconds: F64) -> F64 {
+  both = from.joined(to)
+
+  // If friction stops them, each uses the same share of its own.
+  share = if both.friction > 0.0 { both.friction_used(seconds) / both.friction } else { 0.0 }
+  gain = to.inertia * (both.speed_after(seconds) - to.speed) / seconds
+  gain - to.torque + to.friction * share
+}
