@@ -1,6 +1,7 @@
 // The parts of a made-up 110 cc scooter, for every module's tests.
 
 import ./belt { Belt }
+import ./clutch { Clutch }
 import ./curve { Point }
 import ./heat { Cooling }
 import ./pulleys { DrivenPulley, Variator }
@@ -36,4 +37,15 @@ pub const stock_driven = DrivenPulley {
   cam_radius: 0.022,
   cam_degrees: 45.0,
   inertia: 0.005,
+}
+
+pub const stock_clutch = Clutch {
+  shoe_count: 3,
+  shoe_mass: 0.2,
+  shoe_radius: 0.045,
+  spring_force: 140.0,
+  drum_radius: 0.0625,
+  lining: [Point { x: 150.0, y: 0.4 }, Point { x: 350.0, y: 0.2 }],
+  static_ratio: 1.15,
+  cooling: Cooling { heat_capacity: 450.0, conductance: 4.0 },
 }
