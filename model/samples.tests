@@ -3,8 +3,10 @@
 import ./belt { Belt }
 import ./clutch { Clutch }
 import ./curve { Point }
+import ./engine { Engine }
 import ./heat { Cooling }
 import ./pulleys { DrivenPulley, Variator }
+import ./vehicle { Vehicle }
 
 pub const stock_belt = Belt {
   length: 0.792,
@@ -48,4 +50,29 @@ pub const stock_clutch = Clutch {
   lining: [Point { x: 150.0, y: 0.4 }, Point { x: 350.0, y: 0.2 }],
   static_ratio: 1.15,
   cooling: Cooling { heat_capacity: 450.0, conductance: 4.0 },
+}
+
+pub const stock_engine = Engine {
+  torque: [
+    Point { x: 1500.0, y: 5.0 },
+    Point { x: 3500.0, y: 7.8 },
+    Point { x: 5500.0, y: 8.8 },
+    Point { x: 7000.0, y: 7.9 },
+    Point { x: 8000.0, y: 6.9 },
+    Point { x: 9000.0, y: 5.2 },
+  ],
+  braking: 0.2,
+  idle_rpm: 1700.0,
+  limit_rpm: 9000.0,
+  inertia: 0.008,
+}
+
+pub const stock_vehicle = Vehicle {
+  mass: 180.0,
+  wheel_radius: 0.215,
+  final_ratio: 9.5,
+  gear_loss: 0.04,
+  inertia: 0.006,
+  rolling_resistance: 0.018,
+  drag_area: 0.6,
 }
