@@ -1,1 +1,226 @@
 // Steps a scooter's automatic belt drive, for a program in C.
+//
+// Describe the parts, call `Drive.new`, and then call `Drive.step` once for each tick. Units are
+// meters, kilograms, seconds, newtons and joules, unless a field's name or comment gives another.
+
+import ./model/belt { Belt }
+import ./model/clutch { Clutch, ClutchState, Grip }
+import ./model/engine { Engine, from_rpm, to_rpm }
+import ./model/geometry
+import ./model/limits { BadValue }
+import ./model/pulleys { DrivenPulley, Pulleys, Variator }
+import ./model/shafts { Motion, Shaft, Shafts }
+import ./model/vehicle { Load, Vehicle }
+
+pub data Parts {
+  engine: Engine,
+  variator: Variator,
+  belt: Belt,
+  // The distance between the two pulleys' shafts, in m.
+  centers: F64,
+  driven: DrivenPulley,
+  clutch: Clutch,
+  vehicle: Vehicle,
+}
+
+// What stays the same for a whole run, and how it starts.
+pub data Setup {
+  // The length of a tick. A millisecond suits a scooter, and the most is 10 ms.
+  tick_seconds: F64,
+  air_celsius: F64,
+  // In kg/m³.
+  air_density: F64,
+  // How much of the belt's life is already used, from 0 for new to 1 for worn out.
+  belt_wear: F64,
+}
+
+// What the rider and the road do during one tick.
+pub data Controls {
+  // From 0 for shut to 1 for wide open.
+  throttle: F64,
+  // The most that the brakes resist with, in N at the road.
+  brake_force: F64,
+  // The road's rise over its run, so 0.1 is a 10% climb and -0.1 a descent.
+  gradient: F64,
+}
+
+// Why a tick was refused. The drive is then just as it was.
+pub type StepError = bad_throttle | bad_brake_force | bad_gradient | belt_worn_out
+
+// The drive at the end of a tick, with the torques that acted during it.
+pub data Reading {
+  ticks: Int,
+  seconds: F64,
+
+  // The road speed in m/s, which is negative when the scooter rolls back.
+  speed: F64,
+  distance: F64,
+  engine_rpm: F64,
+  // Net of the engine's own friction.
+  engine_torque: F64,
+
+  // The driven radius over the driver's, so it's largest in the lowest gear.
+  ratio: F64,
+  driver_radius: F64,
+  driven_radius: F64,
+  // The rollers' push on the variator's sheave, and the belt's push back on it.
+  roller_force: F64,
+  belt_force: F64,
+
+  belt_length: F64,
+  belt_wear: F64,
+  // How far the driven pulley is behind the speed that the ratio calls for. It's 0 if the belt
+  // grips.
+  belt_slip_rpm: F64,
+
+  clutch_state: ClutchState,
+  shoe_rpm: F64,
+  drum_rpm: F64,
+  // The torque from the shoes to the drum, and the most that they could hold without slipping.
+  clutch_torque: F64,
+  clutch_capacity: F64,
+}
+
+// One scooter, partway through a run. Free it with `belt_drive_drop_Drive`.
+pub type Drive {
+  parts: Parts,
+  setup: Setup,
+  pulleys: Pulleys,
+  motion: Motion,
+  grip: Grip,
+  clutch_state: ClutchState = :open,
+  engine_torque: F64 = 0.0,
+  distance: F64 = 0.0,
+  ticks: Size = 0,
+}
+  claim identical(@pulleys.belt, @parts.belt) and identical(@pulleys.fit.centers, @parts.centers)
+
+// With a longer tick, the governor and the clutch of an ordinary scooter begin to hunt.
+const max_tick_seconds = 0.01
+
+// Builds a scooter that's standing still with its engine idling, in its lowest gear, and as warm as
+// the air. The parts are copied, so their curves needn't outlive this call.
+export fn Drive.new(parts: Parts, setup: Setup) -> Drive fails BadValue {
+  claim if succeeds { identical(result.parts, parts) }
+
+  setup.check()
+  parts.engine.check()
+  parts.clutch.check()
+  parts.vehicle.check()
+  pulleys = Pulleys(parts.variator, parts.driven, parts.belt, parts.centers, setup.belt_wear)
+
+  idle = from_rpm(parts.engine.idle_rpm) / pulleys.fit.ratio()
+  Drive {
+    parts,
+    setup,
+    pulleys,
+    motion: Motion {
+      engine_speed: idle,
+      shoe_speed: idle,
+      drum_speed: 0.0,
+      belt_torque: 0.0,
+      clutch_torque: 0.0,
+    },
+    grip: Grip { is_touching: false, sliding_torque: 0.0, holding_torque: 0.0 },
+  }
+}
+
+// Runs one tick.
+export fn Drive.step(edit self, controls: Controls) -> Reading fails StepError {
+  claim identical(@parts, old @parts)
+
+  // **Rule 7.** Only a bad control or a worn-out belt is refused, and that changes nothing.
+  claim succeeds
+    == (0.0 <= controls.throttle <= 1.0
+      and 0.0 <= controls.brake_force <= 1e12
+      and controls.gradient.abs() <= 1e12
+      and old @pulleys.wear < 1.0)
+  claim if fails { identical(self, old self) }
+
+  if @refusal(controls) is some(error) { fail error }
+
+  // The engine's speed is read first, since the shift changes the ratio that it's stored under.
+  engine_speed = @engine_speed()
+  @pulleys.shift(engine_speed, @motion.belt_torque, @pulleys.wear, @setup.tick_seconds)
+  @turn(engine_speed, controls)
+  @ticks += 1
+  @reading()
+}
+
+// Returns what the last tick left, or the start if there hasn't been one.
+export fn Drive.reading(self) -> Reading {
+  // **Rule 1.**
+  claim geometry.fits(
+    result.driver_radius, result.driven_radius, @parts.centers, result.belt_length,
+  )
+  claim identical(result.belt_length, @parts.belt.length_at(result.belt_wear))
+
+  fit = @pulleys.fit
+  Reading {
+    ticks: @ticks,
+    seconds: F64(@ticks) * @setup.tick_seconds,
+    speed: @road_speed(),
+    distance: @distance,
+    engine_rpm: to_rpm(@engine_speed()),
+    engine_torque: @engine_torque,
+    ratio: fit.ratio(),
+    driver_radius: fit.driver_radius,
+    driven_radius: fit.driven_radius,
+    roller_force: @pulleys.roller_force(@engine_speed()),
+    belt_force: @pulleys.belt_force(),
+    belt_length: fit.length,
+    belt_wear: @pulleys.wear,
+    belt_slip_rpm: to_rpm(@motion.engine_speed - @motion.shoe_speed),
+    clutch_state: @clutch_state,
+    shoe_rpm: to_rpm(@motion.shoe_speed),
+    drum_rpm: to_rpm(@motion.drum_speed),
+    clutch_torque: @motion.clutch_torque,
+    clutch_capacity: @grip.holding_torque,
+  }
+}
+
+fn Setup.check(self) {
+  limits.between("setup.tick_seconds", @tick_seconds, limits.smallest, max_tick_seconds)
+  limits.between("setup.air_celsius", @air_celsius, limits.absolute_zero, limits.largest)
+  limits.not_negative("setup.air_density", @air_density)
+  limits.share("setup.belt_wear", @belt_wear)
+}
+
+fn Drive.refusal(self, controls: Controls) -> StepError? {
+  if not 0.0 <= controls.throttle <= 1.0 { return :bad_throttle }
+  if not 0.0 <= controls.brake_force <= limits.largest { return :bad_brake_force }
+  if not controls.gradient.abs() <= limits.largest { return :bad_gradient }
+  if @pulleys.wear < 1.0 { none } else { :belt_worn_out }
+}
+
+// Turns the shafts for one tick, at the ratio that the pulleys now have.
+fn Drive.turn(edit self, engine_speed: F64, controls: Controls) {
+  crank = @parts.engine.shaft(engine_speed, controls.throttle)
+  load = Load {
+    gradient: controls.gradient,
+    brake_force: controls.brake_force,
+    air_density: @setup.air_density,
+  }
+
+  belt_grip = @pulleys.grip()
+  shafts = Shafts {
+    engine: crank.geared_down(@pulleys.fit.ratio()),
+    shoes: Shaft {
+      inertia: @parts.driven.inertia,
+      speed: @motion.shoe_speed,
+      friction: @parts.belt.drag * belt_grip,
+    },
+    drum: @parts.vehicle.shaft(@motion.drum_speed, @motion.clutch_torque, load),
+    belt_grip,
+    seconds: @setup.tick_seconds,
+  }
+
+  @grip = @parts.clutch.grip(@motion.shoe_speed, @setup.air_celsius)
+  (@clutch_state, @motion) = clutch.engage(@grip, @clutch_state, shafts)
+  @engine_torque = crank.torque - crank.friction.copysign(@motion.engine_speed)
+  @distance += @road_speed() * @setup.tick_seconds
+}
+
+fn Drive.engine_speed(self) -> F64 { @motion.engine_speed * @pulleys.fit.ratio() }
+
+fn Drive.road_speed(self) -> F64 { @motion.drum_speed * @parts.vehicle.reach() }

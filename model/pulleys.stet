@@ -40,7 +40,7 @@ pub data DrivenPulley {
 pub type Pulleys {
   variator: Variator,
   driven: DrivenPulley,
-  belt: Belt,
+  pub readonly belt: Belt,
 
   // These follow from the parts, and are kept so that a tick needn't work them out.
   ramp_slopes: List<Point>,
@@ -127,7 +127,7 @@ pub fn Pulleys.grip(self) -> F64 {
 // Moves the sheaves for one tick, in which the variator turns at `speed` rad/s, the belt puts
 // `torque` on the driven pulley, and its wear reaches `wear`.
 pub fn Pulleys.shift(edit self, speed: F64, torque: F64, wear: Wear, seconds: F64) {
-  claim @wear == wear and identical(@fit.centers, old @fit.centers)
+  claim @wear == wear and identical(@fit.centers, old @fit.centers) and identical(@belt, old @belt)
 
   // A belt can only climb a pulley as it turns.
   urge = imbalance(@roller_force(speed), @belt_force(), @variator.shift_friction)

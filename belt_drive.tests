@@ -1,0 +1,114 @@
+import ./model/samples
+
+const stock = Parts {
+  engine: samples.stock_engine,
+  variator: samples.stock_variator,
+  belt: samples.stock_belt,
+  centers: 0.26,
+  driven: samples.stock_driven,
+  clutch: samples.stock_clutch,
+  vehicle: samples.stock_vehicle,
+}
+
+const warm_day = Setup { tick_seconds: 0.005, air_celsius: 35.0, air_density: 1.15, belt_wear: 0.0 }
+
+const coast = Controls { throttle: 0.0, brake_force: 0.0, gradient: 0.0 }
+const flat_out = Controls { ..coast, throttle: 1.0 }
+
+fn Drive.ride(edit self, controls: Controls, seconds: F64) -> Reading {
+  for _ in 0..Int((seconds / @setup.tick_seconds).round()) { _ = @step(controls) }
+  @reading()
+}
+
+fn after(parts: Parts, controls: Controls, seconds: F64, setup: Setup = warm_day) -> Reading {
+  var drive = Drive(parts, setup)
+  drive.ride(controls, seconds)
+}
+
+fn with_rollers(roller_mass: F64) -> Parts {
+  Parts { ..stock, variator: Variator { ..stock.variator, roller_mass } }
+}
+
+test "with the throttle shut, it idles and stands still" {
+  now = after(stock, coast, 3.0)
+  expect now.clutch_state == :open and now.speed == 0.0 and now.distance == 0.0
+  expect 1615.0 < now.engine_rpm < 1700.0
+  expect now.ticks == 600 and now.seconds == 3.0
+}
+
+test "a launch slips, locks, and then shifts up at a nearly steady engine speed" {
+  var drive = Drive(stock, warm_day)
+  slipping = drive.ride(flat_out, 1.0)
+  expect slipping.clutch_state == :slipping and slipping.shoe_rpm > slipping.drum_rpm > 0.0
+  expect slipping.driver_radius.is_near(0.024, 1e-9)
+
+  early = drive.ride(flat_out, 1.0)
+  late = drive.ride(flat_out, 2.0)
+  expect early.clutch_state == :locked and late.clutch_state == :locked
+  expect late.speed > 1.7 * early.speed and late.engine_rpm < 1.1 * early.engine_rpm
+}
+
+test "at top speed, the drum's power goes to the air, the tires and the gears" {
+  now = after(stock, flat_out, 90.0)
+  resistance = 0.5 * 1.15 * 0.6 * now.speed * now.speed + 0.018 * 180.0 * 9.80665
+  expect 22.0 < now.speed < 23.0 and now.belt_slip_rpm == 0.0
+  expect (now.clutch_torque * 0.96 * 9.5 / 0.215).is_near(resistance, 0.2)
+  expect now.engine_rpm.is_near(now.ratio * 9.5 * now.speed / 0.215 * 9.549297, 0.01)
+}
+
+test "on a hill it rolls back, unless the brakes hold it" {
+  hill = Controls { ..coast, gradient: 0.1 }
+  expect after(stock, hill, 2.0).speed < -1.0
+  expect after(stock, Controls { ..hill, brake_force: 200.0 }, 2.0).distance == 0.0
+}
+
+test "braking to a stop opens the clutch, and doesn't stall the engine" {
+  var drive = Drive(stock, warm_day)
+  _ = drive.ride(flat_out, 8.0)
+  now = drive.ride(Controls { ..coast, brake_force: each(600.0, 1e12) }, 10.0)
+  expect now.speed == 0.0 and now.clutch_state == :open and now.engine_rpm > 1615.0
+  expect now.driver_radius.is_near(0.024, 1e-9)
+}
+
+test "heavy rollers lug the engine, and climb more slowly" {
+  climb = Controls { ..flat_out, gradient: 0.15 }
+  light = after(with_rollers(0.011), climb, 10.0)
+  heavy = after(with_rollers(0.018), climb, 10.0)
+  expect heavy.engine_rpm < light.engine_rpm - 1000.0 and heavy.distance < light.distance - 5.0
+}
+
+test "a soft spring and a steep cam let the belt slip" {
+  // A low preload isn't enough, since the pulleys then shift up and compress the spring.
+  driven = DrivenPulley {
+    ..stock.driven,
+    spring_preload: 50.0,
+    spring_rate: 2000.0,
+    cam_degrees: 70.0,
+  }
+
+  expect after(Parts { ..stock, driven }, flat_out, 1.0).belt_slip_rpm > 100.0
+}
+
+test "the answer hardly depends on the length of a tick" {
+  fine = after(stock, flat_out, 5.0, Setup { ..warm_day, tick_seconds: 0.0005 })
+  now = after(stock, flat_out, 5.0, Setup { ..warm_day, tick_seconds: each(0.001, 0.01) })
+  expect now.speed.is_near(fine.speed, 0.02) and now.engine_rpm.is_near(fine.engine_rpm, 10.0)
+}
+
+test "a bad control is refused, and changes nothing" {
+  var drive = Drive(stock, warm_day)
+  before = drive.ride(flat_out, 1.0)
+  bad = each(F64.nan(), -F64.infinity(), 2e12)
+  expect drive.step(Controls { ..coast, throttle: bad }) fails :bad_throttle
+  expect drive.step(Controls { ..coast, brake_force: bad }) fails :bad_brake_force
+  expect drive.step(Controls { ..coast, gradient: bad }) fails :bad_gradient
+  expect drive.reading() == before
+}
+
+test "a bad part or setup is refused by name" {
+  expect Drive(with_rollers(0.0), warm_day) fails BadValue { field: "variator.roller_mass", .. }
+  expect Drive(stock, Setup { ..warm_day, belt_wear: 1.5 }) fails BadValue {
+    field: "setup.belt_wear",
+    ..,
+  }
+}
