@@ -10,6 +10,7 @@ import ./model/geometry
 import ./model/limits { BadValue }
 import ./model/pulleys { DrivenPulley, Pulleys, Variator }
 import ./model/shafts { Motion, Shaft, Shafts }
+import ./model/tally { Tally, TickCounts }
 import ./model/vehicle { Load, Vehicle }
 
 pub data Parts {
@@ -74,12 +75,19 @@ pub data Reading {
   belt_slip_rpm: F64,
 
   clutch_state: ClutchState,
+  // How many of the ticks the clutch has spent in each state.
+  clutch_ticks: TickCounts,
   shoe_rpm: F64,
   drum_rpm: F64,
   // The torque from the shoes to the drum, and the most that they could hold without slipping.
   clutch_torque: F64,
   clutch_capacity: F64,
 }
+
+pub data ClutchChange { from: ClutchState, to: ClutchState }
+
+// What one tick did. `change` is there if the clutch's state differs from the last tick's.
+pub data Tick { reading: Reading, change: ClutchChange? }
 
 // One scooter, partway through a run. Free it with `belt_drive_drop_Drive`.
 pub type Drive {
@@ -88,10 +96,9 @@ pub type Drive {
   pulleys: Pulleys,
   motion: Motion,
   grip: Grip,
-  clutch_state: ClutchState = :open,
+  tally: Tally,
   engine_torque: F64 = 0.0,
   distance: F64 = 0.0,
-  ticks: Size = 0,
 }
   claim identical(@pulleys.belt, @parts.belt) and identical(@pulleys.fit.centers, @parts.centers)
 
@@ -99,7 +106,8 @@ pub type Drive {
 const max_tick_seconds = 0.01
 
 // Builds a scooter that's standing still with its engine idling, in its lowest gear, and as warm as
-// the air. The parts are copied, so their curves needn't outlive this call.
+// the air. Its clutch counts as open until the first tick. The parts are copied, so their curves
+// needn't outlive this call.
 export fn Drive.new(parts: Parts, setup: Setup) -> Drive fails BadValue {
   claim if succeeds { identical(result.parts, parts) }
 
@@ -122,12 +130,40 @@ export fn Drive.new(parts: Parts, setup: Setup) -> Drive fails BadValue {
       clutch_torque: 0.0,
     },
     grip: Grip { is_touching: false, sliding_torque: 0.0, holding_torque: 0.0 },
+    tally: Tally(),
   }
 }
 
 // Runs one tick.
-export fn Drive.step(edit self, controls: Controls) -> Reading fails StepError {
+export fn Drive.step(edit self, controls: Controls) -> Tick fails StepError {
+  spec before = old @reading()
+
+  // So `reading`'s claims, which have rule 1 and the sum of the counts, hold of every tick.
   claim identical(@parts, old @parts)
+  claim if succeeds { identical(result.reading, @reading()) }
+
+  // **Rule 2.** `clutch.engage` says what it takes for the speeds to meet.
+  claim if succeeds and result.reading.clutch_state is :locked {
+    identical(result.reading.shoe_rpm, result.reading.drum_rpm)
+      and result.reading.clutch_torque.abs() <= result.reading.clutch_capacity
+  }
+
+  // **Rule 3.**
+  claim if succeeds {
+    result.reading.ticks == before.ticks + 1
+      and tally.is_counted_once(
+        before.clutch_ticks, result.reading.clutch_ticks, result.reading.clutch_state,
+      )
+  }
+
+  // **Rule 4.**
+  claim if succeeds {
+    (result.change is none) == (result.reading.clutch_state == before.clutch_state)
+  }
+
+  claim if succeeds and result.change is some(change) {
+    change.from == before.clutch_state and change.to == result.reading.clutch_state
+  }
 
   // **Rule 7.** Only a bad control or a worn-out belt is refused, and that changes nothing.
   claim succeeds
@@ -142,9 +178,11 @@ export fn Drive.step(edit self, controls: Controls) -> Reading fails StepError {
   // The engine's speed is read first, since the shift changes the ratio that it's stored under.
   engine_speed = @engine_speed()
   @pulleys.shift(engine_speed, @motion.belt_torque, @pulleys.wear, @setup.tick_seconds)
-  @turn(engine_speed, controls)
-  @ticks += 1
-  @reading()
+
+  from = @tally.state
+  to = @turn(engine_speed, controls)
+  @tally.record(to)
+  Tick { reading: @reading(), change: if from == to { none } else { ClutchChange { from, to } } }
 }
 
 // Returns what the last tick left, or the start if there hasn't been one.
@@ -154,11 +192,16 @@ export fn Drive.reading(self) -> Reading {
     result.driver_radius, result.driven_radius, @parts.centers, result.belt_length,
   )
   claim identical(result.belt_length, @parts.belt.length_at(result.belt_wear))
+  claim result.belt_wear == @pulleys.wear
+
+  // **Rule 3.**
+  claim result.clutch_ticks.open + result.clutch_ticks.slipping + result.clutch_ticks.locked
+    == result.ticks
 
   fit = @pulleys.fit
   Reading {
-    ticks: @ticks,
-    seconds: F64(@ticks) * @setup.tick_seconds,
+    ticks: @tally.ticks,
+    seconds: F64(@tally.ticks) * @setup.tick_seconds,
     speed: @road_speed(),
     distance: @distance,
     engine_rpm: to_rpm(@engine_speed()),
@@ -171,7 +214,8 @@ export fn Drive.reading(self) -> Reading {
     belt_length: fit.length,
     belt_wear: @pulleys.wear,
     belt_slip_rpm: to_rpm(@motion.engine_speed - @motion.shoe_speed),
-    clutch_state: @clutch_state,
+    clutch_state: @tally.state,
+    clutch_ticks: @tally.counts,
     shoe_rpm: to_rpm(@motion.shoe_speed),
     drum_rpm: to_rpm(@motion.drum_speed),
     clutch_torque: @motion.clutch_torque,
@@ -193,8 +237,9 @@ fn Drive.refusal(self, controls: Controls) -> StepError? {
   if @pulleys.wear < 1.0 { none } else { :belt_worn_out }
 }
 
-// Turns the shafts for one tick, at the ratio that the pulleys now have.
-fn Drive.turn(edit self, engine_speed: F64, controls: Controls) {
+// Turns the shafts for one tick, at the ratio that the pulleys now have, and returns the state that
+// the clutch was in.
+fn Drive.turn(edit self, engine_speed: F64, controls: Controls) -> ClutchState {
   crank = @parts.engine.shaft(engine_speed, controls.throttle)
   load = Load {
     gradient: controls.gradient,
@@ -216,9 +261,11 @@ fn Drive.turn(edit self, engine_speed: F64, controls: Controls) {
   }
 
   @grip = @parts.clutch.grip(@motion.shoe_speed, @setup.air_celsius)
-  (@clutch_state, @motion) = clutch.engage(@grip, @clutch_state, shafts)
+  (state, motion) = clutch.engage(@grip, @tally.state, shafts)
+  @motion = motion
   @engine_torque = crank.torque - crank.friction.copysign(@motion.engine_speed)
   @distance += @road_speed() * @setup.tick_seconds
+  state
 }
 
 fn Drive.engine_speed(self) -> F64 { @motion.engine_speed * @pulleys.fit.ratio() }

@@ -112,3 +112,33 @@ test "a bad part or setup is refused by name" {
     ..,
   }
 }
+
+test "a ride from stop to stop reports each change once, and counts the ticks between them" {
+  var drive = Drive(stock, warm_day), changes = List<ClutchChange>(), ticks = List<Int>()
+  for i in 0..2000 {
+    tick = drive.step(if i < 1000 { flat_out } else { Controls { ..coast, brake_force: 600.0 } })
+    if tick.change is some(change) {
+      changes.push(change)
+      ticks.push(i)
+    }
+  }
+
+  expect changes == [
+    ClutchChange { from: :open, to: :slipping },
+    ClutchChange { from: :slipping, to: :locked },
+    ClutchChange { from: :locked, to: :slipping },
+    ClutchChange { from: :slipping, to: :open },
+  ]
+  expect drive.reading().clutch_ticks == TickCounts {
+    open: ticks[0] + 2000 - ticks[3],
+    slipping: ticks[1] - ticks[0] + ticks[3] - ticks[2],
+    locked: ticks[2] - ticks[1],
+  }
+}
+
+test "shoes whose springs are too weak drag from the first tick, and the scooter creeps" {
+  var drive =
+    Drive(Parts { ..stock, clutch: Clutch { ..stock.clutch, spring_force: 10.0 } }, warm_day)
+  expect drive.step(coast).change == ClutchChange { from: :open, to: :slipping }
+  expect drive.ride(coast, 2.0).speed > 0.5
+}
