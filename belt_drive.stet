@@ -7,6 +7,7 @@ import ./model/belt { Belt }
 import ./model/clutch { Clutch, ClutchState, Grip }
 import ./model/engine { Engine, from_rpm, to_rpm }
 import ./model/geometry
+import ./model/heat { Heat }
 import ./model/limits { BadValue }
 import ./model/pulleys { DrivenPulley, Pulleys, Variator }
 import ./model/shafts { Motion, Shaft, Shafts }
@@ -73,6 +74,9 @@ pub data Reading {
   // How far the driven pulley is behind the speed that the ratio calls for. It's 0 if the belt
   // grips.
   belt_slip_rpm: F64,
+  // All the heat that friction has made in the belt since the start, in J.
+  belt_heat: F64,
+  belt_celsius: F64,
 
   clutch_state: ClutchState,
   // How many of the ticks the clutch has spent in each state.
@@ -82,6 +86,9 @@ pub data Reading {
   // The torque from the shoes to the drum, and the most that they could hold without slipping.
   clutch_torque: F64,
   clutch_capacity: F64,
+  // All the heat that slipping has made in the clutch since the start, in J.
+  clutch_heat: F64,
+  clutch_celsius: F64,
 }
 
 pub data ClutchChange { from: ClutchState, to: ClutchState }
@@ -97,6 +104,8 @@ pub type Drive {
   motion: Motion,
   grip: Grip,
   tally: Tally,
+  belt_heat: Heat,
+  clutch_heat: Heat,
   engine_torque: F64 = 0.0,
   distance: F64 = 0.0,
 }
@@ -131,6 +140,8 @@ export fn Drive.new(parts: Parts, setup: Setup) -> Drive fails BadValue {
     },
     grip: Grip { is_touching: false, sliding_torque: 0.0, holding_torque: 0.0 },
     tally: Tally(),
+    belt_heat: Heat { celsius: setup.air_celsius },
+    clutch_heat: Heat { celsius: setup.air_celsius },
   }
 }
 
@@ -165,6 +176,9 @@ export fn Drive.step(edit self, controls: Controls) -> Tick fails StepError {
     change.from == before.clutch_state and change.to == result.reading.clutch_state
   }
 
+  // **Rule 6.**
+  claim @pulleys.wear >= old @pulleys.wear
+
   // **Rule 7.** Only a bad control or a worn-out belt is refused, and that changes nothing.
   claim succeeds
     == (0.0 <= controls.throttle <= 1.0
@@ -177,7 +191,10 @@ export fn Drive.step(edit self, controls: Controls) -> Tick fails StepError {
 
   // The engine's speed is read first, since the shift changes the ratio that it's stored under.
   engine_speed = @engine_speed()
-  @pulleys.shift(engine_speed, @motion.belt_torque, @pulleys.wear, @setup.tick_seconds)
+
+  // The belt wears before the pulleys move, so that a reading's radii, length and speeds all agree.
+  wear = @parts.belt.wear_after(@pulleys.wear, @belt_heat.latest, @belt_heat.celsius)
+  @pulleys.shift(engine_speed, @motion.belt_torque, wear, @setup.tick_seconds)
 
   from = @tally.state
   to = @turn(engine_speed, controls)
@@ -213,13 +230,17 @@ export fn Drive.reading(self) -> Reading {
     belt_force: @pulleys.belt_force(),
     belt_length: fit.length,
     belt_wear: @pulleys.wear,
-    belt_slip_rpm: to_rpm(@motion.engine_speed - @motion.shoe_speed),
+    belt_slip_rpm: to_rpm(@motion.belt_slip()),
+    belt_heat: @belt_heat.total,
+    belt_celsius: @belt_heat.celsius,
     clutch_state: @tally.state,
     clutch_ticks: @tally.counts,
     shoe_rpm: to_rpm(@motion.shoe_speed),
     drum_rpm: to_rpm(@motion.drum_speed),
     clutch_torque: @motion.clutch_torque,
     clutch_capacity: @grip.holding_torque,
+    clutch_heat: @clutch_heat.total,
+    clutch_celsius: @clutch_heat.celsius,
   }
 }
 
@@ -260,12 +281,23 @@ fn Drive.turn(edit self, engine_speed: F64, controls: Controls) -> ClutchState {
     seconds: @setup.tick_seconds,
   }
 
-  @grip = @parts.clutch.grip(@motion.shoe_speed, @setup.air_celsius)
+  @grip = @parts.clutch.grip(@motion.shoe_speed, @clutch_heat.celsius)
   (state, motion) = clutch.engage(@grip, @tally.state, shafts)
   @motion = motion
   @engine_torque = crank.torque - crank.friction.copysign(@motion.engine_speed)
   @distance += @road_speed() * @setup.tick_seconds
+  @warm(shafts.shoes.friction)
   state
+}
+
+// Turns this tick's friction into heat. `belt_drag` is the torque that the belt lost by wedging.
+fn Drive.warm(edit self, belt_drag: F64) {
+  (air, seconds) = (@setup.air_celsius, @setup.tick_seconds)
+  belt_power =
+    (@motion.belt_torque * @motion.belt_slip()).abs() + belt_drag * @motion.shoe_speed.abs()
+  clutch_power = (@motion.clutch_torque * @motion.clutch_slip()).abs()
+  @belt_heat.add(belt_power * seconds, @parts.belt.cooling, air, seconds)
+  @clutch_heat.add(clutch_power * seconds, @parts.clutch.cooling, air, seconds)
 }
 
 fn Drive.engine_speed(self) -> F64 { @motion.engine_speed * @pulleys.fit.ratio() }

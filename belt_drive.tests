@@ -142,3 +142,43 @@ test "shoes whose springs are too weak drag from the first tick, and the scooter
   expect drive.step(coast).change == ClutchChange { from: :open, to: :slipping }
   expect drive.ride(coast, 2.0).speed > 0.5
 }
+
+test "the clutch warms while it slips, and cools once it's locked" {
+  var drive = Drive(stock, warm_day)
+  launched = drive.ride(flat_out, 2.0)
+  expect launched.clutch_celsius.is_near(35.0 + launched.clutch_heat / 450.0, 0.1)
+
+  // Slipping from rest against a steady input wastes about as much as it passes on.
+  expect 2000.0 < launched.clutch_heat < 3000.0
+
+  later = drive.ride(flat_out, 10.0)
+  expect later.clutch_heat == launched.clutch_heat
+  expect 35.0 < later.clutch_celsius < launched.clutch_celsius
+}
+
+test "a clutch that's held against the brakes fades, and the engine speeds up to make up for it" {
+  var drive = Drive(stock, warm_day)
+  stall = Controls { ..flat_out, brake_force: 2000.0 }
+  cool = drive.ride(stall, 5.0)
+  hot = drive.ride(stall, 40.0)
+  expect hot.speed == 0.0 and hot.clutch_state == :slipping and hot.clutch_celsius > 300.0
+  expect hot.shoe_rpm > cool.shoe_rpm + 300.0
+}
+
+test "a belt stretches as it wears, and ends the run when it's worn out" {
+  var drive = Drive(Parts { ..stock, belt: Belt { ..stock.belt, life: 1000.0 } }, warm_day)
+  used = drive.ride(flat_out, 5.0)
+  expect 0.1 < used.belt_wear < 1.0 and used.belt_celsius > 35.0
+  expect used.belt_length.is_near(0.792 + 0.004 * used.belt_wear, 1e-12)
+
+  expect drive.ride(flat_out, 60.0) fails :belt_worn_out
+  last = drive.reading()
+  expect last.belt_wear == 1.0 and last.belt_length == 0.796
+  expect drive.step(coast) fails :belt_worn_out
+  expect drive.reading() == last
+}
+
+test "a worn belt has a lower top gear" {
+  worn = after(stock, flat_out, 25.0, Setup { ..warm_day, belt_wear: 0.9 })
+  expect worn.ratio > after(stock, flat_out, 25.0).ratio + 0.1
+}

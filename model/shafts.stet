@@ -32,6 +32,10 @@ pub data Motion {
   clutch_torque: F64,
 }
 
+pub fn Motion.belt_slip(self) -> F64 { @engine_speed - @shoe_speed }
+
+pub fn Motion.clutch_slip(self) -> F64 { @shoe_speed - @drum_speed }
+
 // Returns the motion if the clutch passes whatever torque brings its two speeds together.
 pub fn Shafts.with_clutch_joined(self) -> Motion {
   claim identical(result.shoe_speed, result.drum_speed)
