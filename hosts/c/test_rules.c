@@ -1,0 +1,274 @@
+// Rides many scooters through the built library, and checks the rules in NOTES.md on every tick.
+// The checks use only the parts and the readings, with formulas of their own.
+#include <math.h>
+#include <stdio.h>
+#include <stdlib.h>
+#include <string.h>
+#include "scooter.h"
+
+static int ride_number;
+
+#define CHECK(condition) \
+  do { \
+    if (!(condition)) { \
+      fprintf(stderr, "%s:%d: ride %d: %s\n", __FILE__, __LINE__, ride_number, #condition); \
+      exit(1); \
+    } \
+  } while (0)
+
+static const double GRAVITY = 9.80665, RPM = M_PI / 30;
+
+typedef struct {
+  belt_drive_Parts parts;
+  belt_drive_Setup setup;
+  belt_drive_Drive drive;
+  belt_drive_Reading last;
+  double supplied, spent;  // The energy books, in joules.
+} Ride;
+
+static double square(double x) { return x * x; }
+
+// Returns the scooter's mass with its wheels and gears, as the road feels it.
+static double moving_mass(const belt_drive_Vehicle *vehicle) {
+  return vehicle->mass + vehicle->inertia * square(vehicle->final_ratio / vehicle->wheel_radius);
+}
+
+static double kinetic_energy(const belt_drive_Parts *parts, const belt_drive_Reading *now) {
+  return (parts->engine.inertia * square(now->engine_rpm * RPM) +
+          parts->driven.inertia * square(now->shoe_rpm * RPM) +
+          moving_mass(&parts->vehicle) * square(now->speed)) / 2;
+}
+
+// Returns the energy that was supplied and isn't in motion, height, heat or the road's losses.
+static double missing_energy(const Ride *ride) {
+  return ride->supplied - ride->spent - kinetic_energy(&ride->parts, &ride->last) -
+         ride->last.belt_heat - ride->last.clutch_heat;
+}
+
+static void check_belt(const Ride *ride, const belt_drive_Reading *now) {
+  double gap = now->driven_radius - now->driver_radius, angle = asin(gap / ride->parts.centers);
+  double path = 2 * ride->parts.centers * cos(angle) + now->driver_radius * (M_PI - 2 * angle) +
+                now->driven_radius * (M_PI + 2 * angle);
+  CHECK(now->driver_radius > 0 && now->driven_radius > 0);
+  CHECK(fabs(path - now->belt_length) <= 1e-5);
+  CHECK(fabs(ride->parts.belt.length + ride->parts.belt.worn_stretch * now->belt_wear - path) <= 1e-5);
+  CHECK(ride->last.belt_wear <= now->belt_wear && now->belt_wear <= 1);
+}
+
+static void check_counts(const belt_drive_Reading *last, const belt_drive_Tick *tick) {
+  belt_drive_ClutchState state = tick->reading.clutch_state;
+  belt_drive_TickCounts before = last->clutch_ticks, after = tick->reading.clutch_ticks;
+  CHECK(tick->reading.ticks == last->ticks + 1);
+  CHECK(after.open - before.open == (state == belt_drive_ClutchState_open));
+  CHECK(after.slipping - before.slipping == (state == belt_drive_ClutchState_slipping));
+  CHECK(after.locked - before.locked == (state == belt_drive_ClutchState_locked));
+  CHECK(tick->change.is_some == (state != last->clutch_state));
+  CHECK(!tick->change.is_some ||
+        (tick->change.value.from == last->clutch_state && tick->change.value.to == state));
+}
+
+// The lining of these scooters has two points.
+static double sliding_torque(const belt_drive_Clutch *clutch, const belt_drive_Reading *last) {
+  belt_drive_Point cool = clutch->lining.data[0], hot = clutch->lining.data[1];
+  double fade = fmin(fmax((last->clutch_celsius - cool.x) / (hot.x - cool.x), 0), 1);
+  double fling = clutch->shoe_mass * clutch->shoe_radius * square(last->shoe_rpm * RPM);
+  return (double)clutch->shoe_count * fmax(fling - clutch->spring_force, 0) *
+         (cool.y + (hot.y - cool.y) * fade) * clutch->drum_radius;
+}
+
+static void check_clutch(const Ride *ride, const belt_drive_Reading *now) {
+  bool is_locked = now->clutch_state == belt_drive_ClutchState_locked;
+  bool was_locked = ride->last.clutch_state == belt_drive_ClutchState_locked;
+  double sliding = sliding_torque(&ride->parts.clutch, &ride->last);
+  double holding = sliding * ride->parts.clutch.static_ratio;
+  CHECK(fabs(now->clutch_capacity - holding) <= 1e-6);
+  CHECK(fabs(now->clutch_torque) <= (is_locked && was_locked ? holding : sliding) + 1e-6);
+  CHECK(!is_locked || (now->shoe_rpm == now->drum_rpm && now->clutch_heat == ride->last.clutch_heat));
+  CHECK(now->clutch_state != belt_drive_ClutchState_open || sliding <= 1e-6);
+}
+
+// Checks Newton's second law on the scooter, so that a lock can't snap its speed, and the energy.
+static void check_motion(Ride *ride, const belt_drive_Controls *controls, const belt_drive_Reading *now) {
+  const belt_drive_Vehicle *vehicle = &ride->parts.vehicle;
+  double seconds = ride->setup.tick_seconds, angle = atan(controls->gradient);
+  double force_per_torque = vehicle->final_ratio / vehicle->wheel_radius;
+  double downhill = -vehicle->mass * GRAVITY * sin(angle);
+  double resistance = vehicle->rolling_resistance * vehicle->mass * GRAVITY * cos(angle) +
+                      ride->setup.air_density * vehicle->drag_area * square(ride->last.speed) / 2 +
+                      vehicle->gear_loss * fabs(ride->last.clutch_torque) * force_per_torque +
+                      controls->brake_force;
+  double unspent = now->clutch_torque * force_per_torque + downhill -
+                   moving_mass(vehicle) * (now->speed - ride->last.speed) / seconds;
+  if (now->speed == 0) CHECK(fabs(unspent) <= resistance + 1e-4);
+  else CHECK(fabs(unspent - copysign(resistance, now->speed)) <= 1e-4);
+
+  ride->supplied += now->engine_torque * now->engine_rpm * RPM * seconds;
+  ride->spent += (resistance * fabs(now->speed) - downhill * now->speed) * seconds;
+}
+
+static bool begin(Ride *ride, belt_drive_Parts parts, belt_drive_Setup setup) {
+  belt_drive_DriveOrBadValue made = belt_drive_Drive_new(&parts, &setup);
+  if (made.kind == belt_drive_DriveOrBadValue_failed) {
+    belt_drive_drop_BadValue(&made.failed);
+    return false;
+  }
+
+  *ride = (Ride){.parts = parts, .setup = setup, .drive = made.ok};
+  ride->last = belt_drive_Drive_reading(&ride->drive);
+  ride->supplied = kinetic_energy(&parts, &ride->last);
+  return true;
+}
+
+// Holds the controls for some ticks, or until the belt is worn out.
+static void hold(Ride *ride, belt_drive_Controls controls, long ticks) {
+  for (long i = 0; i < ticks; i++) {
+    belt_drive_TickOrStepError tick = belt_drive_Drive_step(&ride->drive, &controls);
+    if (tick.kind == belt_drive_TickOrStepError_failed) {
+      CHECK(tick.failed == belt_drive_StepError_belt_worn_out && ride->last.belt_wear == 1);
+      return;
+    }
+
+    const belt_drive_Reading *now = &tick.ok.reading;
+    check_belt(ride, now);
+    check_counts(&ride->last, &tick.ok);
+    check_clutch(ride, now);
+    check_motion(ride, &controls, now);
+    ride->last = *now;
+    CHECK(missing_energy(ride) >= -1e-6);
+  }
+}
+
+static uint64_t seed = 1;
+
+static double uniform(double low, double high) {
+  seed = seed * 6364136223846793005u + 1442695040888963407u;
+  return low + (high - low) * (double)(seed >> 11) * 0x1p-53;
+}
+
+static belt_drive_Controls random_controls(void) {
+  belt_drive_Controls controls;
+  controls.throttle = fmin(fmax(uniform(-0.5, 1.5), 0), 1);
+  controls.brake_force = fmax(uniform(-4000, 1500), 0);
+  controls.gradient = uniform(-0.3, 0.3);
+  return controls;
+}
+
+// Multiplies about one in `rarity` of the parts' numbers by up to `factor`, or divides by it.
+static belt_drive_Parts random_parts(double factor, double rarity) {
+  belt_drive_Parts p = stock_parts();
+  double *numbers[] = {
+      &p.engine.braking, &p.engine.idle_rpm, &p.engine.limit_rpm, &p.engine.inertia,
+      &p.variator.roller_mass, &p.variator.hub_radius, &p.variator.shift_per_turn,
+      &p.variator.shift_friction, &p.belt.wedge_degrees, &p.belt.friction, &p.belt.drag, &p.belt.life,
+      &p.belt.worn_stretch, &p.belt.worn_narrowing, &p.belt.cooling.heat_capacity,
+      &p.belt.cooling.conductance, &p.driven.spring_preload, &p.driven.spring_rate,
+      &p.driven.cam_radius, &p.driven.cam_degrees, &p.driven.inertia, &p.clutch.shoe_mass,
+      &p.clutch.shoe_radius, &p.clutch.spring_force, &p.clutch.drum_radius, &p.clutch.static_ratio,
+      &p.clutch.cooling.heat_capacity, &p.clutch.cooling.conductance, &p.vehicle.mass,
+      &p.vehicle.wheel_radius, &p.vehicle.final_ratio, &p.vehicle.gear_loss, &p.vehicle.inertia,
+      &p.vehicle.rolling_resistance, &p.vehicle.drag_area};
+  for (size_t i = 0; i < COUNT(numbers); i++) {
+    if (uniform(0, rarity) < 1) *numbers[i] *= pow(factor, uniform(-1, 1));
+  }
+
+  p.centers *= uniform(0.9, 1.1);
+  return p;
+}
+
+static void test_an_hour_in_town(void) {
+  Ride ride;
+  CHECK(begin(&ride, stock_parts(), warm_day()));
+  for (int block = 0; block < 60; block++) {
+    hold(&ride, (belt_drive_Controls){.throttle = 1}, 10000);
+    hold(&ride, (belt_drive_Controls){.throttle = 0.6, .gradient = block % 2 ? 0.05 : -0.05}, 30000);
+    hold(&ride, (belt_drive_Controls){.brake_force = 500}, 20000);
+  }
+
+  // Energy isn't lost track of, either.
+  CHECK(ride.last.ticks == 3600000 && ride.last.distance > 30000);
+  CHECK(missing_energy(&ride) < 0.001 * ride.supplied);
+  belt_drive_drop_Drive(&ride.drive);
+}
+
+static void test_random_scooters(void) {
+  int64_t built = 0, worn_out = 0, locked = 0;
+  for (ride_number = 1; ride_number <= 1000; ride_number++) {
+    belt_drive_Parts parts = random_parts(3, 2);
+    if (ride_number % 4 == 0) parts.belt.life = 5000;
+    belt_drive_Setup setup = warm_day();
+    setup.tick_seconds = uniform(0.0005, 0.01);
+    setup.belt_wear = uniform(0, 1);
+
+    Ride ride;
+    if (!begin(&ride, parts, setup)) continue;
+    for (int turn = 0; turn < 30; turn++) {
+      belt_drive_Controls controls = random_controls();
+      hold(&ride, controls, (long)uniform(1, 1000));
+    }
+
+    built++;
+    worn_out += ride.last.belt_wear == 1;
+    locked += ride.last.clutch_ticks.locked > 0;
+    belt_drive_drop_Drive(&ride.drive);
+  }
+
+  CHECK(built > 300 && worn_out > 50 && locked > 200);
+}
+
+// Parts that are wrong by many powers of ten have to be refused, or give numbers. Rounding is then
+// too coarse for the checks of forces and energy.
+static void test_absurd_scooters(void) {
+  int built = 0;
+  for (ride_number = 1; ride_number <= 30000; ride_number++) {
+    Ride ride;
+    if (!begin(&ride, random_parts(1e12, 6), warm_day())) continue;
+    built++;
+    belt_drive_Controls controls = {.throttle = 1};
+    for (int i = 1; i <= 2000 && ride.last.belt_wear < 1; i++) {
+      if (i % 500 == 0) controls = random_controls();
+      belt_drive_TickOrStepError tick = belt_drive_Drive_step(&ride.drive, &controls);
+      CHECK(tick.kind == belt_drive_TickOrStepError_ok);
+      const belt_drive_Reading *now = &tick.ok.reading;
+      check_belt(&ride, now);
+      check_counts(&ride.last, &tick.ok);
+      CHECK(isfinite(now->distance + now->engine_rpm + now->engine_torque + now->roller_force +
+                     now->belt_force + now->clutch_capacity + now->belt_celsius + now->clutch_celsius));
+      ride.last = *now;
+    }
+
+    belt_drive_drop_Drive(&ride.drive);
+  }
+
+  CHECK(built > 3000);
+}
+
+static void test_a_bad_part_is_named(void) {
+  belt_drive_Parts parts = stock_parts();
+  belt_drive_Setup setup = warm_day();
+  parts.clutch.lining = (belt_drive_PointList){0};
+  belt_drive_DriveOrBadValue made = belt_drive_Drive_new(&parts, &setup);
+  CHECK(made.kind == belt_drive_DriveOrBadValue_failed);
+  CHECK(made.failed.field.size == 13 && memcmp(made.failed.field.data, "clutch.lining", 13) == 0);
+  belt_drive_drop_BadValue(&made.failed);
+}
+
+static void test_the_curves_are_copied(void) {
+  belt_drive_Point torque[] = {{0, 8}};
+  belt_drive_Parts parts = stock_parts();
+  parts.engine.torque = CURVE(torque);
+  Ride ride;
+  CHECK(begin(&ride, parts, warm_day()));
+  torque[0].y = 0;
+  hold(&ride, (belt_drive_Controls){.throttle = 1}, 1000);
+  CHECK(fabs(ride.last.engine_torque - 8) < 1e-9);
+  belt_drive_drop_Drive(&ride.drive);
+}
+
+int main(void) {
+  test_a_bad_part_is_named();
+  test_the_curves_are_copied();
+  test_an_hour_in_town();
+  test_random_scooters();
+  test_absurd_scooters();
+  puts("The rules held on every tick.");
+}
