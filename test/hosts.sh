@@ -10,3 +10,16 @@ compile() {
 
 compile test_rules
 dist/test_rules
+
+# The .expected files are what the demos printed, so they catch a change and not a wrong model.
+compile launch
+dist/launch > dist/launch.txt
+diff hosts/c/launch.expected dist/launch.txt
+
+compile compare
+dist/compare dist > dist/compare.txt
+diff hosts/c/compare.expected dist/compare.txt
+for trial in launch hill; do
+  test "$(wc -l < "dist/$trial.csv")" -eq $((8 * 401 + 1))
+  test "$(grep -c "fill='none'" "dist/$trial.svg")" -eq $((8 * 6))
+done

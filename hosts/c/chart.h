@@ -1,0 +1,74 @@
+// Draws line charts against time as SVG, in a grid of panels that's two wide.
+#ifndef CHART_H
+#define CHART_H
+
+#include <math.h>
+#include <stdio.h>
+
+enum { MAX_LINES = 8, SAMPLES = 401 };  // A line has a value at each of these evenly spaced times.
+enum { LEFT = 70, TOP = 110, PLOT_WIDTH = 440, PLOT_HEIGHT = 230, COLUMN = 520, ROW = 300 };
+
+static const char *const colors[MAX_LINES] = {"#000000", "#0072b2", "#d55e00", "#009e73",
+                                              "#cc79a7", "#e69f00", "#56b4e9", "#888888"};
+
+// Returns 1, 2 or 5 times a power of ten, which divides the span into at most six steps.
+static double grid_step(double span) {
+  double power = pow(10, floor(log10(span / 6)));
+  for (int times = 1; times <= 5; times += times == 1 ? 1 : 3) {
+    if (span <= 6 * times * power) return times * power;
+  }
+  return 10 * power;
+}
+
+static void begin_chart(FILE *svg, const char *title, int panels) {
+  fprintf(svg,
+          "<svg xmlns='http://www.w3.org/2000/svg' viewBox='0 0 %d %d' font-family='sans-serif' "
+          "font-size='13'>\n<rect width='100%%' height='100%%' fill='white'/>\n"
+          "<text x='%d' y='28' font-size='19'>%s</text>\n",
+          2 * COLUMN + 20, TOP + (panels + 1) / 2 * ROW - 20, LEFT, title);
+}
+
+static void draw_key(FILE *svg, int line, const char *name) {
+  fprintf(svg, "<text x='%d' y='%d' fill='%s' font-weight='bold'>&#8212; %s</text>\n",
+          LEFT + line % 4 * 240, 52 + line / 4 * 19, colors[line], name);
+}
+
+static void draw_panel(FILE *svg, int panel, const char *title, double seconds, int lines,
+                       double values[][SAMPLES]) {
+  double low = values[0][0], high = low;
+  for (int line = 0; line < lines; line++) {
+    for (int i = 0; i < SAMPLES; i++) low = fmin(low, values[line][i]), high = fmax(high, values[line][i]);
+  }
+
+  if (high == low) high += 1;
+  double step = grid_step(high - low);
+  low = floor(low / step) * step, high = ceil(high / step) * step;
+  double scale = PLOT_HEIGHT / (high - low);
+  fprintf(svg, "<g transform='translate(%d %d)'>\n<text y='-10' font-weight='bold'>%s</text>\n",
+          LEFT + panel % 2 * COLUMN, TOP + panel / 2 * ROW, title);
+  for (double value = low; value < high + step / 2; value += step) {
+    double y = (high - value) * scale;
+    fprintf(svg, "<polyline points='0,%.1f %d,%.1f' stroke='#dddddd'/>\n", y, PLOT_WIDTH, y);
+    fprintf(svg, "<text x='-8' y='%.1f' text-anchor='end'>%g</text>\n", y + 4, round(value / step) * step + 0.0);
+  }
+
+  for (double time = 0; time <= seconds; time += grid_step(seconds)) {
+    fprintf(svg, "<text x='%.1f' y='%d' text-anchor='middle'>%g s</text>\n", time / seconds * PLOT_WIDTH,
+            PLOT_HEIGHT + 20, time);
+  }
+
+  // The first line is drawn last, so that it's on top.
+  for (int line = lines - 1; line >= 0; line--) {
+    fputs("<polyline points='", svg);
+    for (int i = 0; i < SAMPLES; i++) {
+      fprintf(svg, "%.1f,%.1f ", i * (double)PLOT_WIDTH / (SAMPLES - 1), (high - values[line][i]) * scale);
+    }
+    fprintf(svg, "' stroke='%s' stroke-width='1.6' fill='none'/>\n", colors[line]);
+  }
+
+  fputs("</g>\n", svg);
+}
+
+static void end_chart(FILE *svg) { fputs("</svg>\n", svg); }
+
+#endif

@@ -1,0 +1,154 @@
+// Changes one part at a time, and compares the scooters in a launch and on a hill.
+// Prints a table for each trial, and writes its chart (.svg) and its samples (.csv) to a folder.
+#include <stdlib.h>
+#include "chart.h"
+#include "scooter.h"
+
+typedef struct {
+  const char *name;
+  belt_drive_Parts parts;
+  belt_drive_Setup setup;
+} Variant;
+
+typedef struct {
+  const char *file, *title;
+  double extra_mass, gradient, seconds;
+} Trial;
+
+static const Trial trials[] = {
+    {"launch", "Launch at full throttle, on the flat", 0, 0, 20},
+    {"hill", "Hill start at full throttle, up 20% with a passenger", 70, 0.2, 20},
+};
+
+enum { SPEED, LEAD, ENGINE, RATIO, SLIP, CLUTCH, PANELS };
+static const char *const panel_titles[PANELS] = {
+    "Speed (km/h)", "Lead over stock (m)", "Engine (rpm)",
+    "Ratio",        "Clutch slip (rpm)",   "Clutch temperature (&#176;C)"};
+static double stock_distance[SAMPLES];
+static double samples[PANELS][MAX_LINES][SAMPLES];
+
+// Put your own parts here, up to MAX_LINES in all. The others are measured against the first.
+static int list_variants(Variant *variants) {
+  static belt_drive_Point straight_ramp[] = {{0, 0.0280}, {0.0126, 0.0386}};
+  static const char *const names[] = {"stock",         "11 g rollers",         "16 g rollers",
+                                      "straight ramp", "stiffer pulley spring", "stiffer clutch springs",
+                                      "softer clutch springs", "belt 90% worn"};
+  _Static_assert(COUNT(names) <= MAX_LINES, "the chart has no color for more");
+  for (size_t i = 0; i < COUNT(names); i++) variants[i] = (Variant){names[i], stock_parts(), warm_day()};
+
+  variants[1].parts.variator.roller_mass = 0.011;
+  variants[2].parts.variator.roller_mass = 0.016;
+  variants[3].parts.variator.ramp = CURVE(straight_ramp);
+  variants[4].parts.driven.spring_preload = 650;
+  variants[5].parts.clutch.spring_force = 240;
+  variants[6].parts.clutch.spring_force = 70;
+  variants[7].setup.belt_wear = 0.9;
+  return COUNT(names);
+}
+
+static void keep_sample(FILE *csv, const Variant *variant, int line, int at, belt_drive_Reading now) {
+  static const char *const states[] = {"open", "slipping", "locked"};
+  samples[SPEED][line][at] = now.speed * 3.6;
+  if (line == 0) stock_distance[at] = now.distance;
+  samples[LEAD][line][at] = now.distance - stock_distance[at];
+  samples[ENGINE][line][at] = now.engine_rpm;
+  samples[RATIO][line][at] = now.ratio;
+  samples[SLIP][line][at] = now.shoe_rpm - now.drum_rpm;
+  samples[CLUTCH][line][at] = now.clutch_celsius;
+  fprintf(csv, "%s,%.3f,%.3f,%.3f,%.0f,%.4f,%s,%.2f,%.2f\n", variant->name, now.seconds, now.distance,
+          now.speed * 3.6, now.engine_rpm, now.ratio, states[now.clutch_state], now.clutch_celsius,
+          now.belt_celsius);
+}
+
+// A negative time means that it never happened.
+static void print_time(double seconds) {
+  if (seconds < 0) printf("%11s", "never");
+  else printf("%9.2f s", seconds);
+}
+
+static void ride(const Trial *trial, Variant variant, int line, FILE *csv) {
+  variant.parts.vehicle.mass += trial->extra_mass;
+  belt_drive_DriveOrBadValue made = belt_drive_Drive_new(&variant.parts, &variant.setup);
+  if (made.kind == belt_drive_DriveOrBadValue_failed) {
+    belt_drive_Text field = made.failed.field, reason = made.failed.reason;
+    fprintf(stderr, "%s: %.*s %.*s\n", variant.name, (int)field.size, field.data, (int)reason.size, reason.data);
+    exit(1);
+  }
+
+  belt_drive_Reading now = belt_drive_Drive_reading(&made.ok);
+  double locked_at = -1, covered_at = -1;
+  for (int at = 0; at < SAMPLES; at++) {
+    while (now.ticks < llround(trial->seconds * at / (SAMPLES - 1) / variant.setup.tick_seconds)) {
+      // The rider holds the brake until the drive can hold the hill.
+      const belt_drive_Vehicle *vehicle = &variant.parts.vehicle;
+      double pull = now.clutch_torque * vehicle->final_ratio / vehicle->wheel_radius;
+      double rollback = vehicle->mass * 9.81 * sin(atan(trial->gradient));
+      belt_drive_Controls controls = {.throttle = 1, .gradient = trial->gradient,
+                                      .brake_force = now.speed > 0 ? 0 : fmax(rollback - pull, 0)};
+      belt_drive_TickOrStepError tick = belt_drive_Drive_step(&made.ok, &controls);
+      if (tick.kind == belt_drive_TickOrStepError_failed) {
+        bool is_worn_out = tick.failed == belt_drive_StepError_belt_worn_out;
+        fprintf(stderr, "%s: %s\n", variant.name, is_worn_out ? "the belt wore out" : "a control is out of range");
+        exit(1);
+      }
+
+      now = tick.ok.reading;
+      bool locks = tick.ok.change.is_some && tick.ok.change.value.to == belt_drive_ClutchState_locked;
+      if (locks && locked_at < 0) locked_at = now.seconds;
+      if (now.distance >= 50 && covered_at < 0) covered_at = now.seconds;
+    }
+
+    keep_sample(csv, &variant, line, at, now);
+  }
+
+  printf("%-23s", variant.name);
+  print_time(locked_at);
+  print_time(covered_at);
+  printf("%7.1f km/h%7.0f rpm%10.1f kJ\n", now.speed * 3.6, now.engine_rpm, now.clutch_heat / 1000);
+  belt_drive_drop_Drive(&made.ok);
+}
+
+static FILE *create(const char *folder, const char *name, const char *extension) {
+  char path[FILENAME_MAX];
+  bool fits = snprintf(path, sizeof path, "%s/%s.%s", folder, name, extension) < (int)sizeof path;
+  FILE *file = fits ? fopen(path, "w") : NULL;
+  if (!file) {
+    fprintf(stderr, "can't create %s\n", path);
+    exit(1);
+  }
+  return file;
+}
+
+static void finish(FILE *file) {
+  if (ferror(file) || fclose(file) != 0) {
+    perror("can't write a chart");
+    exit(1);
+  }
+}
+
+int main(int argc, char **argv) {
+  if (argc != 2) {
+    fputs("usage: compare FOLDER\n", stderr);
+    return 2;
+  }
+
+  Variant variants[MAX_LINES];
+  int count = list_variants(variants);
+  for (const Trial *trial = trials; trial < trials + COUNT(trials); trial++) {
+    printf("%s%s, for %g s\n", trial == trials ? "" : "\n", trial->title, trial->seconds);
+    printf("%34s%11s%12s%11s%13s\n", "locks at", "50 m in", "end speed", "engine", "clutch heat");
+    FILE *csv = create(argv[1], trial->file, "csv");
+    fputs("variant,seconds,meters,km_per_hour,engine_rpm,ratio,clutch,clutch_celsius,belt_celsius\n", csv);
+    for (int line = 0; line < count; line++) ride(trial, variants[line], line, csv);
+    finish(csv);
+
+    FILE *svg = create(argv[1], trial->file, "svg");
+    begin_chart(svg, trial->title, PANELS);
+    for (int line = 0; line < count; line++) draw_key(svg, line, variants[line].name);
+    for (int panel = 0; panel < PANELS; panel++) {
+      draw_panel(svg, panel, panel_titles[panel], trial->seconds, count, samples[panel]);
+    }
+    end_chart(svg);
+    finish(svg);
+  }
+}
