@@ -153,26 +153,34 @@ static belt_drive_Controls random_controls(void) {
   return controls;
 }
 
+// Every double in the parts, apart from the curves.
+#define NUMBER(field) {#field, offsetof(belt_drive_Parts, field)}
+static const struct { const char *name; size_t offset; } numbers[] = {
+    NUMBER(centers), NUMBER(belt.length), NUMBER(engine.braking), NUMBER(engine.idle_rpm),
+    NUMBER(engine.limit_rpm), NUMBER(engine.inertia), NUMBER(variator.roller_mass),
+    NUMBER(variator.hub_radius), NUMBER(variator.shift_per_turn), NUMBER(variator.shift_friction),
+    NUMBER(belt.wedge_degrees), NUMBER(belt.friction), NUMBER(belt.drag), NUMBER(belt.life),
+    NUMBER(belt.worn_stretch), NUMBER(belt.worn_narrowing), NUMBER(belt.cooling.heat_capacity),
+    NUMBER(belt.cooling.conductance), NUMBER(driven.spring_preload), NUMBER(driven.spring_rate),
+    NUMBER(driven.cam_radius), NUMBER(driven.cam_degrees), NUMBER(driven.inertia),
+    NUMBER(clutch.shoe_mass), NUMBER(clutch.shoe_radius), NUMBER(clutch.spring_force),
+    NUMBER(clutch.drum_radius), NUMBER(clutch.static_ratio), NUMBER(clutch.cooling.heat_capacity),
+    NUMBER(clutch.cooling.conductance), NUMBER(vehicle.mass), NUMBER(vehicle.wheel_radius),
+    NUMBER(vehicle.final_ratio), NUMBER(vehicle.gear_loss), NUMBER(vehicle.inertia),
+    NUMBER(vehicle.rolling_resistance), NUMBER(vehicle.drag_area)};
+
+static double *number(belt_drive_Parts *parts, size_t i) { return (double *)((char *)parts + numbers[i].offset); }
+
 // Multiplies about one in `rarity` of the parts' numbers by up to `factor`, or divides by it.
+// The centers and the belt's length, which come first, have to stay close for the belt to fit.
 static belt_drive_Parts random_parts(double factor, double rarity) {
-  belt_drive_Parts p = stock_parts();
-  double *numbers[] = {
-      &p.engine.braking, &p.engine.idle_rpm, &p.engine.limit_rpm, &p.engine.inertia,
-      &p.variator.roller_mass, &p.variator.hub_radius, &p.variator.shift_per_turn,
-      &p.variator.shift_friction, &p.belt.wedge_degrees, &p.belt.friction, &p.belt.drag, &p.belt.life,
-      &p.belt.worn_stretch, &p.belt.worn_narrowing, &p.belt.cooling.heat_capacity,
-      &p.belt.cooling.conductance, &p.driven.spring_preload, &p.driven.spring_rate,
-      &p.driven.cam_radius, &p.driven.cam_degrees, &p.driven.inertia, &p.clutch.shoe_mass,
-      &p.clutch.shoe_radius, &p.clutch.spring_force, &p.clutch.drum_radius, &p.clutch.static_ratio,
-      &p.clutch.cooling.heat_capacity, &p.clutch.cooling.conductance, &p.vehicle.mass,
-      &p.vehicle.wheel_radius, &p.vehicle.final_ratio, &p.vehicle.gear_loss, &p.vehicle.inertia,
-      &p.vehicle.rolling_resistance, &p.vehicle.drag_area};
-  for (size_t i = 0; i < COUNT(numbers); i++) {
-    if (uniform(0, rarity) < 1) *numbers[i] *= pow(factor, uniform(-1, 1));
+  belt_drive_Parts parts = stock_parts();
+  for (size_t i = 2; i < COUNT(numbers); i++) {
+    if (uniform(0, rarity) < 1) *number(&parts, i) *= pow(factor, uniform(-1, 1));
   }
 
-  p.centers *= uniform(0.9, 1.1);
-  return p;
+  parts.centers *= uniform(0.9, 1.1);
+  return parts;
 }
 
 static void test_an_hour_in_town(void) {
@@ -242,14 +250,36 @@ static void test_absurd_scooters(void) {
   CHECK(built > 3000);
 }
 
-static void test_a_bad_part_is_named(void) {
-  belt_drive_Parts parts = stock_parts();
-  belt_drive_Setup setup = warm_day();
-  parts.clutch.lining = (belt_drive_PointList){0};
+static void check_refused(belt_drive_Parts parts, belt_drive_Setup setup, const char *name) {
   belt_drive_DriveOrBadValue made = belt_drive_Drive_new(&parts, &setup);
   CHECK(made.kind == belt_drive_DriveOrBadValue_failed);
-  CHECK(made.failed.field.size == 13 && memcmp(made.failed.field.data, "clutch.lining", 13) == 0);
+  CHECK(made.failed.field.size == strlen(name) && memcmp(made.failed.field.data, name, strlen(name)) == 0);
   belt_drive_drop_BadValue(&made.failed);
+}
+
+#define CHECK_REFUSED(path, value, name) \
+  do { \
+    belt_drive_Parts parts = stock_parts(); \
+    belt_drive_Setup setup = warm_day(); \
+    path = value; \
+    check_refused(parts, setup, name); \
+  } while (0)
+
+static void test_a_bad_part_is_named(void) {
+  const double bad[] = {NAN, INFINITY, -1000};
+  for (size_t k = 0; k < COUNT(bad); k++) {
+    for (size_t i = 0; i < COUNT(numbers); i++) CHECK_REFUSED(*number(&parts, i), bad[k], numbers[i].name);
+    CHECK_REFUSED(setup.tick_seconds, bad[k], "setup.tick_seconds");
+    CHECK_REFUSED(setup.air_celsius, bad[k], "setup.air_celsius");
+    CHECK_REFUSED(setup.air_density, bad[k], "setup.air_density");
+    CHECK_REFUSED(setup.belt_wear, bad[k], "setup.belt_wear");
+  }
+
+  CHECK_REFUSED(parts.variator.roller_count, 0, "variator.roller_count");
+  CHECK_REFUSED(parts.clutch.shoe_count, INT64_MIN, "clutch.shoe_count");
+  CHECK_REFUSED(parts.engine.torque, (belt_drive_PointList){0}, "engine.torque");
+  CHECK_REFUSED(parts.variator.ramp, (belt_drive_PointList){0}, "variator.ramp");
+  CHECK_REFUSED(parts.clutch.lining, (belt_drive_PointList){0}, "clutch.lining");
 }
 
 static void test_the_curves_are_copied(void) {
