@@ -4,6 +4,8 @@
 - **How close is "within tolerance"?** SPEC.md gives no number. It's 0.01 mm of belt length here.
 - **Can the belt slip?** SPEC.md only speaks of the clutch slipping. The belt can too, since a spring that's too soft would otherwise look like a good part. Open, slipping and locked are always about the clutch.
 - **What happens to a belt that's worn out?** SPEC.md doesn't say. The run ends there, and further ticks are refused.
+- **Does the driven pulley reach a stop?** Here it always closes far enough to keep the belt taut. So a worn belt has a slightly lower first gear and launches a little better, where on a pulley that's already shut it would go slack.
+- **How does the group's belt wear?** Here it's by friction heat, twice as fast for each 15 °C above 80 °C, and stretch and narrowing grow evenly with wear. That's a rule of thumb, so `belt.life` has to come from a bench test.
 
 ## Rules that must always hold
 1. Both pulley radii fit the belt's current length, to within 0.01 mm.
@@ -13,3 +15,15 @@
 5. No part looks good because of energy from nowhere: speed, height and heat are all paid for by the engine.
 6. A belt never gets less worn.
 7. A bad number is refused by name, and a refused tick changes nothing.
+
+## Other rules
+- A run starts at rest, idling, in the lowest gear and at the air's temperature. The clutch counts as open before the first tick, even if its shoes drag at idle.
+- A tick is from 1 ns to 10 ms long, and the same for a whole run.
+- The shafts are 10 mm to 2 m apart. New or worn, and in every gear, the belt has to wrap a third of each pulley at a radius of 1 mm or more, and be too short to let the pulleys overlap.
+- Angles are from 1 to 89 degrees. No number is larger than 10¹², and one that has to be positive is at least 10⁻⁹.
+- A curve is straight between its points, and level beyond them. A ramp's slope is blended from the middle of one piece to the middle of the next.
+- The clutch's capacity during a tick comes from its speed and temperature at the start of that tick. Its shoes aren't self-energizing, so include that effect in the lining's friction.
+- The torque cam winds up over about 50 ms, and adds no force under engine braking.
+- The belt grips by the spring and the cam, even while it rests on the variator's hub.
+- The tires never slip. The scooter rolls back on a hill unless the brakes or the clutch hold it.
+- Cooling doesn't depend on speed, and the belt and the clutch don't warm each other.

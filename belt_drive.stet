@@ -111,7 +111,7 @@ pub type Drive {
 }
   claim identical(@pulleys.belt, @parts.belt) and identical(@pulleys.fit.centers, @parts.centers)
 
-// With a longer tick, the governor and the clutch of an ordinary scooter begin to hunt.
+// An ordinary scooter's engine answers its governor in about 15 ms, and a tick has to be shorter.
 const max_tick_seconds = 0.01
 
 // Builds a scooter that's standing still with its engine idling, in its lowest gear, and as warm as
