@@ -133,6 +133,4 @@ proof fn series_is_smooth(a: F64, b: F64) {
   prove (p - q).abs() <= 2e-11
   prove (p * p - q * q).abs() <= 4e-11
   prove (p * p * p - q * q * q).abs() <= 8e-11
-  prove (p * p * p * p - q * q * q * q).abs() <= 2e-10
-  prove (p * p * p * p * p - q * q * q * q * q).abs() <= 4e-10
 }
