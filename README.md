@@ -35,7 +35,7 @@ A tick takes about 0.4 µs, so an hour's ride in 1 ms ticks takes under two seco
 ## What's proved
 These hold for all parts and controls, whenever a call returns.
 - **Both radii fit the belt's current length,** to within 0.001 mm and with rounding included, when the path is measured by five terms of its series. That the series is within 0.003 mm of the true tangents and arcs is only tested.
-- **A locked clutch has equal speeds on both sides, and a torque within its reported capacity.** Its rule locks it exactly when the shoes touch, sliding friction covers the torque that joins the speeds in this tick, and static friction covers that and the next tick's. Working out those torques and frictions, and passing them to the rule, is only tested.
+- **A locked clutch has equal speeds on both sides, and a torque within its reported capacity.** It becomes locked exactly when the shoes touch, sliding friction covers the torque that joins the speeds in this tick, and static friction covers that and the next tick's. It stays locked while they touch and static friction holds. Working out those torques and frictions, and passing them to that decision, is only tested.
 - **Each tick adds one to the count of the state that it reports,** and to no other, so the three counts add up to the ticks.
 - **A tick reports a change exactly when the clutch's state differs from the last tick's,** with the right two states.
 - **The belt's wear never goes down.**
