@@ -2,7 +2,7 @@
 A library for C that steps a scooter's automatic belt drive from its rollers, springs and clutch shoes, so that you can compare parts before you build them. You supply the ramp shape, the springs, the load and the throttle. Each tick gives back the speed, the ratio, the heat, the belt's wear and any change of clutch state.
 
 ## Try it
-    stet build --lib c belt_drive.stet -o dist/c
+    stet release --lib c belt_drive.stet -o dist/c
     cc -O2 -iquote dist/c hosts/c/compare.c dist/c/libbelt_drive.a -lm -o dist/compare
     dist/compare dist
 
@@ -16,7 +16,7 @@ That changes one part at a time, and rides each scooter through a launch and a h
 **The sample scooter is made up, and the model hasn't been compared with a real drive.** Put your measurements in hosts/c/scooter.h, and your candidates in compare.c's `list_variants`.
 
 ## Call it
-Start from hosts/c/launch.c, which builds in the same way. dist/c/belt_drive.h explains each field and its unit.
+Start from hosts/c/launch.c, which builds in the same way. dist/c/belt_drive.h explains each field and its unit, and lists the claims that were proved. Make it with `stet release`, as above. `stet build` skips the proofs, so its header heads the same claims "not proved".
 
 | Function | What it does |
 |-|-|

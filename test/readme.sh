@@ -1,0 +1,15 @@
+#!/bin/sh
+# Runs the commands under "Try it" in README.md, and checks that the header that they make agrees
+# with the README about what's proved. The proofs are cached, so it's quick after `stet prove`.
+set -eu
+
+out=tmp/readme
+mkdir -p "$out"
+sed -n '/^## Try it/,/^$/s/^    //p' README.md | sed "s|dist|$out|g" > "$out/commands.sh"
+sh -e "$out/commands.sh" > "$out/printed.txt"
+
+grep -q '^// Claims proved' "$out/c/belt_drive.h"
+if grep 'not proved' "$out/c/belt_drive.h"; then exit 1; fi
+
+# The release gives the same answers as the build that test/hosts.sh checks.
+tail -n "$(wc -l < hosts/c/compare.expected)" "$out/printed.txt" | diff hosts/c/compare.expected -
