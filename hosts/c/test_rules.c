@@ -28,6 +28,26 @@ typedef struct {
 
 static double square(double x) { return x * x; }
 
+static double clamp(double x, double low, double high) { return fmin(fmax(x, low), high); }
+
+// Reads a curve by adding up how much of each piece's rise comes before x.
+static double height(belt_drive_PointList curve, double x) {
+  double y = curve.data[0].y;
+  for (size_t i = 1; i < curve.size; i++) {
+    belt_drive_Point left = curve.data[i - 1], right = curve.data[i];
+    y += (right.y - left.y) * clamp((x - left.x) / (right.x - left.x), 0, 1);
+  }
+
+  return y;
+}
+
+// Tells whether friction of up to `most` accounts for the force or torque that didn't go into
+// speeding something up. All of it opposes a thing that's moving, and any part can hold one still.
+static bool is_friction(double unspent, double most, double speed, double tolerance) {
+  if (speed == 0) return fabs(unspent) <= most + tolerance;
+  return fabs(unspent - copysign(most, speed)) <= tolerance;
+}
+
 // Returns the scooter's mass with its wheels and gears, as the road feels it.
 static double moving_mass(const belt_drive_Vehicle *vehicle) {
   return vehicle->mass + vehicle->inertia * square(vehicle->final_ratio / vehicle->wheel_radius);
@@ -50,6 +70,7 @@ static void check_belt(const Ride *ride, const belt_drive_Reading *now) {
   double path = 2 * ride->parts.centers * cos(angle) + now->driver_radius * (M_PI - 2 * angle) +
                 now->driven_radius * (M_PI + 2 * angle);
   CHECK(now->driver_radius > 0 && now->driven_radius > 0);
+  CHECK(now->ratio == now->driven_radius / now->driver_radius);
   CHECK(fabs(path - now->belt_length) <= 1e-5);
   CHECK(fabs(ride->parts.belt.length + ride->parts.belt.worn_stretch * now->belt_wear - path) <= 1e-5);
   CHECK(ride->last.belt_wear <= now->belt_wear && now->belt_wear <= 1);
@@ -67,13 +88,10 @@ static void check_counts(const belt_drive_Reading *last, const belt_drive_Tick *
         (tick->change.value.from == last->clutch_state && tick->change.value.to == state));
 }
 
-// The lining of these scooters has two points.
 static double sliding_torque(const belt_drive_Clutch *clutch, const belt_drive_Reading *last) {
-  belt_drive_Point cool = clutch->lining.data[0], hot = clutch->lining.data[1];
-  double fade = fmin(fmax((last->clutch_celsius - cool.x) / (hot.x - cool.x), 0), 1);
   double fling = clutch->shoe_mass * clutch->shoe_radius * square(last->shoe_rpm * RPM);
   return (double)clutch->shoe_count * fmax(fling - clutch->spring_force, 0) *
-         (cool.y + (hot.y - cool.y) * fade) * clutch->drum_radius;
+         height(clutch->lining, last->clutch_celsius) * clutch->drum_radius;
 }
 
 static void check_clutch(const Ride *ride, const belt_drive_Reading *now) {
@@ -85,6 +103,70 @@ static void check_clutch(const Ride *ride, const belt_drive_Reading *now) {
   CHECK(fabs(now->clutch_torque) <= (is_locked && was_locked ? holding : sliding) + 1e-6);
   CHECK(!is_locked || (now->shoe_rpm == now->drum_rpm && now->clutch_heat == ride->last.clutch_heat));
   CHECK(now->clutch_state != belt_drive_ClutchState_open || sliding <= 1e-6);
+
+  // Shoes that slide on the drum pull it toward their own speed, with all their sliding friction. On
+  // a tick when one speed passes the other without locking, the two differ only by rounding.
+  double slip = fabs(now->shoe_rpm - now->drum_rpm) < 1e-8 ? 0 : now->shoe_rpm - now->drum_rpm;
+  CHECK(is_friction(now->clutch_torque, is_locked ? holding : sliding, slip, 1e-6));
+}
+
+static double engine_friction(const Ride *ride) {
+  return ride->parts.engine.braking * fabs(ride->last.engine_rpm) / 1000;
+}
+
+// Returns the engine's torque before its own friction, by its speed at the start of the tick.
+static double gross_torque(const Ride *ride, double throttle) {
+  const belt_drive_Engine *engine = &ride->parts.engine;
+  double rpm = ride->last.engine_rpm;
+  double governor = clamp(20 * (1 - rpm / engine->idle_rpm), 0, 1);
+  double limiter = clamp(50 * (1 - rpm / engine->limit_rpm), 0, 1);
+  return fmin(fmax(throttle, governor), limiter) * (height(engine->torque, rpm) + engine_friction(ride));
+}
+
+// Returns the angle that the belt wraps on the driver, over the one on the driven pulley.
+static double wrap_ratio(const Ride *ride, const belt_drive_Reading *now) {
+  double half_wrap = acos((now->driven_radius - now->driver_radius) / ride->parts.centers);
+  return half_wrap / (M_PI - half_wrap);
+}
+
+// Returns the most torque that the belt can put on the driven pulley.
+static double belt_grip(const Ride *ride, const belt_drive_Reading *now) {
+  const belt_drive_Belt *belt = &ride->parts.belt;
+  double squeeze = fmin(now->belt_force, now->belt_force / wrap_ratio(ride, now));
+  return 2 * belt->friction * squeeze / cos(belt->wedge_degrees * M_PI / 360) * now->driven_radius;
+}
+
+// A torque that's known to lie between two values.
+typedef struct { double low, high; } Torque;
+
+static Torque overlap(Torque a, Torque b) { return (Torque){fmax(a.low, b.low), fmin(a.high, b.high)}; }
+
+// Returns the torque that a friction of up to `most` takes from something that turns at `speed`.
+static Torque friction_at(double most, double speed) {
+  return (Torque){speed > 0 ? most : -most, speed < 0 ? -most : most};
+}
+
+// Checks the engine's torque, and Newton's second law on the engine and the shoes. A reading doesn't
+// have the belt's torque, so this works it out from each of them, and from the belt's grip. All three
+// have to agree, so neither a lock nor a shift can snap a speed.
+static void check_shafts(Ride *ride, const belt_drive_Controls *controls, const belt_drive_Reading *now) {
+  const belt_drive_Parts *parts = &ride->parts;
+  double per_second = RPM / ride->setup.tick_seconds, grip = belt_grip(ride, now);
+  double gross = gross_torque(ride, controls->throttle);
+  CHECK(is_friction(gross - now->engine_torque, engine_friction(ride), now->engine_rpm, 1e-6));
+  CHECK(fabs(now->engine_rpm / now->ratio - now->shoe_rpm - now->belt_slip_rpm) <= 1e-6);
+  CHECK(fabs(now->drum_rpm * RPM * parts->vehicle.wheel_radius / parts->vehicle.final_ratio - now->speed) <= 1e-9);
+
+  double spare = gross - parts->engine.inertia * (now->engine_rpm - ride->last.engine_rpm) * per_second;
+  Torque braking = friction_at(engine_friction(ride), now->engine_rpm);
+  Torque given = {(spare - braking.high) * now->ratio, (spare - braking.low) * now->ratio};
+
+  double needed = now->clutch_torque + parts->driven.inertia * (now->shoe_rpm - ride->last.shoe_rpm) * per_second;
+  Torque drag = friction_at(parts->belt.drag * grip, now->shoe_rpm);
+  Torque taken = {needed + drag.low, needed + drag.high};
+
+  Torque belt = overlap(overlap(given, taken), friction_at(grip, now->belt_slip_rpm));
+  CHECK(belt.low <= belt.high + 1e-6);
 }
 
 // Checks Newton's second law on the scooter, so that a lock can't snap its speed, and the energy.
@@ -99,8 +181,8 @@ static void check_motion(Ride *ride, const belt_drive_Controls *controls, const 
                       controls->brake_force;
   double unspent = now->clutch_torque * force_per_torque + downhill -
                    moving_mass(vehicle) * (now->speed - ride->last.speed) / seconds;
-  if (now->speed == 0) CHECK(fabs(unspent) <= resistance + 1e-4);
-  else CHECK(fabs(unspent - copysign(resistance, now->speed)) <= 1e-4);
+  CHECK(is_friction(unspent, resistance, now->speed, 1e-4));
+  CHECK(fabs(now->distance - ride->last.distance - now->speed * seconds) <= 1e-9);
 
   ride->supplied += now->engine_torque * now->engine_rpm * RPM * seconds;
   ride->spent += (resistance * fabs(now->speed) - downhill * now->speed) * seconds;
@@ -132,6 +214,7 @@ static void hold(Ride *ride, belt_drive_Controls controls, long ticks) {
     check_belt(ride, now);
     check_counts(&ride->last, &tick.ok);
     check_clutch(ride, now);
+    check_shafts(ride, &controls, now);
     check_motion(ride, &controls, now);
     ride->last = *now;
     CHECK(missing_energy(ride) >= -1e-6);
@@ -147,7 +230,7 @@ static double uniform(double low, double high) {
 
 static belt_drive_Controls random_controls(void) {
   belt_drive_Controls controls;
-  controls.throttle = fmin(fmax(uniform(-0.5, 1.5), 0), 1);
+  controls.throttle = clamp(uniform(-0.5, 1.5), 0, 1);
   controls.brake_force = fmax(uniform(-4000, 1500), 0);
   controls.gradient = uniform(-0.3, 0.3);
   return controls;
@@ -283,12 +366,13 @@ static void test_a_bad_part_is_named(void) {
 }
 
 static void test_the_curves_are_copied(void) {
-  belt_drive_Point torque[] = {{0, 8}};
+  belt_drive_Point torque[] = {{0, 8}}, original[] = {{0, 8}};
   belt_drive_Parts parts = stock_parts();
   parts.engine.torque = CURVE(torque);
   Ride ride;
   CHECK(begin(&ride, parts, warm_day()));
   torque[0].y = 0;
+  ride.parts.engine.torque = CURVE(original);  // For the checks to read.
   hold(&ride, (belt_drive_Controls){.throttle = 1}, 1000);
   CHECK(fabs(ride.last.engine_torque - 8) < 1e-9);
   belt_drive_drop_Drive(&ride.drive);
