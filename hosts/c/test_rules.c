@@ -24,6 +24,8 @@ typedef struct {
   belt_drive_Drive drive;
   belt_drive_Reading last;
   double supplied, spent;  // The energy books, in joules.
+  double last_belt_joules;
+  int64_t belt_slip_ticks;
 } Ride;
 
 static double square(double x) { return x * x; }
@@ -74,6 +76,17 @@ static void check_belt(const Ride *ride, const belt_drive_Reading *now) {
   CHECK(fabs(path - now->belt_length) <= 1e-5);
   CHECK(fabs(ride->parts.belt.length + ride->parts.belt.worn_stretch * now->belt_wear - path) <= 1e-5);
   CHECK(ride->last.belt_wear <= now->belt_wear && now->belt_wear <= 1);
+}
+
+static void check_start(const Ride *ride) {
+  const belt_drive_Reading *start = &ride->last;
+  CHECK(start->ticks == 0 && start->clutch_state == belt_drive_ClutchState_open);
+  CHECK(start->speed == 0 && start->distance == 0 && start->belt_slip_rpm == 0);
+  CHECK(fabs(start->engine_rpm / ride->parts.engine.idle_rpm - 1) <= 1e-12);
+  CHECK(fabs(start->driver_radius - ride->parts.variator.hub_radius) <= 1e-9);
+  CHECK(start->belt_wear == ride->setup.belt_wear && start->belt_heat == 0 && start->clutch_heat == 0);
+  CHECK(start->belt_celsius == ride->setup.air_celsius && start->clutch_celsius == ride->setup.air_celsius);
+  check_belt(ride, start);
 }
 
 static void check_counts(const belt_drive_Reading *last, const belt_drive_Tick *tick) {
@@ -188,6 +201,34 @@ static void check_motion(Ride *ride, const belt_drive_Controls *controls, const 
   ride->spent += (resistance * fabs(now->speed) - downhill * now->speed) * seconds;
 }
 
+// Checks that the heat that a part took in either warmed it or went to the air.
+static void check_warming(const Ride *ride, belt_drive_Cooling cooling, double joules, double before, double after) {
+  double shed = cooling.conductance * (after - ride->setup.air_celsius) * ride->setup.tick_seconds;
+  CHECK(fabs(cooling.heat_capacity * (after - before) + shed - joules) <= 1e-6);
+}
+
+// Checks the heat that each friction makes, the temperatures, and the wear that follows from them.
+static void check_heat(Ride *ride, const belt_drive_Reading *now) {
+  const belt_drive_Belt *belt = &ride->parts.belt;
+  const belt_drive_Reading *last = &ride->last;
+  double radians_per_rpm = RPM * ride->setup.tick_seconds;
+
+  // A belt that slips is pulling with all of its grip.
+  double rubbing_rpm = fabs(now->belt_slip_rpm) + belt->drag * fabs(now->shoe_rpm);
+  double belt_joules = belt_grip(ride, now) * rubbing_rpm * radians_per_rpm;
+  CHECK(fabs(now->belt_heat - last->belt_heat - belt_joules) <= 1e-6);
+  check_warming(ride, belt->cooling, belt_joules, last->belt_celsius, now->belt_celsius);
+
+  double clutch_joules = now->clutch_torque * (now->shoe_rpm - now->drum_rpm) * radians_per_rpm;
+  CHECK(fabs(now->clutch_heat - last->clutch_heat - clutch_joules) <= 1e-6);
+  check_warming(ride, ride->parts.clutch.cooling, clutch_joules, last->clutch_celsius, now->clutch_celsius);
+
+  // The belt wears by the last tick's heat. A tick's wear is tiny, so the tolerance is a share of it.
+  double used = ride->last_belt_joules * pow(2, (last->belt_celsius - 80) / 15) / belt->life;
+  CHECK(fabs(now->belt_wear - fmin(last->belt_wear + used, 1)) <= 1e-6 * fmin(used, 1) + 1e-15);
+  ride->last_belt_joules = belt_joules;
+}
+
 static bool begin(Ride *ride, belt_drive_Parts parts, belt_drive_Setup setup) {
   belt_drive_DriveOrBadValue made = belt_drive_Drive_new(&parts, &setup);
   if (made.kind == belt_drive_DriveOrBadValue_failed) {
@@ -198,6 +239,7 @@ static bool begin(Ride *ride, belt_drive_Parts parts, belt_drive_Setup setup) {
   *ride = (Ride){.parts = parts, .setup = setup, .drive = made.ok};
   ride->last = belt_drive_Drive_reading(&ride->drive);
   ride->supplied = kinetic_energy(&parts, &ride->last);
+  check_start(ride);
   return true;
 }
 
@@ -216,6 +258,8 @@ static void hold(Ride *ride, belt_drive_Controls controls, long ticks) {
     check_clutch(ride, now);
     check_shafts(ride, &controls, now);
     check_motion(ride, &controls, now);
+    check_heat(ride, now);
+    ride->belt_slip_ticks += now->belt_slip_rpm != 0;
     ride->last = *now;
     CHECK(missing_energy(ride) >= -1e-6);
   }
@@ -282,10 +326,11 @@ static void test_an_hour_in_town(void) {
 }
 
 static void test_random_scooters(void) {
-  int64_t built = 0, worn_out = 0, locked = 0;
+  int64_t built = 0, worn_out = 0, locked = 0, belt_slipped = 0;
   for (ride_number = 1; ride_number <= 1000; ride_number++) {
     belt_drive_Parts parts = random_parts(3, 2);
     if (ride_number % 4 == 0) parts.belt.life = 5000;
+    if (ride_number % 5 == 0) parts.belt.friction /= 4;  // Few belts would slip otherwise.
     belt_drive_Setup setup = warm_day();
     setup.tick_seconds = uniform(0.0005, 0.01);
     setup.belt_wear = uniform(0, 1);
@@ -299,11 +344,12 @@ static void test_random_scooters(void) {
 
     built++;
     worn_out += ride.last.belt_wear == 1;
+    belt_slipped += ride.belt_slip_ticks > 100;
     locked += ride.last.clutch_ticks.locked > 0;
     belt_drive_drop_Drive(&ride.drive);
   }
 
-  CHECK(built > 300 && worn_out > 50 && locked > 200);
+  CHECK(built > 300 && worn_out > 50 && locked > 200 && belt_slipped > 50);
 }
 
 // Parts that are wrong by many powers of ten have to be refused, or give numbers. Rounding is then
