@@ -48,6 +48,16 @@ test "a launch slips, locks, and then shifts up at a nearly steady engine speed"
   expect late.speed > 1.7 * early.speed and late.engine_rpm < 1.1 * early.engine_rpm
 }
 
+test "a reading has the pulleys' forces, which differ only by friction in a steady climb" {
+  // At idle, the rollers push with 611 N * (178 / 500)², and the spring's 500 N acts through wraps
+  // of 163.7 and 196.3 degrees.
+  start = Drive(stock, warm_day).reading()
+  expect start.roller_force.is_near(77.5, 0.1) and start.belt_force.is_near(416.9, 0.3)
+
+  now = after(stock, Controls { ..flat_out, gradient: 0.15 }, 40.0)
+  expect now.driver_radius > 0.025 and (now.roller_force / now.belt_force).is_near(1.03, 1e-3)
+}
+
 test "at top speed, the drum's power goes to the air, the tires and the gears" {
   now = after(stock, flat_out, 90.0)
   resistance = 0.5 * 1.15 * 0.6 * now.speed * now.speed + 0.018 * 180.0 * 9.80665

@@ -17,6 +17,10 @@ static int ride_number;
   } while (0)
 
 static const double GRAVITY = 9.80665, RPM = M_PI / 30;
+enum { MAX_POINTS = 8 };  // In any curve here.
+
+// A torque that's known to lie between two values.
+typedef struct { double low, high; } Torque;
 
 typedef struct {
   belt_drive_Parts parts;
@@ -25,6 +29,8 @@ typedef struct {
   belt_drive_Reading last;
   double supplied, spent;  // The energy books, in joules.
   double last_belt_joules;
+  Torque belt_torque, cam_torque;
+  double preload_radius;  // The driven pulley's, with a new belt in the lowest gear.
   int64_t belt_slip_ticks;
 } Ride;
 
@@ -67,10 +73,27 @@ static double missing_energy(const Ride *ride) {
          ride->last.belt_heat - ride->last.clutch_heat;
 }
 
+static double belt_path(double driver_radius, double driven_radius, double centers) {
+  double angle = asin((driven_radius - driver_radius) / centers);
+  return 2 * centers * cos(angle) + driver_radius * (M_PI - 2 * angle) + driven_radius * (M_PI + 2 * angle);
+}
+
+static double travel_per_radius(const Ride *ride) { return 2 * tan(ride->parts.belt.wedge_degrees * M_PI / 360); }
+
+// Returns how far the variator's sheave must have closed, to put the belt where it is.
+static double travel(const Ride *ride, const belt_drive_Reading *now) {
+  return (now->driver_radius - ride->parts.variator.hub_radius) * travel_per_radius(ride) +
+         ride->parts.belt.worn_narrowing * now->belt_wear;
+}
+
+static double full_travel(const Ride *ride) {
+  return ride->parts.variator.ramp.data[ride->parts.variator.ramp.size - 1].x;
+}
+
 static void check_belt(const Ride *ride, const belt_drive_Reading *now) {
-  double gap = now->driven_radius - now->driver_radius, angle = asin(gap / ride->parts.centers);
-  double path = 2 * ride->parts.centers * cos(angle) + now->driver_radius * (M_PI - 2 * angle) +
-                now->driven_radius * (M_PI + 2 * angle);
+  double path = belt_path(now->driver_radius, now->driven_radius, ride->parts.centers);
+  CHECK(now->driver_radius >= ride->parts.variator.hub_radius - 1e-9);
+  CHECK(travel(ride, now) <= full_travel(ride) + 1e-9 * travel_per_radius(ride));
   CHECK(now->driver_radius > 0 && now->driven_radius > 0);
   CHECK(now->ratio == now->driven_radius / now->driver_radius);
   CHECK(fabs(path - now->belt_length) <= 1e-5);
@@ -149,9 +172,6 @@ static double belt_grip(const Ride *ride, const belt_drive_Reading *now) {
   return 2 * belt->friction * squeeze / cos(belt->wedge_degrees * M_PI / 360) * now->driven_radius;
 }
 
-// A torque that's known to lie between two values.
-typedef struct { double low, high; } Torque;
-
 static Torque overlap(Torque a, Torque b) { return (Torque){fmax(a.low, b.low), fmin(a.high, b.high)}; }
 
 // Returns the torque that a friction of up to `most` takes from something that turns at `speed`.
@@ -178,8 +198,66 @@ static void check_shafts(Ride *ride, const belt_drive_Controls *controls, const 
   Torque drag = friction_at(parts->belt.drag * grip, now->shoe_rpm);
   Torque taken = {needed + drag.low, needed + drag.high};
 
-  Torque belt = overlap(overlap(given, taken), friction_at(grip, now->belt_slip_rpm));
-  CHECK(belt.low <= belt.high + 1e-6);
+  ride->belt_torque = overlap(overlap(given, taken), friction_at(grip, now->belt_slip_rpm));
+  CHECK(ride->belt_torque.low <= ride->belt_torque.high + 1e-6);
+}
+
+// Returns the driven radius that fits a new belt on the hub, by bisection.
+static double preload_radius(const belt_drive_Parts *parts) {
+  double hub = parts->variator.hub_radius, low = hub - parts->centers, high = hub + parts->centers;
+  for (int i = 0; i < 60; i++) {
+    double middle = (low + high) / 2;
+    if (belt_path(hub, middle, parts->centers) < parts->belt.length) low = middle;
+    else high = middle;
+  }
+
+  return low;
+}
+
+// The slope is blended from the middle of one piece of the ramp to the middle of the next.
+static double ramp_slope(belt_drive_PointList ramp, double x) {
+  belt_drive_Point slopes[MAX_POINTS];
+  for (size_t i = 1; i < ramp.size; i++) {
+    belt_drive_Point left = ramp.data[i - 1], right = ramp.data[i];
+    slopes[i - 1] = (belt_drive_Point){(left.x + right.x) / 2, (right.y - left.y) / (right.x - left.x)};
+  }
+
+  return height((belt_drive_PointList){.data = slopes, .size = ramp.size - 1}, x);
+}
+
+// Checks the rollers' force against the ramp, and the belt's against the spring and the cam.
+static void check_forces(const Ride *ride, const belt_drive_Reading *now) {
+  const belt_drive_Variator *variator = &ride->parts.variator;
+  const belt_drive_DrivenPulley *driven = &ride->parts.driven;
+  double at = travel(ride, now);
+  double fling = (double)variator->roller_count * variator->roller_mass * square(now->engine_rpm * RPM) *
+                 height(variator->ramp, at);
+  CHECK(fabs(now->roller_force - fling * ramp_slope(variator->ramp, at)) <= 1e-5 * fling);
+
+  // The library finds the preload's radius by a series, which can be 0.0015 mm out.
+  double opening = (ride->preload_radius - now->driven_radius) * travel_per_radius(ride) -
+                   ride->parts.belt.worn_narrowing * now->belt_wear;
+  double tolerance = driven->spring_rate * 1.5e-6 * travel_per_radius(ride) + 1e-4;
+  double cam_force = now->belt_force / wrap_ratio(ride, now) -
+                     fmax(driven->spring_preload + driven->spring_rate * opening, 0);
+  double lever = 2 * driven->cam_radius * tan(driven->cam_degrees * M_PI / 180);
+  CHECK(cam_force >= ride->cam_torque.low / lever - tolerance);
+  CHECK(cam_force <= ride->cam_torque.high / lever + tolerance);
+}
+
+// Checks that the last reading's forces moved the sheave, and winds the cam up by that tick's torque.
+static void check_shift(Ride *ride, const belt_drive_Reading *now) {
+  const belt_drive_Variator *variator = &ride->parts.variator;
+  double seconds = ride->setup.tick_seconds, turns = fabs(ride->last.engine_rpm) / 60 * seconds;
+  double rollers = ride->last.roller_force, belt = ride->last.belt_force;
+  double push = rollers - clamp(rollers, belt * (1 - variator->shift_friction), belt * (1 + variator->shift_friction));
+  double moved = push == 0 ? 0 : push / (rollers + belt) * variator->shift_per_turn * turns;
+  double hub_travel = ride->parts.belt.worn_narrowing * now->belt_wear;
+  CHECK(fabs(travel(ride, now) - clamp(travel(ride, &ride->last) + moved, hub_travel, full_travel(ride))) <= 1e-8);
+
+  double share = seconds / (0.05 + seconds);
+  ride->cam_torque.low += share * (fmax(ride->belt_torque.low, 0) - ride->cam_torque.low);
+  ride->cam_torque.high += share * (fmax(ride->belt_torque.high, 0) - ride->cam_torque.high);
 }
 
 // Checks Newton's second law on the scooter, so that a lock can't snap its speed, and the energy.
@@ -236,7 +314,7 @@ static bool begin(Ride *ride, belt_drive_Parts parts, belt_drive_Setup setup) {
     return false;
   }
 
-  *ride = (Ride){.parts = parts, .setup = setup, .drive = made.ok};
+  *ride = (Ride){.parts = parts, .setup = setup, .drive = made.ok, .preload_radius = preload_radius(&parts)};
   ride->last = belt_drive_Drive_reading(&ride->drive);
   ride->supplied = kinetic_energy(&parts, &ride->last);
   check_start(ride);
@@ -256,6 +334,8 @@ static void hold(Ride *ride, belt_drive_Controls controls, long ticks) {
     check_belt(ride, now);
     check_counts(&ride->last, &tick.ok);
     check_clutch(ride, now);
+    check_shift(ride, now);
+    check_forces(ride, now);
     check_shafts(ride, &controls, now);
     check_motion(ride, &controls, now);
     check_heat(ride, now);
