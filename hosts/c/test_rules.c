@@ -378,16 +378,57 @@ static const struct { const char *name; size_t offset; } numbers[] = {
 
 static double *number(belt_drive_Parts *parts, size_t i) { return (double *)((char *)parts + numbers[i].offset); }
 
-// Multiplies about one in `rarity` of the parts' numbers by up to `factor`, or divides by it.
-// The centers and the belt's length, which come first, have to stay close for the belt to fit.
-static belt_drive_Parts random_parts(double factor, double rarity) {
-  belt_drive_Parts parts = stock_parts();
-  for (size_t i = 2; i < COUNT(numbers); i++) {
-    if (uniform(0, rarity) < 1) *number(&parts, i) *= pow(factor, uniform(-1, 1));
+// How far a random scooter is from stock: about one in `rarity` of its numbers is multiplied by up to
+// `factor`, or divided by it.
+typedef struct { double factor, rarity; } Spread;
+
+static double vary(double value, Spread spread) {
+  return uniform(0, spread.rarity) < 1 ? value * pow(spread.factor, uniform(-1, 1)) : value;
+}
+
+// Fills `points` with `fewest` or more, unevenly spaced over about `width`, with heights near `first`'s.
+static belt_drive_PointList random_curve(belt_drive_Point *points, int fewest, belt_drive_Point first,
+                                         double width, Spread spread) {
+  size_t size = (size_t)uniform(fewest, MAX_POINTS + 1);
+  for (size_t i = 0; i < size; i++) {
+    points[i].x = i == 0 ? first.x : points[i - 1].x + vary(width / (double)(size - 1), spread);
+    points[i].y = uniform(0, 10) < 1 ? 0 : vary(first.y, spread);
   }
 
+  return (belt_drive_PointList){.data = points, .size = size};
+}
+
+// The parts' curves last until the next call.
+static belt_drive_Parts random_parts(Spread spread) {
+  static belt_drive_Point torque[MAX_POINTS], lining[MAX_POINTS], ramp[MAX_POINTS];
+  belt_drive_Parts parts = stock_parts();
+
+  // The centers and the belt's length, which come first, have to stay close for the belt to fit.
+  for (size_t i = 2; i < COUNT(numbers); i++) *number(&parts, i) = vary(*number(&parts, i), spread);
   parts.centers *= uniform(0.9, 1.1);
+
+  parts.variator.roller_count = (int64_t)ceil(vary(6, spread));
+  parts.clutch.shoe_count = (int64_t)ceil(vary(3, spread));
+  parts.engine.torque = random_curve(torque, 1, (belt_drive_Point){uniform(-1000, 4000), 8}, 7000, spread);
+  parts.clutch.lining = random_curve(lining, 1, (belt_drive_Point){uniform(-50, 150), 0.4}, 200, spread);
+
+  // A ramp never falls, so these heights are its rises. Some of its pieces are flat.
+  parts.variator.ramp = random_curve(ramp, 2, (belt_drive_Point){0, 0.011}, 0.01, spread);
+  ramp[0].y = vary(0.028, spread);
+  for (size_t i = 1; i < parts.variator.ramp.size; i++) {
+    ramp[i].y = ramp[i - 1].y + ramp[i].y / (double)(parts.variator.ramp.size - 1);
+  }
+
   return parts;
+}
+
+static belt_drive_Setup random_setup(Spread spread) {
+  belt_drive_Setup setup;
+  setup.tick_seconds = uniform(0.0005, 0.01);
+  setup.air_celsius = uniform(-40, 20) + vary(35, spread);
+  setup.air_density = vary(1.15, spread);
+  setup.belt_wear = uniform(0, 1);
+  return setup;
 }
 
 static void test_an_hour_in_town(void) {
@@ -406,17 +447,15 @@ static void test_an_hour_in_town(void) {
 }
 
 static void test_random_scooters(void) {
+  const Spread spread = {.factor = 3, .rarity = 2};
   int64_t built = 0, worn_out = 0, locked = 0, belt_slipped = 0;
   for (ride_number = 1; ride_number <= 1000; ride_number++) {
-    belt_drive_Parts parts = random_parts(3, 2);
+    belt_drive_Parts parts = random_parts(spread);
     if (ride_number % 4 == 0) parts.belt.life = 5000;
     if (ride_number % 5 == 0) parts.belt.friction /= 4;  // Few belts would slip otherwise.
-    belt_drive_Setup setup = warm_day();
-    setup.tick_seconds = uniform(0.0005, 0.01);
-    setup.belt_wear = uniform(0, 1);
 
     Ride ride;
-    if (!begin(&ride, parts, setup)) continue;
+    if (!begin(&ride, parts, random_setup(spread))) continue;
     for (int turn = 0; turn < 30; turn++) {
       belt_drive_Controls controls = random_controls();
       hold(&ride, controls, (long)uniform(1, 1000));
@@ -433,30 +472,87 @@ static void test_random_scooters(void) {
 }
 
 // Parts that are wrong by many powers of ten have to be refused, or give numbers. Rounding is then
-// too coarse for the checks of forces and energy.
-static void test_absurd_scooters(void) {
-  int built = 0;
-  for (ride_number = 1; ride_number <= 30000; ride_number++) {
-    Ride ride;
-    if (!begin(&ride, random_parts(1e12, 6), warm_day())) continue;
-    built++;
-    belt_drive_Controls controls = {.throttle = 1};
-    for (int i = 1; i <= 2000 && ride.last.belt_wear < 1; i++) {
-      if (i % 500 == 0) controls = random_controls();
-      belt_drive_TickOrStepError tick = belt_drive_Drive_step(&ride.drive, &controls);
-      CHECK(tick.kind == belt_drive_TickOrStepError_ok);
-      const belt_drive_Reading *now = &tick.ok.reading;
-      check_belt(&ride, now);
-      check_counts(&ride.last, &tick.ok);
-      CHECK(isfinite(now->distance + now->engine_rpm + now->engine_torque + now->roller_force +
-                     now->belt_force + now->clutch_capacity + now->belt_celsius + now->clutch_celsius));
-      ride.last = *now;
-    }
+// too coarse for the checks of forces and energy. Returns whether the parts were accepted.
+static bool ride_absurdly(belt_drive_Parts parts, belt_drive_Setup setup, belt_drive_Controls (*next_controls)(void)) {
+  Ride ride;
+  if (!begin(&ride, parts, setup)) return false;
+  belt_drive_Controls controls = {.throttle = 1};
+  for (int i = 1; i <= 2000 && ride.last.belt_wear < 1; i++) {
+    if (i % 500 == 0) controls = next_controls();
+    belt_drive_TickOrStepError tick = belt_drive_Drive_step(&ride.drive, &controls);
+    CHECK(tick.kind == belt_drive_TickOrStepError_ok);
+    const belt_drive_Reading *now = &tick.ok.reading;
+    check_belt(&ride, now);
+    check_counts(&ride.last, &tick.ok);
+    CHECK(isfinite(now->distance + now->engine_rpm + now->engine_torque + now->roller_force +
+                   now->belt_force + now->clutch_capacity + now->belt_celsius + now->clutch_celsius));
+    ride.last = *now;
+  }
 
-    belt_drive_drop_Drive(&ride.drive);
+  belt_drive_drop_Drive(&ride.drive);
+  return true;
+}
+
+static void test_absurd_scooters(void) {
+  const Spread spread = {.factor = 1e12, .rarity = 6};
+  int built = 0;
+  for (ride_number = 1; ride_number <= 60000; ride_number++) {
+    belt_drive_Parts parts = random_parts(spread);
+    built += ride_absurdly(parts, random_setup(spread), random_controls);
   }
 
   CHECK(built > 3000);
+}
+
+static double extreme(void) {
+  static const double values[] = {0, 1e-9, 1, 89, 1e12};
+  return values[(int)uniform(0, COUNT(values))];
+}
+
+static belt_drive_Controls extreme_controls(void) {
+  belt_drive_Controls controls;
+  controls.throttle = fmin(extreme(), 1);
+  controls.brake_force = extreme();
+  controls.gradient = copysign(extreme(), uniform(-1, 1));
+  return controls;
+}
+
+static bool is_accepted(const belt_drive_Parts *parts, const belt_drive_Setup *setup) {
+  belt_drive_DriveOrBadValue made = belt_drive_Drive_new(parts, setup);
+  bool is_ok = made.kind == belt_drive_DriveOrBadValue_ok;
+  if (is_ok) belt_drive_drop_Drive(&made.ok);
+  else belt_drive_drop_BadValue(&made.failed);
+  return is_ok;
+}
+
+// Sets one number after another to an end of its range, and keeps each change that's accepted. That
+// reaches corners where nearly all of the numbers are extreme at once.
+static void test_scooters_at_the_limits(void) {
+  for (ride_number = 1; ride_number <= 3000; ride_number++) {
+    belt_drive_Parts parts = random_parts((Spread){.factor = 1.1, .rarity = 1});
+    belt_drive_Setup setup = warm_day();
+    if (ride_number % 2) parts.variator.roller_count = parts.clutch.shoe_count = 1000000000000;
+
+    double *all[COUNT(numbers) + 4 + 6 * MAX_POINTS] = {&setup.tick_seconds, &setup.air_celsius,
+                                                        &setup.air_density, &setup.belt_wear};
+    size_t size = 4;
+    for (size_t i = 0; i < COUNT(numbers); i++) all[size++] = number(&parts, i);
+    belt_drive_PointList curves[] = {parts.engine.torque, parts.clutch.lining, parts.variator.ramp};
+    for (size_t k = 0; k < COUNT(curves); k++) {
+      for (size_t i = 0; i < curves[k].size; i++) {
+        all[size++] = &curves[k].data[i].x;
+        all[size++] = &curves[k].data[i].y;
+      }
+    }
+
+    for (int changes = (int)uniform(1, 300); changes > 0; changes--) {
+      double *value = all[(size_t)uniform(0, (double)size)], before = *value;
+      *value = extreme();
+      if (!is_accepted(&parts, &setup)) *value = before;
+    }
+
+    CHECK(ride_absurdly(parts, setup, extreme_controls));
+  }
 }
 
 static void check_refused(belt_drive_Parts parts, belt_drive_Setup setup, const char *name) {
@@ -510,5 +606,6 @@ int main(void) {
   test_an_hour_in_town();
   test_random_scooters();
   test_absurd_scooters();
+  test_scooters_at_the_limits();
   puts("The rules held on every tick.");
 }
