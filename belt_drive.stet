@@ -110,6 +110,7 @@ pub type Drive {
   distance: F64 = 0.0,
 }
   claim identical(@pulleys.belt, @parts.belt) and identical(@pulleys.fit.centers, @parts.centers)
+  claim identical(@pulleys.variator, @parts.variator)
 
 // An ordinary scooter's engine answers its governor in about 15 ms, and a tick has to be shorter.
 const max_tick_seconds = 0.01
@@ -210,6 +211,9 @@ export fn Drive.reading(self) -> Reading {
   )
   claim identical(result.belt_length, @parts.belt.length_at(result.belt_wear))
   claim result.belt_wear == @pulleys.wear
+  claim pulleys.is_at_sheave(
+    result.driver_radius, @pulleys.travel, @parts.variator, @parts.belt, result.belt_wear,
+  )
 
   // **Rule 3.**
   claim result.clutch_ticks.open + result.clutch_ticks.slipping + result.clutch_ticks.locked

@@ -7,11 +7,17 @@ pub data Point { x: F64, y: F64 }
 
 // Checks that x rises from each point to the next, and that no y is negative.
 pub fn check(field: Str, points: [Point], min_count: Int) {
+  claim if succeeds {
+    points.size >= min_count and points.all(point => point.x <= limits.largest)
+  }
+
   if points.size < min_count {
     fail BadValue { field, reason: "must have at least {min_count.with_noun("point", "points")}" }
   }
 
   for i, point in points {
+    invariant every k in 0..i { points[k].x <= limits.largest }
+
     limits.between("{field}[{i}].x", point.x, -limits.largest, limits.largest)
     limits.not_negative("{field}[{i}].y", point.y)
     if i > 0 and point.x - points[i - 1].x < limits.smallest {

@@ -3,6 +3,8 @@
 // The *lean* is the sine of the angle between the belt's straight runs and the line through both
 // shafts, which is (driven radius - driver radius) / centers.
 
+part proofs/geometry
+
 import math { pi }
 
 // Two pulley radii, and the belt that they fit.
@@ -37,10 +39,27 @@ pub const max_centers = 2.0
 const max_lean = 0.5
 const min_radius = 0.001
 
+// What `can_fit` shows of a layout. The last two numbers come from `max_lean`.
+pub spec fn has_room(driver_radius: F64, centers: F64, length: F64) -> Bool {
+  min_centers <= centers <= max_centers
+    and min_radius <= driver_radius <= 1.7
+    and 0.0 <= length <= 10.5
+    and 0.684 * centers <= length - 2.0 * pi * driver_radius <= 3.827 * centers
+}
+
+// What `Fit.new` needs. It's a little looser, so it covers whatever lies between two such layouts.
+pub spec fn is_in_reach(driver_radius: F64, centers: F64, length: F64) -> Bool {
+  min_centers <= centers <= max_centers
+    and 0.0 <= driver_radius <= 2.0
+    and 0.0 <= length <= 11.0
+    and 0.68 * centers <= length - 2.0 * pi * driver_radius <= 3.83 * centers
+}
+
 // Tells whether a belt that's at this radius on the driver leaves a workable one for the driven
 // pulley: the two don't overlap, neither vanishes, and the belt wraps a third of each.
 pub fn can_fit(driver_radius: F64, centers: F64, length: F64) -> Bool {
   require min_centers <= centers <= max_centers
+  claim if result { has_room(driver_radius, centers, length) }
 
   if not (driver_radius >= min_radius and 0.0 < length < (2.0 + pi) * centers) { return false }
   spare = spare_length(driver_radius, centers, length)
@@ -48,14 +67,19 @@ pub fn can_fit(driver_radius: F64, centers: F64, length: F64) -> Bool {
     and Fit.new(driver_radius, centers, length).driven_radius >= min_radius
 }
 
-// Lays the belt at `driver_radius` on the driver, where `can_fit` has to allow it.
-//
-// The search for the lean needs no proof. Both radii are worked out from whatever it finds, so a
-// poor lean would shift the ratio a little, but the belt would still fit.
+// Lays the belt at `driver_radius` on the driver. Both radii are worked out from the lean, so the
+// little that the search misses by moves the driver's radius, and doesn't spoil the fit.
 pub fn Fit.new(driver_radius: F64, centers: F64, length: F64) -> Fit {
+  proved require is_in_reach(driver_radius, centers, length)
   claim identical(result.centers, centers) and identical(result.length, length)
+  claim (result.driver_radius - driver_radius).abs() <= 1e-7
 
-  Fit.of_lean(find_lean(spare_length(driver_radius, centers, length)), centers, length)
+  spare = spare_length(driver_radius, centers, length)
+  prove -1.33 <= spare <= 1.84
+  lean = find_lean(spare)
+  fit = Fit.of_lean(lean, centers, length)
+  proof radius_is_near(fit.driver_radius, driver_radius, centers, length, lean, detour(lean))
+  fit
 }
 
 // Returns how many turns the driver makes for each turn of the driven pulley.
@@ -70,6 +94,10 @@ pub fn Fit.wrap_ratio(self) -> F64 {
 fn Fit.of_lean(lean: F64, centers: F64, length: F64) -> Fit {
   require -0.6 <= lean <= 0.6, min_centers <= centers <= max_centers, 0.0 <= length <= 20.0
   claim identical(result.centers, centers) and identical(result.length, length)
+  claim identical(
+    result.driver_radius,
+    radii(lean * centers / 2.0, centers, length, detour(lean)).0,
+  )
 
   extra = detour(lean)
   (driver_radius, driven_radius) = radii(lean * centers / 2.0, centers, length, extra)
@@ -112,25 +140,46 @@ fn spare_length(driver_radius: F64, centers: F64, length: F64) -> F64 {
 // Returns how much of that a lean takes up.
 fn spare_taken(lean: F64) -> F64 { pi * lean + detour(lean) }
 
+// Returns how fast that grows with the lean, by the first four terms of the series.
+fn slope_at(lean: F64) -> F64 {
+  q = lean * lean
+  pi + lean * (2.0 + q * (1.0 / 3.0 + q * (3.0 / 20.0 + q * (5.0 / 56.0))))
+}
+
 // Solves the handbook's quadratic, and improves on that by Newton's method.
 fn find_lean(spare: F64) -> F64 {
-  var lean = 2.0 * spare / (pi + (pi * pi + 4.0 * spare).sqrt())
-  for _ in 0..2 {
-    q = lean * lean
-    slope = pi + lean * (2.0 + q * (1.0 / 3.0 + q * (3.0 / 20.0 + q * (5.0 / 56.0))))
-    lean -= (spare_taken(lean) - spare) / slope
-  }
+  proved require -1.33 <= spare <= 1.84
+  claim result.abs() <= 0.52, (spare_taken(result) - spare).abs() <= 1e-7
 
+  improve_lean(improve_lean(handbook_lean(spare), spare), spare)
+}
+
+fn handbook_lean(spare: F64) -> F64 {
+  proved require -1.33 <= spare <= 1.84
+  claim result.abs() <= 0.51, (spare_taken(result) - spare).abs() <= 0.007
+
+  root = (pi * pi + 4.0 * spare).sqrt()
+  prove 2.13 <= root <= 4.151
+  prove (root * root - pi * pi - 4.0 * spare).abs() <= 1e-13
+  lean = 2.0 * spare / (pi + root)
+  prove (lean - (root - pi) / 2.0).abs() <= 1e-12
+  prove (pi * lean + lean * lean - spare).abs() <= 1e-10
   lean
 }
 
-proof fn series_is_smooth(a: F64, b: F64) {
-  require -0.6 <= a <= 0.6, -0.7 <= b <= 0.7, (a - b).abs() <= 1e-11
-  claim (detour_series(a) - detour_series(b)).abs() <= 1e-8
+fn improve_lean(lean: F64, spare: F64) -> F64 {
+  spec miss = spare_taken(lean) - spare
 
-  spec p = a * a
-  spec q = b * b
-  prove (p - q).abs() <= 2e-11
-  prove (p * p - q * q).abs() <= 4e-11
-  prove (p * p * p - q * q * q).abs() <= 8e-11
+  proved require lean.abs() <= 0.515, -1.33 <= spare <= 1.84, miss.abs() <= 0.007
+  claim (result - lean).abs() <= 0.004
+  claim (spare_taken(result) - spare).abs() <= 0.003 * miss.abs() + 1e-12
+
+  slope = slope_at(lean)
+  prove 2.0 <= slope <= 4.3
+  step = (spare_taken(lean) - spare) / slope
+  prove (step * slope - miss).abs() <= 1e-15
+  prove step.abs() <= 0.5 * miss.abs() + 1e-15
+  proof is_nearly_straight(lean, step)
+  proof miss_shrinks(spare_taken(lean), spare_taken(lean - step), spare, step, slope)
+  lean - step
 }

@@ -38,7 +38,7 @@ pub data DrivenPulley {
 
 // Both pulleys, with the belt on them.
 pub type Pulleys {
-  variator: Variator,
+  pub readonly variator: Variator,
   driven: DrivenPulley,
   pub readonly belt: Belt,
 
@@ -51,7 +51,7 @@ pub type Pulleys {
   preload_radius: F64,
 
   // How far the variator's sheave has closed.
-  travel: F64,
+  pub readonly travel: F64,
   // The torque that the cam has wound up to.
   cam_torque: F64,
   pub readonly wear: Wear,
@@ -59,6 +59,40 @@ pub type Pulleys {
 }
   // With Fit's own claim, this is **rule 1**: the radii fit the belt as it is now.
   claim identical(@fit.length, @belt.length_at(@wear))
+  claim is_at_sheave(@fit.driver_radius, @travel, @variator, @belt, @wear)
+
+  claim identical(@travel_per_radius, @belt.travel_per_radius())
+  claim is_workable(@variator, @belt, @fit.centers)
+
+// The sheave is between the belt on the hub and its own stop, and the belt rides where the groove
+// is as wide as the belt now is, to within 0.0001 mm.
+pub spec fn is_at_sheave(
+  radius: F64,
+  travel: F64,
+  variator: Variator,
+  belt: Belt,
+  wear: Wear,
+) -> Bool {
+  climb = (travel - belt.worn_narrowing * wear) / belt.travel_per_radius()
+  variator.ramp.last() is some(stop)
+    and belt.worn_narrowing * wear <= travel <= stop.x
+    and (radius - (variator.hub_radius + climb)).abs() <= 1e-7
+}
+
+// What `check_layout` finds.
+spec fn is_workable(variator: Variator, belt: Belt, centers: F64) -> Bool {
+  variator.ramp.size >= 2
+    and geometry.has_room(variator.hub_radius, centers, belt.length)
+    and geometry.has_room(variator.hub_radius, centers, belt.length_at(1.0))
+    and geometry.has_room(
+      variator.hub_radius + variator.full_travel() / belt.travel_per_radius(),
+      centers,
+      belt.length,
+    )
+    and 0.0 <= belt.worn_stretch <= 1e12
+    and 0.0 <= belt.worn_narrowing <= variator.full_travel() <= 1e12
+    and 0.01 <= belt.travel_per_radius() <= 2.0
+}
 
 // The time that the cam takes to wind up. With none, each shift would jolt the cam and the cam
 // would undo the shift, on every tick.
@@ -73,7 +107,10 @@ pub fn Pulleys.new(
   wear: Wear,
 ) -> Pulleys {
   claim if succeeds {
-    identical(result.fit.centers, centers) and result.wear == wear
+    identical(result.fit.centers, centers)
+      and result.wear == wear
+      and identical(result.variator, variator)
+      and identical(result.belt, belt)
   }
 
   variator.check()
@@ -81,6 +118,7 @@ pub fn Pulleys.new(
   belt.check()
   check_layout(variator, belt, centers)
 
+  proof stays_in_reach(variator, belt, centers, belt.narrowing_at(wear), wear)
   Pulleys {
     variator,
     driven,
@@ -128,14 +166,18 @@ pub fn Pulleys.grip(self) -> F64 {
 // `torque` on the driven pulley, and its wear reaches `wear`.
 pub fn Pulleys.shift(edit self, speed: F64, torque: F64, wear: Wear, seconds: F64) {
   claim @wear == wear and identical(@fit.centers, old @fit.centers) and identical(@belt, old @belt)
+  claim identical(@variator, old @variator)
 
   // A belt can only climb a pulley as it turns.
   urge = imbalance(@roller_force(speed), @belt_force(), @variator.shift_friction)
   moved = urge * @variator.shift_per_turn * speed.abs() / tau * seconds
 
   // A narrower belt leaves the hub later, and doesn't climb as far before the sheave's stop.
+  // If a force ever overflowed, `clamp` would keep the NaN, and the belt would have nowhere to
+  // ride.
   narrowing = @belt.narrowing_at(wear)
-  @travel = (@travel + moved).clamp(narrowing, @variator.full_travel())
+  @travel = (@travel + moved).max_ignoring_nan(narrowing).min_ignoring_nan(@variator.full_travel())
+  proof stays_in_reach(@variator, @belt, @fit.centers, @travel, wear)
   radius = @variator.hub_radius + (@travel - narrowing) / @travel_per_radius
   @fit = Fit(radius, @fit.centers, @belt.length_at(wear))
   @wear = wear
@@ -182,6 +224,12 @@ fn DrivenPulley.check(self) {
 
 // Checks the corners of all that the belt can reach, so that no later tick has to give up.
 fn check_layout(variator: Variator, belt: Belt, centers: F64) {
+  proved require variator.ramp.size >= 2, variator.full_travel() <= 1e12
+  proved require 0.0 <= belt.worn_stretch <= 1e12, belt.worn_narrowing >= 0.0
+  claim if succeeds { is_workable(variator, belt, centers) }
+
+  // Every angle from 1 to 89 degrees passes this. It's here since a proof can't bound a tangent.
+  limits.between("belt.wedge_degrees", belt.travel_per_radius(), 0.01, 2.0)
   limits.between("centers", centers, geometry.min_centers, geometry.max_centers)
   if belt.worn_narrowing > variator.full_travel() {
     fail BadValue { field: "belt.worn_narrowing", reason: "can't be more than the ramp's last x" }
@@ -199,4 +247,14 @@ fn check_layout(variator: Variator, belt: Belt, centers: F64) {
   if not geometry.can_fit(top_radius, centers, belt.length) {
     fail BadValue { field: "variator.ramp", reason: "pushes the belt further than it can go" }
   }
+}
+
+proof fn stays_in_reach(variator: Variator, belt: Belt, centers: F64, travel: F64, wear: Wear) {
+  require is_workable(variator, belt, centers)
+  require belt.narrowing_at(wear) <= travel <= variator.full_travel()
+  claim geometry.is_in_reach(
+    variator.hub_radius + (travel - belt.narrowing_at(wear)) / belt.travel_per_radius(),
+    centers,
+    belt.length_at(wear),
+  )
 }

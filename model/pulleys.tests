@@ -54,6 +54,22 @@ test "a belt that isn't turning can't shift back" {
   expect settled(top, 200.0, 0.0).fit.driver_radius.is_near(0.024, 1e-9)
 }
 
+test "a speed that has overflowed leaves the belt on the pulleys" {
+  var pulleys = build()
+  pulleys.shift(each(F64.infinity(), F64.nan()), 0.0, 0.0, 0.005)
+  expect pulleys.fit.driver_radius.is_near(0.024, 1e-9)
+}
+
+test "the narrowest and the widest wedge are accepted" {
+  variator = Variator {
+    ..stock_variator,
+    ramp: [Point { x: 0.0, y: 0.03 }, Point { x: 1e-4, y: 0.04 }],
+  }
+
+  belt = Belt { ..stock_belt, wedge_degrees: each(1.0, 89.0), worn_narrowing: 0.0 }
+  expect build(variator, belt: belt) succeeds
+}
+
 test "a worn belt loses the top of its range, and some of its grip" {
   worn = build(wear: 1.0)
   expect settled(worn, 1000.0, 0.0).fit.ratio() > settled(build(), 1000.0, 0.0).fit.ratio() + 0.1
