@@ -3,6 +3,9 @@
 // Describe the parts, call `Drive.new`, and then call `Drive.step` once for each tick. Units are
 // meters, kilograms, seconds, newtons and joules, unless a field's name or comment gives another.
 
+// A panic would abort the caller's whole test program.
+must only panic explicitly
+
 import ./model/belt { Belt }
 import ./model/clutch { Clutch, ClutchState, Grip }
 import ./model/engine { Engine, from_rpm, to_rpm }
@@ -111,6 +114,7 @@ pub type Drive {
 }
   claim identical(@pulleys.belt, @parts.belt) and identical(@pulleys.fit.centers, @parts.centers)
   claim identical(@pulleys.variator, @parts.variator)
+  claim @parts.engine.torque.size >= 1 and @parts.clutch.lining.size >= 1
 
 // An ordinary scooter's engine answers its governor in about 15 ms, and a tick has to be shorter.
 const max_tick_seconds = 0.01
@@ -119,7 +123,10 @@ const max_tick_seconds = 0.01
 // the air. Its clutch counts as open until the first tick. The parts are copied, so their curves
 // needn't outlive this call.
 export fn Drive.new(parts: Parts, setup: Setup) -> Drive fails BadValue {
-  claim if succeeds { identical(result.parts, parts) }
+  claim never panics
+  claim if succeeds {
+    identical(result.parts, parts) and identical(result.setup, setup)
+  }
 
   setup.check()
   parts.engine.check()
@@ -150,8 +157,11 @@ export fn Drive.new(parts: Parts, setup: Setup) -> Drive fails BadValue {
 export fn Drive.step(edit self, controls: Controls) -> Tick fails StepError {
   spec before = old @reading()
 
+  // The count of ticks is full at 2^56, which would take centuries of running.
+  claim never panics except [tally.count_is_full]
+
   // So `reading`'s claims, which have rule 1 and the sum of the counts, hold of every tick.
-  claim identical(@parts, old @parts)
+  claim identical(@parts, old @parts) and identical(@setup, old @setup)
   claim if succeeds { identical(result.reading, @reading()) }
 
   // **Rule 2.** `clutch.engage` says what it takes for the speeds to meet.
@@ -205,6 +215,8 @@ export fn Drive.step(edit self, controls: Controls) -> Tick fails StepError {
 
 // Returns what the last tick left, or the start if there hasn't been one.
 export fn Drive.reading(self) -> Reading {
+  claim never panics
+
   // **Rule 1.**
   claim geometry.fits(
     result.driver_radius, result.driven_radius, @parts.centers, result.belt_length,

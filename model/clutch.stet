@@ -40,6 +40,8 @@ pub fn Clutch.check(self) {
 }
 
 pub fn Clutch.grip(self, shoe_speed: F64, celsius: F64) -> Grip {
+  proved require not @lining.is_empty()
+
   press = max(@shoe_mass * @shoe_radius * shoe_speed * shoe_speed - @spring_force, 0.0)
   sliding_torque = F64(@shoe_count) * press * curve.at(@lining, celsius) * @drum_radius
   Grip { is_touching: press > 0.0, sliding_torque, holding_torque: sliding_torque * @static_ratio }

@@ -37,6 +37,8 @@ pub fn Engine.check(self) {
 // Returns the crankshaft and its loads. Its net torque goes in a straight line from the braking
 // torque, with the throttle shut, to the torque curve, with the throttle wide open.
 pub fn Engine.shaft(self, speed: F64, throttle: F64) -> Shaft {
+  proved require not @torque.is_empty()
+
   rpm = to_rpm(speed)
   friction = @braking * rpm.abs() / 1000.0
   torque = @opening(rpm, throttle) * (curve.at(@torque, rpm) + friction)

@@ -62,7 +62,7 @@ pub type Pulleys {
   claim is_at_sheave(@fit.driver_radius, @travel, @variator, @belt, @wear)
 
   claim identical(@travel_per_radius, @belt.travel_per_radius())
-  claim is_workable(@variator, @belt, @fit.centers)
+  claim is_workable(@variator, @belt, @fit.centers) and @ramp_slopes.size >= 1
 
 // The sheave is between the belt on the hub and its own stop, and the belt rides where the groove
 // is as wide as the belt now is, to within 0.0001 mm.
@@ -193,7 +193,12 @@ fn imbalance(roller_force: F64, belt_force: F64, friction: F64) -> F64 {
   if excess > 0.0 { excess.copysign(difference) / (roller_force + belt_force) } else { 0.0 }
 }
 
-fn Variator.full_travel(self) -> F64 { @ramp[@ramp.size - 1].x }
+fn Variator.full_travel(self) -> F64 {
+  proved require not @ramp.is_empty()
+  claim never panics
+
+  @ramp[@ramp.size - 1].x
+}
 
 fn Variator.check(self) {
   limits.positive("variator.roller_count", F64(@roller_count))

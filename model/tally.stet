@@ -20,13 +20,15 @@ pub fn Tally.record(edit self, state: ClutchState) {
   claim is_counted_once(old @counts, @counts, state)
 
   @state = state
-  @ticks += 1
+  @ticks = Size.of(@ticks + 1) else count_is_full()
   match state {
     :open => @counts.open += 1
     :slipping => @counts.slipping += 1
     :locked => @counts.locked += 1
   }
 }
+
+pub fn count_is_full() -> never { panic("the run has more ticks than can be counted") }
 
 // **Rule 3.** The count for `state` has gone up by one, and the others haven't moved.
 pub spec fn is_counted_once(before: TickCounts, after: TickCounts, state: ClutchState) -> Bool {
