@@ -3,7 +3,7 @@
 import ./curve { Point }
 import ./heat { Cooling }
 import ./limits
-import ./shafts { Motion, Shafts }
+import ./shafts { Motion, Shafts, joined_clutch_obeys_newton, sliding_clutch_obeys_newton }
 
 pub data Clutch {
   shoe_count: Int,
@@ -63,6 +63,18 @@ pub fn engage(grip: Grip, before: ClutchState, shafts: Shafts) -> (ClutchState, 
   claim if result.0 is :locked {
     identical(result.1.shoe_speed, result.1.drum_speed)
       and result.1.clutch_torque.abs() <= grip.holding_torque
+  }
+
+  // The speeds meet because the clutch's torque brings them together, and not by being set equal.
+  claim if shafts.are_ordinary() and 0.0 <= grip.sliding_torque <= 1e4 {
+    shafts.obey_newton(result.1)
+  } by {
+    if result.0 is :locked {
+      joined_clutch_obeys_newton(shafts)
+    } else {
+      prove result.1.clutch_torque.abs() <= 1e4
+      sliding_clutch_obeys_newton(shafts, result.1.clutch_torque)
+    }
   }
 
   // Shoes that are off the drum drive nothing.

@@ -4,6 +4,8 @@
 // Each friction is worked out against the speeds at the end of the tick. So it can stop a shaft or
 // bring two to one speed, but never overshoots, however light the shaft or long the tick.
 
+part proofs/shafts
+
 // One shaft, and what acts on it during the tick, apart from the belt and the clutch.
 pub data Shaft {
   inertia: F64,
@@ -30,6 +32,49 @@ pub data Motion {
   drum_speed: F64,
   belt_torque: F64,
   clutch_torque: F64,
+}
+
+// Newton's second law holds on each shaft to within 0.01 N m, so nothing snaps a speed, and the
+// belt carries no more than its grip.
+pub spec fn Shafts.obey_newton(self, motion: Motion) -> Bool {
+  @engine.obeys(-motion.belt_torque, motion.engine_speed, @seconds, 0.01)
+    and @shoes.obeys(motion.belt_torque - motion.clutch_torque, motion.shoe_speed, @seconds, 0.01)
+    and @drum.obeys(motion.clutch_torque, motion.drum_speed, @seconds, 0.01)
+    and motion.belt_torque.abs() <= @belt_grip
+}
+
+spec fn Shaft.obeys(self, push: F64, end_speed: F64, seconds: F64, tolerance: F64) -> Bool {
+  is_friction(@unspent(push, end_speed, seconds), @friction, end_speed, tolerance)
+}
+
+// Returns the torque that didn't go into changing the speed, if `push` acts as well.
+spec fn Shaft.unspent(self, push: F64, end_speed: F64, seconds: F64) -> F64 {
+  opaque
+
+  @torque + push - @inertia * (end_speed - @speed) / seconds
+}
+
+// All of a friction opposes a shaft that's turning, and any part of it can hold one still.
+spec fn is_friction(torque: F64, most: F64, speed: F64, tolerance: F64) -> Bool {
+  torque.abs() <= most + tolerance
+    and (speed <= 0.0 or torque >= most - tolerance)
+    and (speed >= 0.0 or torque <= tolerance - most)
+}
+
+// The sizes for which rounding is proved to stay that small. A scooter's are far inside them.
+pub spec fn Shafts.are_ordinary(self) -> Bool {
+  @engine.is_ordinary()
+    and @shoes.is_ordinary()
+    and @drum.is_ordinary()
+    and 0.0 <= @belt_grip <= 1e4
+    and 1e-4 <= @seconds <= 0.01
+}
+
+spec fn Shaft.is_ordinary(self) -> Bool {
+  1e-3 <= @inertia <= 10.0
+    and @speed.abs() <= 5000.0
+    and @torque.abs() <= 1e4
+    and 0.0 <= @friction <= 1e4
 }
 
 pub fn Motion.belt_slip(self) -> F64 { @engine_speed - @shoe_speed }
@@ -82,7 +127,7 @@ fn Shafts.pull_belt(self, load: Shaft) -> (F64, F64, F64) {
     return (needed, speed, speed)
   }
 
-  torque = @belt_grip.copysign(needed)
+  torque = needed.clamp(-@belt_grip, @belt_grip)
   (torque, @engine.pushed(-torque).speed_after(@seconds), load.pushed(torque).speed_after(@seconds))
 }
 
