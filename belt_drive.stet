@@ -156,6 +156,7 @@ export fn Drive.new(parts: Parts, setup: Setup) -> Drive fails BadValue {
 // Runs one tick.
 export fn Drive.step(edit self, controls: Controls) -> Tick fails StepError {
   spec before = old @reading()
+  spec grip = (old @parts).clutch.grip(old @motion.shoe_speed, before.clutch_celsius)
 
   // The count of ticks is full at 2^56, which would take centuries of running.
   claim never panics except [tally.count_is_full]
@@ -168,6 +169,21 @@ export fn Drive.step(edit self, controls: Controls) -> Tick fails StepError {
   claim if succeeds and result.reading.clutch_state is :locked {
     identical(result.reading.shoe_rpm, result.reading.drum_rpm)
       and result.reading.clutch_torque.abs() <= result.reading.clutch_capacity
+  }
+
+  // The decision goes by the shoes' speed and temperature as the tick starts, and by its loads.
+  claim if succeeds {
+    shafts = (old self).shafts_under(controls, @pulleys)
+    identical(
+      (result.reading.clutch_state, @motion),
+      clutch.engage(grip, before.clutch_state, shafts),
+    ) and identical(result.reading.clutch_capacity, grip.holding_torque)
+  }
+
+  // No speed is snapped, by a lock or by a shift.
+  claim if succeeds {
+    shafts = (old self).shafts_under(controls, @pulleys)
+    if shafts.are_ordinary() and 0.0 <= grip.sliding_torque <= 1e4 { shafts.obey_newton(@motion) }
   }
 
   // **Rule 3.**
@@ -223,9 +239,16 @@ export fn Drive.reading(self) -> Reading {
   )
   claim identical(result.belt_length, @parts.belt.length_at(result.belt_wear))
   claim result.belt_wear == @pulleys.wear
+  claim identical(result.ratio, result.driven_radius / result.driver_radius)
   claim pulleys.is_at_sheave(
     result.driver_radius, @pulleys.travel, @parts.variator, @parts.belt, result.belt_wear,
   )
+
+  // **Rule 2** is about the speeds and the torque that are reported.
+  claim identical(result.engine_rpm, to_rpm(@motion.engine_speed * result.ratio))
+    and identical(result.shoe_rpm, to_rpm(@motion.shoe_speed))
+    and identical(result.drum_rpm, to_rpm(@motion.drum_speed))
+    and identical(result.clutch_torque, @motion.clutch_torque)
 
   // **Rule 3.**
   claim result.clutch_ticks.open + result.clutch_ticks.slipping + result.clutch_ticks.locked
@@ -257,6 +280,29 @@ export fn Drive.reading(self) -> Reading {
     clutch_capacity: @grip.holding_torque,
     clutch_heat: @clutch_heat.total,
     clutch_celsius: @clutch_heat.celsius,
+  }
+}
+
+// The shafts during the next tick, once it has moved the pulleys to `shifted`. Each starts at the
+// speed that this drive has, so the engine keeps its own speed through the shift.
+spec fn Drive.shafts_under(self, controls: Controls, shifted: Pulleys) -> Shafts {
+  crank = @parts.engine.shaft(@motion.engine_speed * @pulleys.fit.ratio(), controls.throttle)
+  load = Load {
+    gradient: controls.gradient,
+    brake_force: controls.brake_force,
+    air_density: @setup.air_density,
+  }
+
+  Shafts {
+    engine: crank.geared_down(shifted.fit.ratio()),
+    shoes: Shaft {
+      inertia: @parts.driven.inertia,
+      speed: @motion.shoe_speed,
+      friction: @parts.belt.drag * shifted.grip(),
+    },
+    drum: @parts.vehicle.shaft(@motion.drum_speed, @motion.clutch_torque, load),
+    belt_grip: shifted.grip(),
+    seconds: @setup.tick_seconds,
   }
 }
 
