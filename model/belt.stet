@@ -29,6 +29,8 @@ const rated_celsius = 80.0
 const doubling_degrees = 15.0
 
 pub fn Belt.check(self) {
+  claim if succeeds { 0.0 <= @worn_stretch <= 1e12 and @worn_narrowing >= 0.0 }
+
   limits.positive("belt.length", @length)
   limits.acute_degrees("belt.wedge_degrees", @wedge_degrees)
   limits.positive("belt.friction", @friction)

@@ -39,12 +39,19 @@ pub const max_centers = 2.0
 const max_lean = 0.5
 const min_radius = 0.001
 
-// What `can_fit` shows of a layout. The last two numbers come from `max_lean`.
+// Neither radius is much under `min_radius`.
+pub spec fn Fit.has_both_pulleys(self) -> Bool {
+  @driver_radius >= 0.0009 and @driven_radius >= 0.0009
+}
+
+// What `can_fit` shows of a layout. The two shares of the centers come from `max_lean`.
 pub spec fn has_room(driver_radius: F64, centers: F64, length: F64) -> Bool {
   min_centers <= centers <= max_centers
     and min_radius <= driver_radius <= 1.7
     and 0.0 <= length <= 10.5
     and 0.684 * centers <= length - 2.0 * pi * driver_radius <= 3.827 * centers
+    and is_in_reach(driver_radius, centers, length)
+    and Fit.new(driver_radius, centers, length).driven_radius >= min_radius
 }
 
 // What `Fit.new` needs. It's a little looser, so it covers whatever lies between two such layouts.
@@ -73,12 +80,15 @@ pub fn Fit.new(driver_radius: F64, centers: F64, length: F64) -> Fit {
   proved require is_in_reach(driver_radius, centers, length)
   claim identical(result.centers, centers) and identical(result.length, length)
   claim (result.driver_radius - driver_radius).abs() <= 1e-7
+  claim never panics
+  claim (result.driven_radius - result.driver_radius).abs() <= 0.53 * centers
 
   spare = spare_length(driver_radius, centers, length)
   prove -1.33 <= spare <= 1.84
   lean = find_lean(spare)
   fit = Fit.of_lean(lean, centers, length)
   proof radius_is_near(fit.driver_radius, driver_radius, centers, length, lean, detour(lean))
+  proof gap_is_bounded(fit.driven_radius - fit.driver_radius, lean, centers)
   fit
 }
 
@@ -98,6 +108,7 @@ fn Fit.of_lean(lean: F64, centers: F64, length: F64) -> Fit {
     result.driver_radius,
     radii(lean * centers / 2.0, centers, length, detour(lean)).0,
   )
+  claim (result.driven_radius - result.driver_radius - lean * centers).abs() <= 1e-12
 
   extra = detour(lean)
   (driver_radius, driven_radius) = radii(lean * centers / 2.0, centers, length, extra)

@@ -1,5 +1,7 @@
 // Balances the rollers against the spring and the cam, which decides where the belt rides.
 
+part proofs/pulleys
+
 import math { tau }
 import ./belt { Belt, Wear }
 import ./curve { Point }
@@ -60,6 +62,7 @@ pub type Pulleys {
   // With Fit's own claim, this is **rule 1**: the radii fit the belt as it is now.
   claim identical(@fit.length, @belt.length_at(@wear))
   claim is_at_sheave(@fit.driver_radius, @travel, @variator, @belt, @wear)
+  claim @fit.has_both_pulleys()
 
   claim identical(@travel_per_radius, @belt.travel_per_radius())
   claim is_workable(@variator, @belt, @fit.centers) and @ramp_slopes.size >= 1
@@ -119,6 +122,7 @@ pub fn Pulleys.new(
   check_layout(variator, belt, centers)
 
   proof stays_in_reach(variator, belt, centers, belt.narrowing_at(wear), wear)
+  proof starts_in_reach(variator, belt, centers, wear)
   Pulleys {
     variator,
     driven,
@@ -201,6 +205,8 @@ fn Variator.full_travel(self) -> F64 {
 }
 
 fn Variator.check(self) {
+  claim if succeeds { @ramp.size >= 2 and @full_travel() <= 1e12 }
+
   limits.positive("variator.roller_count", F64(@roller_count))
   limits.positive("variator.roller_mass", @roller_mass)
   limits.positive("variator.hub_radius", @hub_radius)
@@ -252,14 +258,4 @@ fn check_layout(variator: Variator, belt: Belt, centers: F64) {
   if not geometry.can_fit(top_radius, centers, belt.length) {
     fail BadValue { field: "variator.ramp", reason: "pushes the belt further than it can go" }
   }
-}
-
-proof fn stays_in_reach(variator: Variator, belt: Belt, centers: F64, travel: F64, wear: Wear) {
-  require is_workable(variator, belt, centers)
-  require belt.narrowing_at(wear) <= travel <= variator.full_travel()
-  claim geometry.is_in_reach(
-    variator.hub_radius + (travel - belt.narrowing_at(wear)) / belt.travel_per_radius(),
-    centers,
-    belt.length_at(wear),
-  )
 }
