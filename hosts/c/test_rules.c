@@ -360,21 +360,52 @@ static belt_drive_Controls random_controls(void) {
   return controls;
 }
 
-// Every double in the parts, apart from the curves.
-#define NUMBER(field) {#field, offsetof(belt_drive_Parts, field)}
-static const struct { const char *name; size_t offset; } numbers[] = {
-    NUMBER(centers), NUMBER(belt.length), NUMBER(engine.braking), NUMBER(engine.idle_rpm),
-    NUMBER(engine.limit_rpm), NUMBER(engine.inertia), NUMBER(variator.roller_mass),
-    NUMBER(variator.hub_radius), NUMBER(variator.shift_per_turn), NUMBER(variator.shift_friction),
-    NUMBER(belt.wedge_degrees), NUMBER(belt.friction), NUMBER(belt.drag), NUMBER(belt.life),
-    NUMBER(belt.worn_stretch), NUMBER(belt.worn_narrowing), NUMBER(belt.cooling.heat_capacity),
-    NUMBER(belt.cooling.conductance), NUMBER(driven.spring_preload), NUMBER(driven.spring_rate),
-    NUMBER(driven.cam_radius), NUMBER(driven.cam_degrees), NUMBER(driven.inertia),
-    NUMBER(clutch.shoe_mass), NUMBER(clutch.shoe_radius), NUMBER(clutch.spring_force),
-    NUMBER(clutch.drum_radius), NUMBER(clutch.static_ratio), NUMBER(clutch.cooling.heat_capacity),
-    NUMBER(clutch.cooling.conductance), NUMBER(vehicle.mass), NUMBER(vehicle.wheel_radius),
-    NUMBER(vehicle.final_ratio), NUMBER(vehicle.gear_loss), NUMBER(vehicle.inertia),
-    NUMBER(vehicle.rolling_resistance), NUMBER(vehicle.drag_area)};
+#define POSITIVE 1e-9, 1e12
+#define NOT_NEGATIVE 0, 1e12
+#define SHARE 0, 1
+#define ACUTE 1, 89
+
+// Every double in the parts, apart from the curves, with its range if the other parts are stock.
+#define NUMBER(field, ...) {#field, offsetof(belt_drive_Parts, field), __VA_ARGS__}
+static const struct { const char *name; size_t offset; double low, high; } numbers[] = {
+    NUMBER(centers, 0.01, 2),
+    NUMBER(belt.length, POSITIVE),
+    NUMBER(engine.braking, NOT_NEGATIVE),
+    NUMBER(engine.idle_rpm, POSITIVE),
+    NUMBER(engine.limit_rpm, 1700, 1e12),
+    NUMBER(engine.inertia, POSITIVE),
+    NUMBER(variator.roller_mass, POSITIVE),
+    NUMBER(variator.hub_radius, POSITIVE),
+    NUMBER(variator.shift_per_turn, POSITIVE),
+    NUMBER(variator.shift_friction, SHARE),
+    NUMBER(belt.wedge_degrees, ACUTE),
+    NUMBER(belt.friction, POSITIVE),
+    NUMBER(belt.drag, SHARE),
+    NUMBER(belt.life, POSITIVE),
+    NUMBER(belt.worn_stretch, NOT_NEGATIVE),
+    NUMBER(belt.worn_narrowing, NOT_NEGATIVE),
+    NUMBER(belt.cooling.heat_capacity, POSITIVE),
+    NUMBER(belt.cooling.conductance, NOT_NEGATIVE),
+    NUMBER(driven.spring_preload, POSITIVE),
+    NUMBER(driven.spring_rate, NOT_NEGATIVE),
+    NUMBER(driven.cam_radius, POSITIVE),
+    NUMBER(driven.cam_degrees, ACUTE),
+    NUMBER(driven.inertia, POSITIVE),
+    NUMBER(clutch.shoe_mass, POSITIVE),
+    NUMBER(clutch.shoe_radius, 1e-9, 0.0625),
+    NUMBER(clutch.spring_force, NOT_NEGATIVE),
+    NUMBER(clutch.drum_radius, POSITIVE),
+    NUMBER(clutch.static_ratio, 1, 1e12),
+    NUMBER(clutch.cooling.heat_capacity, POSITIVE),
+    NUMBER(clutch.cooling.conductance, NOT_NEGATIVE),
+    NUMBER(vehicle.mass, POSITIVE),
+    NUMBER(vehicle.wheel_radius, POSITIVE),
+    NUMBER(vehicle.final_ratio, POSITIVE),
+    NUMBER(vehicle.gear_loss, SHARE),
+    NUMBER(vehicle.inertia, NOT_NEGATIVE),
+    NUMBER(vehicle.rolling_resistance, NOT_NEGATIVE),
+    NUMBER(vehicle.drag_area, NOT_NEGATIVE),
+};
 
 static double *number(belt_drive_Parts *parts, size_t i) { return (double *)((char *)parts + numbers[i].offset); }
 
@@ -587,6 +618,45 @@ static void test_a_bad_part_is_named(void) {
   CHECK_REFUSED(parts.clutch.lining, (belt_drive_PointList){0}, "clutch.lining");
 }
 
+static bool begins_with(belt_drive_Text text, const char *start) {
+  return text.size >= strlen(start) && memcmp(text.data, start, strlen(start)) == 0;
+}
+
+// `value` is in `parts` or `setup`. At an end of its range, it may still not suit some other part.
+static void check_range(belt_drive_Parts *parts, belt_drive_Setup *setup, double *value, const char *name,
+                        double low, double high) {
+  double stock = *value;
+  for (int is_high = 0; is_high <= 1; is_high++) {
+    *value = is_high ? high : low;
+    belt_drive_DriveOrBadValue made = belt_drive_Drive_new(parts, setup);
+    if (made.kind == belt_drive_DriveOrBadValue_ok) {
+      belt_drive_drop_Drive(&made.ok);
+    } else {
+      CHECK(!(begins_with(made.failed.field, name) && begins_with(made.failed.reason, "must be from")));
+      belt_drive_drop_BadValue(&made.failed);
+    }
+
+    *value = nextafter(*value, is_high ? INFINITY : -INFINITY);
+    check_refused(*parts, *setup, name);
+  }
+
+  *value = stock;
+}
+
+static void test_each_range_ends_where_it_should(void) {
+  belt_drive_Parts parts = stock_parts();
+  belt_drive_Setup setup = warm_day();
+  for (size_t i = 0; i < COUNT(numbers); i++) {
+    check_range(&parts, &setup, number(&parts, i), numbers[i].name, numbers[i].low, numbers[i].high);
+  }
+
+  check_range(&parts, &setup, &setup.tick_seconds, "setup.tick_seconds", 1e-9, 0.01);
+  check_range(&parts, &setup, &setup.air_celsius, "setup.air_celsius", -273.15, 1e12);
+  check_range(&parts, &setup, &setup.air_density, "setup.air_density", NOT_NEGATIVE);
+  check_range(&parts, &setup, &setup.belt_wear, "setup.belt_wear", SHARE);
+  CHECK_REFUSED(parts.clutch.shoe_count, 0, "clutch.shoe_count");
+}
+
 static void test_the_curves_are_copied(void) {
   belt_drive_Point torque[] = {{0, 8}}, original[] = {{0, 8}};
   belt_drive_Parts parts = stock_parts();
@@ -602,6 +672,7 @@ static void test_the_curves_are_copied(void) {
 
 int main(void) {
   test_a_bad_part_is_named();
+  test_each_range_ends_where_it_should();
   test_the_curves_are_copied();
   test_an_hour_in_town();
   test_random_scooters();
