@@ -80,6 +80,20 @@ test "braking to a stop opens the clutch, and doesn't stall the engine" {
   expect now.driver_radius.is_near(0.024, 1e-9)
 }
 
+test "a locked clutch holds by its static friction, until the brakes take more than that" {
+  var drive = Drive(stock, warm_day)
+  var last_locked = drive.ride(flat_out, 8.0)
+  for _ in 0..2000 {
+    now = drive.step(Controls { ..flat_out, brake_force: 1000.0 }).reading
+    if now.clutch_state is not :locked { break }
+    last_locked = now
+  }
+
+  // Sliding friction is 87% of the capacity.
+  expect drive.reading().clutch_state == :slipping
+  expect 0.98 < last_locked.clutch_torque / last_locked.clutch_capacity <= 1.0
+}
+
 test "heavy rollers lug the engine, and climb more slowly" {
   climb = Controls { ..flat_out, gradient: 0.15 }
   light = after(with_rollers(0.011), climb, 10.0)

@@ -16,6 +16,10 @@ test "the governor opens the throttle below idle" {
   expect net_torque(1500.0, 0.0).is_near(5.0, 1e-9)
 }
 
+test "an engine that's turned backward still loses energy to its friction" {
+  expect stock_engine.shaft(from_rpm(-1000.0), 0.0).friction.is_near(0.2, 1e-9)
+}
+
 test "the limiter cuts the fuel" {
   expect net_torque(8800.0, 1.0) > 5.0
   expect net_torque(9000.0, 1.0).is_near(-1.8, 1e-9)

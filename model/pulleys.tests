@@ -54,6 +54,10 @@ test "a belt that isn't turning can't shift back" {
   expect settled(top, 200.0, 0.0).fit.driver_radius.is_near(0.024, 1e-9)
 }
 
+test "the rollers shift up whichever way the variator turns" {
+  expect settled(build(), -650.0, 10.0).fit.ratio() == settled(build(), 650.0, 10.0).fit.ratio()
+}
+
 test "a speed that has overflowed leaves the belt on the pulleys" {
   var pulleys = build()
   pulleys.shift(each(F64.infinity(), F64.nan()), 0.0, 0.0, 0.005)
