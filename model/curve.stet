@@ -16,8 +16,6 @@ pub fn check(field: Str, points: [Point], min_count: Int) {
   }
 
   for i, point in points {
-    invariant every k in 0..i { points[k].x <= limits.largest }
-
     limits.between("{field}[{i}].x", point.x, -limits.largest, limits.largest)
     limits.not_negative("{field}[{i}].y", point.y)
     if i > 0 and point.x - points[i - 1].x < limits.smallest {

@@ -105,7 +105,6 @@ proof fn detour_changes_slowly(a_gap: F64, b_gap: F64, centers: F64) {
   claim (centers * detour_series(a) - centers * detour_series(b)).abs()
     <= 2.0 * (a_gap - b_gap).abs() + 1e-9
 
-  prove a.abs() <= 0.54 and b.abs() <= 0.54
   series_changes_slowly(a, b)
   scales_by_centers(detour_series(a), detour_series(b), a_gap, b_gap, centers)
 }

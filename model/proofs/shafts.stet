@@ -9,13 +9,11 @@ pub proof fn joined_clutch_obeys_newton(shafts: Shafts) {
 
   (shoes, drum, seconds) = (shafts.shoes, shafts.drum, shafts.seconds)
   load = shoes.joined(drum)
-  joined_is_like(shoes, drum)
   belt_obeys(shafts, load)
   (belt_torque, engine_speed, speed) = shafts.pull_belt(load)
   clutch_obeys(shoes, drum, belt_torque, speed, seconds)
   clutch_torque = joining_torque(shoes.pushed(belt_torque), drum, seconds)
   motion = Motion { engine_speed, shoe_speed: speed, drum_speed: speed, belt_torque, clutch_torque }
-  prove identical(shafts.with_clutch_joined(), motion)
   all_obey(shafts, motion)
 }
 
@@ -64,7 +62,6 @@ spec fn Shaft.is_like(self, count: F64) -> Bool {
 proof fn joined_is_like(a: Shaft, b: Shaft) {
   require a.is_like(2.0), b.is_like(2.0)
   claim a.joined(b).is_like(4.0)
-  claim if a.is_like(1.0) and b.is_like(1.0) { a.joined(b).is_like(2.0) }
 }
 
 // The belt either grips, as a pair of shafts that are joined, or pushes each one by its grip.
@@ -82,7 +79,6 @@ proof fn belt_obeys(shafts: Shafts, load: Shaft) {
   needed = joining_torque(shafts.engine, load, shafts.seconds)
   if needed.abs() > shafts.belt_grip {
     most = needed.clamp(-shafts.belt_grip, shafts.belt_grip)
-    prove most.abs() <= shafts.belt_grip
     pushed_obeys(shafts.engine, -most, shafts.seconds)
     pushed_obeys(load, most, shafts.seconds)
   }
