@@ -8,13 +8,14 @@
 - **How does the group's belt wear?** Here it's by friction heat, twice as fast for each 15 °C above 80 °C, and stretch and narrowing grow evenly with wear. That's a rule of thumb, so `belt.life` has to come from a bench test.
 
 ## Rules that must always hold
-1. Both pulley radii fit the belt's current length, to within 0.01 mm.
-2. The clutch locks only when its two speeds meet and it can hold the torque.
+1. Both pulley radii fit the belt's current length, to within 0.01 mm, and the driver's is where its sheave puts the belt.
+2. The clutch locks only when its two speeds meet and it can hold the torque. They meet by that torque, and never by a jump.
 3. Every tick is counted in exactly one state: open, slipping or locked.
 4. Every change of clutch state is reported once, on the tick when it happens.
 5. No part looks good because of energy from nowhere: speed, height and heat are all paid for by the engine.
 6. A belt never gets less worn.
 7. A bad number is refused by name, and a refused tick changes nothing.
+8. No parts or controls abort the caller's program.
 
 ## Other rules
 - A run starts at rest, idling, in the lowest gear and at the air's temperature. The clutch counts as open before the first tick, even if its shoes drag at idle.
@@ -23,6 +24,7 @@
 - Angles are from 1 to 89 degrees. No number is larger than 10¹², and one that has to be positive is at least 10⁻⁹.
 - A curve is straight between its points, and level beyond them. A ramp's slope is blended from the middle of one piece to the middle of the next.
 - The clutch's capacity during a tick comes from its speed and temperature at the start of that tick. Its shoes aren't self-energizing, so include that effect in the lining's friction.
+- On the tick when the engine stalls, `engine_torque` is net of all its friction, even if less was enough to stop it.
 - The torque cam winds up over about 50 ms, and adds no force under engine braking.
 - The belt grips by the spring and the cam, even while it rests on the variator's hub.
 - The tires never slip. The scooter rolls back on a hill unless the brakes or the clutch hold it.
