@@ -240,7 +240,7 @@ export fn Drive.reading(self) -> Reading {
   claim identical(result.belt_length, @parts.belt.length_at(result.belt_wear))
   claim result.belt_wear == @pulleys.wear
 
-  // Neither pulley vanishes, so the ratio is never infinite and the drive never runs backward.
+  // Neither pulley vanishes, so the ratio never divides by zero or turns negative.
   claim result.driver_radius >= 0.0009 and result.driven_radius >= 0.0009
   claim identical(result.ratio, result.driven_radius / result.driver_radius)
   claim pulleys.is_at_sheave(
