@@ -1,3 +1,4 @@
+import ./model/curve { Point }
 import ./model/samples
 
 const stock = Parts {
@@ -27,6 +28,10 @@ fn after(parts: Parts, controls: Controls, seconds: F64, setup: Setup = warm_day
 
 fn with_rollers(roller_mass: F64) -> Parts {
   Parts { ..stock, variator: Variator { ..stock.variator, roller_mass } }
+}
+
+fn with_ramp(ramp: [Point]) -> Parts {
+  Parts { ..stock, variator: Variator { ..stock.variator, ramp } }
 }
 
 test "with the throttle shut, it idles and stands still" {
@@ -99,6 +104,20 @@ test "heavy rollers lug the engine, and climb more slowly" {
   light = after(with_rollers(0.011), climb, 10.0)
   heavy = after(with_rollers(0.018), climb, 10.0)
   expect heavy.engine_rpm < light.engine_rpm - 1000.0 and heavy.distance < light.distance - 5.0
+}
+
+test "a short lip on a ramp doesn't steepen the long piece after it" {
+  foot = Point { x: 0.0, y: 0.028 }
+  lip = Point { x: 0.0001, y: 0.0283 }
+  top = Point { x: 0.0126, y: 0.0383 }
+
+  // This is on the line from the lip to the top, so both ramps have the same shape.
+  on_line = Point { x: 0.0002, y: 0.02838 }
+  climb = Controls { ..flat_out, gradient: 0.15 }
+  sparse = after(with_ramp([foot, lip, top]), climb, 10.0)
+  dense = after(with_ramp([foot, lip, on_line, top]), climb, 10.0)
+  expect sparse.engine_rpm.is_near(dense.engine_rpm, 0.01)
+  expect sparse.distance.is_near(dense.distance, 0.001)
 }
 
 test "a soft spring and a steep cam let the belt slip" {
