@@ -27,6 +27,52 @@ test "the forces in the lowest gear agree with a hand calculation" {
   expect loaded.belt_force().is_near(625.3, 0.5) and loaded.grip().is_near(35.49, 0.05)
 }
 
+// One straight piece of a ramp, in hundredths of a millimeter. Its width is one more than this.
+type Piece { width: u8, rise: u8 }
+
+fn ramp_of(pieces: [Piece]) -> List<Point> {
+  var ramp: List<Point> = [Point { x: 0.0, y: 0.028 }]
+  for i, piece in pieces {
+    ramp.push(Point {
+      x: ramp[i].x + (F64(piece.width) + 1.0) * 1e-5,
+      y: ramp[i].y + F64(piece.rise) * 1e-5,
+    })
+  }
+
+  ramp
+}
+
+// Adds up the rollers' push at `speed` rad/s, as the sheave closes from 0 to `travel`.
+fn work_done(take pulleys: Pulleys, speed: F64, travel: F64) -> F64 {
+  step = 2.5e-6
+  var work = 0.0
+  for i in 0..Int((travel / step).round()) {
+    pulleys.travel = (F64(i) + 0.5) * step
+    work += pulleys.roller_force(speed) * step
+  }
+
+  work
+}
+
+test "on any ramp, the rollers do just the work that they gain by moving outward" (
+  pieces: [Piece; 4],
+) {
+  ramp = ramp_of(pieces[..each(1..=4)])
+  pulleys =
+    build(Variator { ..stock_variator, ramp }, belt: Belt { ..stock_belt, worn_narrowing: 0.0 })
+
+  // A corner may be rounded, so this looks at the middle of each piece, and at the stop.
+  var places = List.filled_by(ramp.size - 1, i => {
+    Point { x: (ramp[i].x + ramp[i + 1].x) / 2.0, y: (ramp[i].y + ramp[i + 1].y) / 2.0 }
+  })
+
+  places.push(ramp[ramp.size - 1])
+  for place in places {
+    gained = 0.5 * 0.078 * 500.0 * 500.0 * (place.y * place.y - 0.028 * 0.028)
+    expect work_done(pulleys, 500.0, place.x).is_near(gained, 0.01 * gained + 1e-9)
+  }
+}
+
 test "the belt stays on the hub when it's slow, and reaches the stop when it's fast" {
   expect settled(build(), 200.0, 0.0).fit.driver_radius.is_near(0.024, 1e-9)
   expect settled(build(), 1000.0, 0.0).fit.driver_radius.is_near(0.04751, 1e-5)
