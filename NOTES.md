@@ -22,7 +22,7 @@
 - A tick is from 1 ns to 10 ms long, and the same for a whole run.
 - The shafts are 10 mm to 2 m apart. New or worn, and in every gear, the belt has to wrap a third of each pulley at a radius of 1 mm or more, and be too short to let the pulleys overlap.
 - Angles are from 1 to 89 degrees. No number is larger than 10¹², and one that has to be positive is at least 10⁻⁹.
-- A curve is straight between its points, and level beyond them. A ramp's slope is blended from the middle of one piece to the middle of the next.
+- A curve is straight between its points, and level beyond them. Each corner of a ramp is rounded, for half of its shorter piece to either side.
 - The clutch's capacity during a tick comes from its speed and temperature at the start of that tick. Its shoes aren't self-energizing, so include that effect in the lining's friction.
 - On the tick when the engine stalls, `engine_torque` is net of all its friction, even if less was enough to stop it.
 - The torque cam winds up over about 50 ms, and adds no force under engine braking.

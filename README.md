@@ -24,7 +24,7 @@ Start from hosts/c/launch.c, which builds in the same way. dist/c/belt_drive.h e
 | `belt_drive_Drive_step(&drive, &controls)` | Runs one tick with a throttle, a brake and a gradient, and returns a reading and the clutch's change, if any. |
 | `belt_drive_Drive_reading(&drive)` | Returns the latest reading again. |
 
-A tick takes about 0.4 µs, so an hour's ride in 1 ms ticks takes under two seconds. With unusual parts, halve the tick and see that the answer stays the same.
+A tick takes about 0.4 µs, so an hour's ride in 1 ms ticks takes under two seconds. With unusual parts, halve the tick and see that the answer stays the same. A sharp corner on a ramp needs ticks of about 1 ms or less, since at 10 ms the sheave can rattle across it and shake the clutch loose.
 
 ## What a tick does
 1. **The belt wears** by the heat that it last took in, which makes it longer and narrower (model/belt.stet).
@@ -45,7 +45,7 @@ These hold for all parts and controls, with rounding included, unless one gives 
 - **A tick is refused only for a control that's out of range or a worn-out belt,** and always for those. It then changes nothing.
 
 ## What's only tested
-The forces, heat and wear are tested against hand calculations. hosts/c/test_rules.c also checks each tick of an hour's ride, and of hundreds of scooters with random parts, curves and air, with formulas of its own:
+The forces, heat and wear are tested against hand calculations, and the rollers' work against the rise of random ramps. hosts/c/test_rules.c also checks each tick of an hour's ride, and of hundreds of scooters with random parts, curves and air, with formulas of its own:
 - the belt's exact path, both pulley forces, and how far they move the sheave
 - the engine's torque against its curve and the throttle, and the clutch's capacity and torque
 - Newton's second law on the engine, the shoes and the scooter

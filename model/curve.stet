@@ -37,14 +37,24 @@ pub fn at(points: [Point], x: F64) -> F64 {
   left.y + (right.y - left.y) * ((x - left.x) / (right.x - left.x))
 }
 
-// Returns the curve's slope, as a curve with a point in the middle of each line. So the slope
-// changes gradually, as it does on the smooth part that the points were measured from.
+// Returns the curve's slope, as a curve. It changes gradually across each corner, as it does on the
+// smooth part that the points were measured from. The change is spread equally to both sides, over
+// half of the shorter line, so that the slopes still add up to the curve's rise.
 pub fn slopes(points: [Point]) -> List<Point> {
   require points.size >= 2
 
-  List.filled_by(points.size - 1, i => {
-    left = points[i]
-    right = points[i + 1]
-    Point { x: (left.x + right.x) / 2.0, y: (right.y - left.y) / (right.x - left.x) }
-  })
+  var slopes = List<Point>()
+  for i in 1..points.size {
+    (left, right) = (points[i - 1], points[i])
+    width_before = if i >= 2 { left.x - points[i - 2].x } else { 0.0 }
+    width_after = if i + 1 < points.size { points[i + 1].x - right.x } else { 0.0 }
+
+    // The line has its own slope between these two points.
+    middle = (left.x + right.x) / 2.0
+    slope = (right.y - left.y) / (right.x - left.x)
+    slopes.push(Point { x: min(left.x + width_before / 2.0, middle), y: slope })
+    slopes.push(Point { x: max(right.x - width_after / 2.0, middle), y: slope })
+  }
+
+  slopes
 }

@@ -10,8 +10,9 @@ test "a curve is straight between its points, and level beyond them" {
   expect at(hill[..1], 5.0) == 10.0
 }
 
-test "the slope changes gradually across a corner" {
-  expect [0.0, 1.0, 2.5, 4.0, 6.0].map(x => at(slopes(hill), x)) == [5.0, 5.0, 0.0, -5.0, -5.0]
+test "the slope changes gradually across a corner, over half of the shorter line to each side" {
+  xs = [0.0, 1.0, 2.0, 2.5, 3.0, 4.0, 6.0]
+  expect xs.map(x => at(slopes(hill), x)) == [5.0, 5.0, 0.0, -2.5, -5.0, -5.0, -5.0]
 }
 
 test "a curve needs enough points" {

@@ -214,15 +214,19 @@ static double preload_radius(const belt_drive_Parts *parts) {
   return low;
 }
 
-// The slope is blended from the middle of one piece of the ramp to the middle of the next.
+static double slope_between(belt_drive_Point a, belt_drive_Point b) { return (b.y - a.y) / (b.x - a.x); }
+
+// Adds up how much of each corner's change of slope comes before x. A corner is rounded for half of
+// its shorter piece to either side.
 static double ramp_slope(belt_drive_PointList ramp, double x) {
-  belt_drive_Point slopes[MAX_POINTS];
-  for (size_t i = 1; i < ramp.size; i++) {
-    belt_drive_Point left = ramp.data[i - 1], right = ramp.data[i];
-    slopes[i - 1] = (belt_drive_Point){(left.x + right.x) / 2, (right.y - left.y) / (right.x - left.x)};
+  double slope = slope_between(ramp.data[0], ramp.data[1]);
+  for (size_t i = 2; i < ramp.size; i++) {
+    belt_drive_Point left = ramp.data[i - 2], corner = ramp.data[i - 1], right = ramp.data[i];
+    double share = clamp(0.5 + (x - corner.x) / fmin(corner.x - left.x, right.x - corner.x), 0, 1);
+    slope += share * (slope_between(corner, right) - slope_between(left, corner));
   }
 
-  return height((belt_drive_PointList){.data = slopes, .size = ramp.size - 1}, x);
+  return slope;
 }
 
 // Checks the rollers' force against the ramp, and the belt's against the spring and the cam.
