@@ -54,4 +54,4 @@ The forces, heat and wear are tested against hand calculations, and the rollers'
 
 Those formulas follow the same model as the library, so they catch a slip in the code and not a wrong model.
 
-It also tests that `Drive_new` accepts good parts, and names each number that's outside its range. That a reading's numbers are finite is only tested too, on thousands of scooters that are absurd or at the ends of their ranges. test/hosts.sh builds and runs all this, and test/readme.sh runs the commands under "Try it".
+It also tests that `Drive_new` accepts good parts, and names each number that's outside its range. That a reading's numbers are finite is only tested too, on thousands of scooters that are absurd or at the ends of their ranges. test/hosts.sh builds and runs all this, and test/readme.sh runs the commands under "Try it". test/names.py reads the charts and samples back, with odd names for the candidates.

@@ -20,17 +20,29 @@ static double grid_step(double span) {
   return 10 * power;
 }
 
+// Writes a label's words, which may hold any punctuation, and closes its <text>.
+static void finish_label(FILE *svg, const char *words) {
+  for (; *words; words++) {
+    if (*words == '&' || *words == '<' || *words == '>') fprintf(svg, "&#%d;", *words);
+    else fputc(*words, svg);
+  }
+
+  fputs("</text>\n", svg);
+}
+
 static void begin_chart(FILE *svg, const char *title, int panels) {
   fprintf(svg,
           "<svg xmlns='http://www.w3.org/2000/svg' viewBox='0 0 %d %d' font-family='sans-serif' "
           "font-size='13'>\n<rect width='100%%' height='100%%' fill='white'/>\n"
-          "<text x='%d' y='28' font-size='19'>%s</text>\n",
-          2 * COLUMN + 20, TOP + (panels + 1) / 2 * ROW - 20, LEFT, title);
+          "<text x='%d' y='28' font-size='19'>",
+          2 * COLUMN + 20, TOP + (panels + 1) / 2 * ROW - 20, LEFT);
+  finish_label(svg, title);
 }
 
 static void draw_key(FILE *svg, int line, const char *name) {
-  fprintf(svg, "<text x='%d' y='%d' fill='%s' font-weight='bold'>&#8212; %s</text>\n",
-          LEFT + line % 4 * 240, 52 + line / 4 * 19, colors[line], name);
+  fprintf(svg, "<text x='%d' y='%d' fill='%s' font-weight='bold'>&#8212; ",
+          LEFT + line % 4 * 240, 52 + line / 4 * 19, colors[line]);
+  finish_label(svg, name);
 }
 
 static void draw_panel(FILE *svg, int panel, const char *title, double seconds, int lines,
@@ -44,8 +56,9 @@ static void draw_panel(FILE *svg, int panel, const char *title, double seconds, 
   double step = grid_step(high - low);
   low = floor(low / step) * step, high = ceil(high / step) * step;
   double scale = PLOT_HEIGHT / (high - low);
-  fprintf(svg, "<g transform='translate(%d %d)'>\n<text y='-10' font-weight='bold'>%s</text>\n",
-          LEFT + panel % 2 * COLUMN, TOP + panel / 2 * ROW, title);
+  fprintf(svg, "<g transform='translate(%d %d)'>\n<text y='-10' font-weight='bold'>",
+          LEFT + panel % 2 * COLUMN, TOP + panel / 2 * ROW);
+  finish_label(svg, title);
   for (double value = low; value < high + step / 2; value += step) {
     double y = (high - value) * scale;
     fprintf(svg, "<polyline points='0,%.1f %d,%.1f' stroke='#dddddd'/>\n", y, PLOT_WIDTH, y);

@@ -23,7 +23,7 @@ static const Trial trials[] = {
 enum { SPEED, LEAD, ENGINE, RATIO, SLIP, CLUTCH, PANELS };
 static const char *const panel_titles[PANELS] = {
     "Speed (km/h)", "Lead over stock (m)", "Engine (rpm)",
-    "Ratio",        "Clutch slip (rpm)",   "Clutch temperature (&#176;C)"};
+    "Ratio",        "Clutch slip (rpm)",   "Clutch temperature (°C)"};
 static double stock_distance[SAMPLES];
 static double samples[PANELS][MAX_LINES][SAMPLES];
 
@@ -46,6 +46,17 @@ static int list_variants(Variant *variants) {
   return COUNT(names);
 }
 
+// Writes a name as one field, in quotes so that it may hold a comma.
+static void write_name(FILE *csv, const char *name) {
+  fputc('"', csv);
+  for (; *name; name++) {
+    if (*name == '"') fputc('"', csv);
+    fputc(*name, csv);
+  }
+
+  fputc('"', csv);
+}
+
 static void keep_sample(FILE *csv, const Variant *variant, int line, int at, belt_drive_Reading now) {
   static const char *const states[] = {"open", "slipping", "locked"};
   samples[SPEED][line][at] = now.speed * 3.6;
@@ -55,7 +66,8 @@ static void keep_sample(FILE *csv, const Variant *variant, int line, int at, bel
   samples[RATIO][line][at] = now.ratio;
   samples[SLIP][line][at] = now.shoe_rpm - now.drum_rpm;
   samples[CLUTCH][line][at] = now.clutch_celsius;
-  fprintf(csv, "%s,%.3f,%.3f,%.3f,%.0f,%.4f,%s,%.2f,%.2f\n", variant->name, now.seconds, now.distance,
+  write_name(csv, variant->name);
+  fprintf(csv, ",%.3f,%.3f,%.3f,%.0f,%.4f,%s,%.2f,%.2f\n", now.seconds, now.distance,
           now.speed * 3.6, now.engine_rpm, now.ratio, states[now.clutch_state], now.clutch_celsius,
           now.belt_celsius);
 }
