@@ -35,14 +35,14 @@ A tick takes about 0.4 µs, so an hour's ride in 1 ms ticks takes under two seco
 ## What's proved
 These hold for all parts and controls, with rounding included, unless one gives its own limits. They're proved of the Stet source, and assume that C uses its pointers and handles as the header says.
 - **No parts or controls can trip a run-time check,** which would abort your program. The one exception is a run of 2⁵⁶ ticks. That, and running out of memory in `Drive_new`, are why the header says that a call "may stop".
-- **Both radii fit the belt's current length,** to within 0.001 mm, when the path is measured by five terms of its series. That the series is within 0.003 mm of the true tangents and arcs is only tested.
+- **Both radii fit the belt's current length,** to within 0.001 mm, when the path is measured by five terms of its series. That length is the new one plus the stretch that its wear calls for. That the series is within 0.003 mm of the true tangents and arcs is only tested.
 - **The belt rides where the sheave puts it.** The driver's radius is within 0.0001 mm of the one that the sheave's position, the wedge and the belt's wear call for. The sheave stays between the hub and its stop, and neither radius is under 0.9 mm. How the forces move the sheave, and the wedge's formula, are only tested.
 - **A locked clutch has equal speeds on both sides, and a torque within its reported capacity.** It becomes locked exactly when the shoes touch, sliding friction covers the torque that joins the speeds in this tick, and static friction covers that and the next tick's. It stays locked while they touch and static friction holds. Each tick decides this from its own controls, and from the clutch's state and temperature and the shafts' speeds as it starts. The formulas for the clutch's frictions, and the look ahead to the next tick, are only tested.
 - **No lock or shift snaps a speed.** The engine, the shoes and the drum each obey Newton's second law on every tick, to within 0.01 N m, and the belt carries no more than its grip. That's proved for ticks of 0.1 ms or more, inertias from 0.001 to 10 kg m², speeds up to 5000 rad/s, and loads, frictions and grips up to 10,000 N m, all as they're felt at the clutch. The formulas for the engine's torque and gearing, the belt's grip and the road's loads are only tested.
 - **Each tick adds one to the count of the state that it reports,** and to no other, so the three counts add up to the ticks.
 - **A tick reports a change exactly when the clutch's state differs from the last tick's,** with the right two states.
-- **The belt's wear never goes down.** How fast it goes up is only tested.
-- **A tick is refused only for a control that's out of range or a worn-out belt,** and always for those. It then changes nothing.
+- **The belt's wear starts where you set it, and never goes down.** How fast it goes up is only tested.
+- **A tick is refused only for a control that's out of range or a worn-out belt,** and always for those. The error names a cause that's true, and nothing changes.
 
 ## What's only tested
 The forces, heat and wear are tested against hand calculations, and the rollers' work against the rise of random ramps. hosts/c/test_rules.c also checks each tick of an hour's ride, and of hundreds of scooters with random parts, curves and air, with formulas of its own:

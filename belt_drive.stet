@@ -128,6 +128,12 @@ export fn Drive.new(parts: Parts, setup: Setup) -> Drive fails BadValue {
     identical(result.parts, parts) and identical(result.setup, setup)
   }
 
+  // Rules 3, 4 and 6 compare each tick with the one before, and this is where they start.
+  claim if succeeds {
+    start = result.reading()
+    start.ticks == 0 and start.clutch_state is :open and start.belt_wear == setup.belt_wear
+  }
+
   setup.check()
   parts.engine.check()
   parts.clutch.check()
@@ -213,6 +219,10 @@ export fn Drive.step(edit self, controls: Controls) -> Tick fails StepError {
       and controls.gradient.abs() <= 1e12
       and old @pulleys.wear < 1.0)
   claim if fails { identical(self, old self) }
+  claim if fails :bad_throttle { not 0.0 <= controls.throttle <= 1.0 }
+  claim if fails :bad_brake_force { not 0.0 <= controls.brake_force <= 1e12 }
+  claim if fails :bad_gradient { not controls.gradient.abs() <= 1e12 }
+  claim if fails :belt_worn_out { before.belt_wear == 1.0 }
 
   if @refusal(controls) is some(error) { fail error }
 
@@ -237,7 +247,10 @@ export fn Drive.reading(self) -> Reading {
   claim geometry.fits(
     result.driver_radius, result.driven_radius, @parts.centers, result.belt_length,
   )
-  claim identical(result.belt_length, @parts.belt.length_at(result.belt_wear))
+  claim identical(
+    result.belt_length,
+    @parts.belt.length + @parts.belt.worn_stretch * result.belt_wear,
+  )
   claim result.belt_wear == @pulleys.wear
 
   // Neither pulley vanishes, so the ratio never divides by zero or turns negative.
