@@ -1,11 +1,14 @@
 # Notes
 
 ## Open questions
+- **Should light rollers let the belt slip at launch?** Here the belt grips by the spring and the cam, even while it rests on the variator's hub. So 6 g rollers that push with 326 N get the same 814 N of squeeze as stock ones, and so do rollers of a milligram. Gripping by the rollers' own push would count against light ones, but needs a model of a slack belt at idle.
+- **How round are a ramp's corners?** SPEC.md doesn't say. Each is rounded for half of its shorter piece to either side, so more points make it sharper. Listing the stock ramp's midpoints too moves the engine by up to 180 rpm in a launch, so compare ramps that are measured at the same spacing. Rounding by the roller's radius would avoid that, but needs it as a new field.
+- **Should a stalled engine stay stalled?** Here it picks up again on the next tick, since its torque curve is level below the first point. So a clutch that would stall it shows only as a dip in `engine_rpm`. A curve that starts with no torque at 0 rpm keeps it stopped.
 - **How close is "within tolerance"?** SPEC.md gives no number. It's 0.01 mm of belt length here.
 - **Can the belt slip?** SPEC.md only speaks of the clutch slipping. The belt can too, since a spring that's too soft would otherwise look like a good part. Open, slipping and locked are always about the clutch.
 - **What happens to a belt that's worn out?** SPEC.md doesn't say. The run ends there, and further ticks are refused.
-- **Does the driven pulley reach a stop?** Here it always closes far enough to keep the belt taut. So a worn belt has a slightly lower first gear and launches a little better, where on a pulley that's already shut it would go slack.
-- **How does the group's belt wear?** Here it's by friction heat, twice as fast for each 15 °C above 80 °C, and stretch and narrowing grow evenly with wear. That's a rule of thumb, so `belt.life` has to come from a bench test.
+- **Does the driven pulley reach a stop?** Here it always closes far enough to keep the belt taut. So a worn belt has a slightly lower first gear and launches a little better, where on a pulley that's already shut it would go slack. In the sample hill start, the 90% worn belt is the first to 50 m.
+- **How does the group's belt wear?** Here it's by friction heat, twice as fast for each 15 °C above 80 °C and half as fast for each 15 °C below, and stretch and narrowing grow evenly with wear. That's a rule of thumb, so `belt.life` has to come from a bench test.
 
 ## Rules that must always hold
 1. Both pulley radii fit the belt's current length, to within 0.01 mm, and the driver's is where its sheave puts the belt.
@@ -23,9 +26,8 @@
 - The shafts are 10 mm to 2 m apart. New or worn, and in every gear, the belt has to wrap a third of each pulley at a radius of 1 mm or more, and be too short to let the pulleys overlap.
 - Angles are from 1 to 89 degrees. No number is larger than 10¹², and one that has to be positive is at least 10⁻⁹.
 - A curve is straight between its points, and level beyond them. Each corner of a ramp is rounded, for half of its shorter piece to either side.
-- The clutch's capacity during a tick comes from its speed and temperature at the start of that tick. Its shoes aren't self-energizing, so include that effect in the lining's friction.
+- The clutch's capacity during a tick comes from its speed and temperature at the start of that tick. So with 10 ms ticks, a wheel that's stopped dead can take the shoes with it, where with 1 ms ticks the clutch slips and heats. Its shoes aren't self-energizing, so include that effect in the lining's friction.
 - On the tick when the engine stalls, `engine_torque` is net of all its friction, even if less was enough to stop it.
 - The torque cam winds up over about 50 ms, and adds no force under engine braking.
-- The belt grips by the spring and the cam, even while it rests on the variator's hub.
 - The tires never slip. The scooter rolls back on a hill unless the brakes or the clutch hold it.
 - Cooling doesn't depend on speed, and the belt and the clutch don't warm each other.
