@@ -34,6 +34,30 @@ fn with_ramp(ramp: [Point]) -> Parts {
   Parts { ..stock, variator: Variator { ..stock.variator, ramp } }
 }
 
+fn mm(x: F64, y: F64) -> Point { Point { x: x / 1000.0, y: y / 1000.0 } }
+
+// A ride of 20 s at full throttle on the flat, with the engine's speed on each tick.
+type Launch { engine_rpms: List<F64>, clutch_changes: Int, end: Reading }
+
+fn launch(parts: Parts, tick_seconds: F64 = 0.001) -> Launch {
+  var drive = Drive(parts, Setup { ..warm_day, tick_seconds })
+  var engine_rpms = List<F64>(), clutch_changes = 0
+  for _ in 0..Int((20.0 / tick_seconds).round()) {
+    tick = drive.step(flat_out)
+    engine_rpms.push(tick.reading.engine_rpm)
+    if tick.change is not none { clutch_changes += 1 }
+  }
+
+  Launch { engine_rpms, clutch_changes, end: drive.reading() }
+}
+
+// Returns the most that the two engines' speeds differ by on any tick, in rpm.
+fn Launch.engine_gap(self, other: Launch) -> F64 {
+  var gap = 0.0
+  for i, rpm in @engine_rpms { gap = max(gap, (rpm - other.engine_rpms[i]).abs()) }
+  gap
+}
+
 test "with the throttle shut, it idles and stands still" {
   now = after(stock, coast, 3.0)
   expect now.clutch_state == :open and now.speed == 0.0 and now.distance == 0.0
@@ -118,6 +142,43 @@ test "a short lip on a ramp doesn't steepen the long piece after it" {
   dense = after(with_ramp([foot, lip, on_line, top]), climb, 10.0)
   expect sparse.engine_rpm.is_near(dense.engine_rpm, 0.01)
   expect sparse.distance.is_near(dense.distance, 0.001)
+}
+
+test "the stock ramp rides the same with each of its pieces cut up" {
+  cuts = each(2, 8)
+  corners = stock.variator.ramp
+  ramp = List.filled_by(3 * cuts + 1, i => {
+    x = 0.0042 * F64(i) / F64(cuts)
+    Point { x, y: curve.at(corners, x) }
+  })
+
+  expect launch(with_ramp(ramp)).engine_gap(launch(stock)) <= 1.0
+}
+
+// The height of a smooth ramp that's 12.6 mm long, with both numbers in mm.
+fn parabola(x: F64) -> F64 { 28.0 + 1.25 * x - 0.0325 * x * x }
+
+test "a finely measured ramp rides like its drawing" {
+  drawing = List.filled_by(127, i => mm(F64(i) / 10.0, parabola(F64(i) / 10.0)))
+  measurements = List.filled_by(1261, i => {
+    x = F64(i) / 100.0
+    mm(x, (parabola(x) * 100.0).round() / 100.0)
+  })
+
+  (drawn, measured) = (launch(with_ramp(drawing)), launch(with_ramp(measurements)))
+  for ride in [drawn, measured] {
+    expect (ride.end.speed * 3.6).is_near(76.1, 0.1) and ride.end.engine_rpm.is_near(7516.0, 10.0)
+    expect ride.clutch_changes == 2
+  }
+
+  expect measured.engine_gap(drawn) <= 25.0
+}
+
+fn with_lip() -> Parts { with_ramp([mm(0.0, 28.0), mm(0.1, 28.3), mm(12.6, 38.6)]) }
+
+test "a small lip doesn't shake the clutch loose with long ticks" {
+  parts = Parts { ..with_lip(), vehicle: Vehicle { ..stock.vehicle, mass: each(180.0, 250.0) } }
+  expect launch(parts, 0.01).clutch_changes == 2
 }
 
 test "a soft spring and a steep cam let the belt slip" {
