@@ -42,6 +42,36 @@ fn ramp_of(pieces: [Piece]) -> List<Point> {
   ramp
 }
 
+// Puts a belt that never narrows on a ramp, so that the ramp can be as short as it likes.
+fn on_ramp(ramp: [Point]) -> Pulleys {
+  build(Variator { ..stock_variator, ramp }, belt: Belt { ..stock_belt, worn_narrowing: 0.0 })
+}
+
+// Returns the rollers' push at 500 rad/s, with the sheave at `travel`.
+fn push_at(take pulleys: Pulleys, travel: F64) -> F64 {
+  pulleys.travel = travel
+  pulleys.roller_force(500.0)
+}
+
+test "a point on the line between two others doesn't change the rollers' push anywhere" (
+  pieces: [Piece; 4],
+  place: u8,
+) {
+  count = each(1..=4)
+  ramp = ramp_of(pieces[..count])
+  cut = each(0..count)
+  (left, right, share) = (ramp[cut], ramp[cut + 1], (F64(place) + 1.0) / 257.0)
+  added = Point { x: left.x + share * (right.x - left.x), y: left.y + share * (right.y - left.y) }
+  longer = ramp[..cut + 1] + [added] + ramp[cut + 1..]
+
+  (sparse, dense) = (on_ramp(ramp), on_ramp(longer))
+  evenly = List.filled_by(101, i => ramp[count].x * (F64(i) / 100.0))
+  for travel in evenly + longer.map(point => point.x) {
+    push = push_at(sparse, travel)
+    expect push_at(dense, travel).is_near(push, 1e-9 * push + 1e-6)
+  }
+}
+
 // Adds up the rollers' push at `speed` rad/s, as the sheave closes from 0 to `travel`.
 fn work_done(take pulleys: Pulleys, speed: F64, travel: F64) -> F64 {
   step = 2.5e-6
@@ -58,8 +88,7 @@ test "on any ramp, the rollers do just the work that they gain by moving outward
   pieces: [Piece; 4],
 ) {
   ramp = ramp_of(pieces[..each(1..=4)])
-  pulleys =
-    build(Variator { ..stock_variator, ramp }, belt: Belt { ..stock_belt, worn_narrowing: 0.0 })
+  pulleys = on_ramp(ramp)
 
   // A corner may be rounded, so this looks at the middle of each piece, and at the stop.
   var places = List.filled_by(ramp.size - 1, i => {
