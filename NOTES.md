@@ -2,7 +2,6 @@
 
 ## Open questions
 - **Should light rollers let the belt slip at launch?** Here the belt grips by the spring and the cam, even while it rests on the variator's hub. So 6 g rollers that push with 326 N get the same 814 N of squeeze as stock ones, and so do rollers of a milligram. Gripping by the rollers' own push would count against light ones, but needs a model of a slack belt at idle.
-- **How round are a ramp's corners?** SPEC.md doesn't say. Each is rounded for half of its shorter piece to either side, so more points make it sharper. Listing the stock ramp's midpoints too moves the engine by up to 180 rpm in a launch, so compare ramps that are measured at the same spacing. Rounding by the roller's radius would avoid that, but needs it as a new field.
 - **Should a stalled engine stay stalled?** Here it picks up again on the next tick, since its torque curve is level below the first point. So a clutch that would stall it shows only as a dip in `engine_rpm`. A curve that starts with no torque at 0 rpm keeps it stopped.
 - **How close is "within tolerance"?** SPEC.md gives no number. It's 0.01 mm of belt length here.
 - **Can the belt slip?** SPEC.md only speaks of the clutch slipping. The belt can too, since a spring that's too soft would otherwise look like a good part. Open, slipping and locked are always about the clutch.
@@ -19,13 +18,17 @@
 6. A belt never gets less worn.
 7. A bad number is refused by name, and a refused tick changes nothing.
 8. No parts or controls abort the caller's program.
+9. A ride depends on the ramp's shape alone. A point added on the line between two others changes the rollers' push by no more than rounding, wherever the sheave is.
+10. Over the sheave's whole travel, the slopes that the rollers feel add up to the ramp's rise, for any ramp and any smoothing.
 
 ## Other rules
 - A run starts at rest, idling, in the lowest gear and at the air's temperature. The clutch counts as open before the first tick, even if its shoes drag at idle.
 - A tick is from 1 ns to 10 ms long, and the same for a whole run.
 - The shafts are 10 mm to 2 m apart. New or worn, and in every gear, the belt has to wrap a third of each pulley at a radius of 1 mm or more, and be too short to let the pulleys overlap.
 - Angles are from 1 to 89 degrees. No number is larger than 10¹², and one that has to be positive is at least 10⁻⁹.
-- A curve is straight between its points, and level beyond them. Each corner of a ramp is rounded, for half of its shorter piece to either side.
+- A curve is straight between its points, and level beyond them.
+- Where the stretch of `ramp_smoothing` passes an end of the ramp, the slopes inside are mirrored, so 1 mm past the end counts as 1 mm before it. The rollers' distance from the shaft is read from the straight lines, unsmoothed.
+- `ramp_smoothing` is from 10⁻⁹ to the ramp's last x, and has no default. If the ramp is bad too, the ramp is named.
 - The clutch's capacity during a tick comes from its speed and temperature at the start of that tick. So with 10 ms ticks, a wheel that's stopped dead can take the shoes with it, where with 1 ms ticks the clutch slips and heats. Its shoes aren't self-energizing, so include that effect in the lining's friction.
 - On the tick when the engine stalls, `engine_torque` is net of all its friction, even if less was enough to stop it.
 - The torque cam winds up over about 50 ms, and adds no force under engine braking.

@@ -24,7 +24,14 @@ Start from hosts/c/launch.c, which builds in the same way. dist/c/belt_drive.h e
 | `belt_drive_Drive_step(&drive, &controls)` | Runs one tick with a throttle, a brake and a gradient, and returns a reading and the clutch's change, if any. |
 | `belt_drive_Drive_reading(&drive)` | Returns the latest reading again. |
 
-A tick takes about 0.4 µs, so an hour's ride in 1 ms ticks takes under two seconds. With unusual parts, halve the tick and see that the answer stays the same. A sharp corner on a ramp needs ticks of about 1 ms or less, since at 10 ms the sheave can rattle across it and shake the clutch loose.
+A tick takes about 0.4 µs, so an hour's ride in 1 ms ticks takes under two seconds. With unusual parts, halve the tick and see that the answer stays the same.
+
+## Choose the ramp's smoothing
+A ramp is the straight lines between its points. The rollers feel its average slope over `variator.ramp_smoothing`, a stretch of the sheave's travel that's centered on where the sheave is. So a shape rides the same however many points list it. You have to give the stretch, and the sample scooter's is 4.2 mm.
+- **Use the same for all the ramps that you compare.**
+- **Make it much longer than the error of measuring.** Heights that are rounded to 0.01 mm can put the slope out by 0.01 over a stretch of 1 mm, and by 0.1 over one of 0.1 mm.
+- **Detail that's shorter than the stretch is blurred,** so a small lip is felt as a slightly steeper stretch.
+- **A very short stretch still needs short ticks,** of about 1 ms or less. At 10 ms the sheave can rattle across a sharp corner and shake the clutch loose.
 
 ## What a tick does
 1. **The belt wears** by the heat that it last took in, which makes it longer and narrower (model/belt.stet).

@@ -30,8 +30,8 @@ fn with_rollers(roller_mass: F64) -> Parts {
   Parts { ..stock, variator: Variator { ..stock.variator, roller_mass } }
 }
 
-fn with_ramp(ramp: [Point]) -> Parts {
-  Parts { ..stock, variator: Variator { ..stock.variator, ramp } }
+fn with_ramp(ramp: [Point], ramp_smoothing: F64 = stock.variator.ramp_smoothing) -> Parts {
+  Parts { ..stock, variator: Variator { ..stock.variator, ramp, ramp_smoothing } }
 }
 
 fn mm(x: F64, y: F64) -> Point { Point { x: x / 1000.0, y: y / 1000.0 } }
@@ -179,6 +179,38 @@ fn with_lip() -> Parts { with_ramp([mm(0.0, 28.0), mm(0.1, 28.3), mm(12.6, 38.6)
 test "a small lip doesn't shake the clutch loose with long ticks" {
   parts = Parts { ..with_lip(), vehicle: Vehicle { ..stock.vehicle, mass: each(180.0, 250.0) } }
   expect launch(parts, 0.01).clutch_changes == 2
+}
+
+// Returns the rollers' push before the first tick, when a belt that's narrower by its share `wear`
+// of `worn_narrowing` has let the sheave close that far.
+fn push_at_idle(parts: Parts, worn_narrowing: F64 = 0.0, wear: F64 = 0.0) -> F64 {
+  belt = Belt { ..parts.belt, worn_narrowing }
+  Drive(Parts { ..parts, belt }, Setup { ..warm_day, belt_wear: wear }).reading().roller_force
+}
+
+test "the rollers feel the ramp's average slope, at their distance on its straight lines" {
+  // The stretch has 0.7 mm of the first piece and 0.3 mm of the second, and y is 32.476 mm.
+  expect push_at_idle(with_ramp(stock.variator.ramp, 0.001), 0.008, 0.5).is_near(82.38, 0.005)
+}
+
+test "the rollers feel mirrored slopes past either end of the ramp" {
+  // The slope is (29.948 - 28) / 2.1.
+  expect push_at_idle(with_lip()).is_near(64.21, 0.005)
+
+  // The stretch has 2.1 mm of the rise, 0.6 mm of the flat, and then 0.6 and 0.9 mm of them again.
+  flat_topped = with_ramp([mm(0.0, 28.0), mm(12.0, 38.6), mm(12.6, 38.6)])
+  expect push_at_idle(flat_topped, 0.012, 1.0).is_near(60.21, 0.005)
+}
+
+test "the smoothing can be as long as the ramp, and one that's out of range is named" {
+  ramp = stock.variator.ramp
+  expect push_at_idle(with_ramp(ramp, 0.0126)).is_near(70.31, 0.005)
+  expect Drive(with_ramp(ramp, each(0.0, -0.001, F64.nan(), 0.0127)), warm_day) fails BadValue {
+    field: "variator.ramp_smoothing",
+    ..,
+  }
+
+  expect Drive(with_ramp(ramp[..1], 0.0), warm_day) fails BadValue { field: "variator.ramp", .. }
 }
 
 test "a soft spring and a steep cam let the belt slip" {

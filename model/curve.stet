@@ -37,24 +37,37 @@ pub fn at(points: [Point], x: F64) -> F64 {
   left.y + (right.y - left.y) * ((x - left.x) / (right.x - left.x))
 }
 
-// Returns the curve's slope, as a curve. It changes gradually across each corner, as it does on the
-// smooth part that the points were measured from. The change is spread equally to both sides, over
-// half of the shorter line, so that the slopes still add up to the curve's rise.
-pub fn slopes(points: [Point]) -> List<Point> {
-  require points.size >= 2
+// Returns the curve's average slope over a `stretch` that's centered on x. Where that passes an end
+// of the curve, the slopes inside are mirrored. x is on the curve, and the stretch is no longer
+// than the curve is.
+pub fn average_slope(points: [Point], x: F64, stretch: F64) -> F64 {
+  require not points.is_empty()
 
-  var slopes = List<Point>()
-  for i in 1..points.size {
-    (left, right) = (points[i - 1], points[i])
-    width_before = if i >= 2 { left.x - points[i - 2].x } else { 0.0 }
-    width_after = if i + 1 < points.size { points[i + 1].x - right.x } else { 0.0 }
+  (start, end) = (points[0].x, points[points.size - 1].x)
+  (from, to) = (x - stretch / 2.0, x + stretch / 2.0)
+  var total = rise(points, from, to)
+  if from < start { total += rise(points, start, start + (start - from)) }
+  if to > end { total += rise(points, end - (to - end), end) }
+  total / (to - from)
+}
 
-    // The line has its own slope between these two points.
-    middle = (left.x + right.x) / 2.0
-    slope = (right.y - left.y) / (right.x - left.x)
-    slopes.push(Point { x: min(left.x + width_before / 2.0, middle), y: slope })
-    slopes.push(Point { x: max(right.x - width_after / 2.0, middle), y: slope })
-  }
+// Returns how much the curve rises between two places. It doesn't subtract their heights, since
+// rounding those could swamp the rise over a very short stretch, or turn it negative.
+fn rise(points: [Point], from: F64, to: F64) -> F64 {
+  require not points.is_empty()
 
-  slopes
+  // The points from `first` to `last` are between the two places.
+  first = points.partition_point(point => point.x <= from)
+  last = points.partition_point(point => point.x <= to) - 1
+  if first > last { return slope_before(points, first) * (to - from) }
+
+  slope_before(points, first) * (points[first].x - from)
+    + (points[last].y - points[first].y)
+    + slope_before(points, last + 1) * (to - points[last].x)
+}
+
+// Returns the slope of the line that ends at point `i`. The curve is level beyond its ends.
+fn slope_before(points: [Point], i: Int) -> F64 {
+  if i <= 0 or i >= points.size { return 0.0 }
+  (points[i].y - points[i - 1].y) / (points[i].x - points[i - 1].x)
 }

@@ -10,9 +10,15 @@ test "a curve is straight between its points, and level beyond them" {
   expect at(hill[..1], 5.0) == 10.0
 }
 
-test "the slope changes gradually across a corner, over half of the shorter line to each side" {
-  xs = [0.0, 1.0, 2.0, 2.5, 3.0, 4.0, 6.0]
-  expect xs.map(x => at(slopes(hill), x)) == [5.0, 5.0, 0.0, -2.5, -5.0, -5.0, -5.0]
+test "the slope is averaged over a stretch that's centered on x" {
+  xs = [1.0, 1.5, 1.75, 2.0, 2.25, 2.5, 4.0]
+  expect xs.map(x => average_slope(hill, x, 1.0)) == [5.0, 5.0, 2.5, 0.0, -2.5, -5.0, -5.0]
+}
+
+test "past either end, the slopes inside are mirrored" {
+  // From 0, the stretch has 2 of the climb and 0.5 of the descent to either side.
+  xs = [0.0, 1.0, 2.5, 4.0, 6.0]
+  expect xs.map(x => average_slope(hill, x, 5.0)) == [3.0, 2.0, -1.0, -4.0, -5.0]
 }
 
 test "a curve needs enough points" {

@@ -22,6 +22,9 @@ pub data Variator {
   shift_per_turn: F64,
   // The imbalance that it takes to move the sheave, as a share of the belt's push on it.
   shift_friction: F64,
+  // The rollers feel the ramp's average slope over this stretch of the sheave's travel, in m. It's
+  // from 1e-9 to the ramp's last x. Use the same for all the ramps that you compare.
+  ramp_smoothing: F64,
 }
 
 // The pulley at the clutch, which a spring and a torque cam squeeze.
@@ -45,7 +48,6 @@ pub type Pulleys {
   pub readonly belt: Belt,
 
   // These follow from the parts, and are kept so that a tick needn't work them out.
-  ramp_slopes: List<Point>,
   travel_per_radius: F64,
   pull_per_clamp: F64,
   cam_force_per_torque: F64,
@@ -65,7 +67,7 @@ pub type Pulleys {
   claim @fit.has_both_pulleys()
 
   claim identical(@travel_per_radius, @belt.travel_per_radius())
-  claim is_workable(@variator, @belt, @fit.centers) and @ramp_slopes.size >= 1
+  claim is_workable(@variator, @belt, @fit.centers)
 
 // The sheave is between the belt on the hub and its own stop, and the belt rides where the groove
 // is as wide as the belt now is, to within 0.0001 mm.
@@ -121,13 +123,16 @@ pub fn Pulleys.new(
   belt.check()
   check_layout(variator, belt, centers)
 
+  // Its range comes from the ramp, so it's checked after all that could name the ramp.
+  longest = variator.full_travel()
+  limits.between("variator.ramp_smoothing", variator.ramp_smoothing, limits.smallest, longest)
+
   proof stays_in_reach(variator, belt, centers, belt.narrowing_at(wear), wear)
   proof starts_in_reach(variator, belt, centers, wear)
   Pulleys {
     variator,
     driven,
     belt,
-    ramp_slopes: curve.slopes(variator.ramp),
     travel_per_radius: belt.travel_per_radius(),
     pull_per_clamp: belt.pull_per_clamp(),
     // The moving sheave carries half of the torque.
@@ -144,7 +149,8 @@ pub fn Pulleys.new(
 // their outward force times the distance that they move for each meter that the sheave does.
 pub fn Pulleys.roller_force(self, speed: F64) -> F64 {
   mass = F64(@variator.roller_count) * @variator.roller_mass
-  mass * speed * speed * curve.at(@variator.ramp, @travel) * curve.at(@ramp_slopes, @travel)
+  slope = curve.average_slope(@variator.ramp, @travel, @variator.ramp_smoothing)
+  mass * speed * speed * curve.at(@variator.ramp, @travel) * slope
 }
 
 // Returns the squeeze of the spring and the cam on the driven pulley, in N.

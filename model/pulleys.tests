@@ -43,8 +43,15 @@ fn ramp_of(pieces: [Piece]) -> List<Point> {
 }
 
 // Puts a belt that never narrows on a ramp, so that the ramp can be as short as it likes.
-fn on_ramp(ramp: [Point]) -> Pulleys {
-  build(Variator { ..stock_variator, ramp }, belt: Belt { ..stock_belt, worn_narrowing: 0.0 })
+fn on_ramp(ramp: [Point], ramp_smoothing: F64) -> Pulleys {
+  variator = Variator { ..stock_variator, ramp, ramp_smoothing }
+  build(variator, belt: Belt { ..stock_belt, worn_narrowing: 0.0 })
+}
+
+// Tries both ends of the smoothing's range, and the place between them that `size` picks.
+fn each_smoothing(ramp: [Point], size: u8) -> F64 {
+  longest = ramp[ramp.size - 1].x
+  each(1e-9, longest * (F64(size) + 1.0) / 257.0, longest)
 }
 
 // Returns the rollers' push at 500 rad/s, with the sheave at `travel`.
@@ -56,6 +63,7 @@ fn push_at(take pulleys: Pulleys, travel: F64) -> F64 {
 test "a point on the line between two others doesn't change the rollers' push anywhere" (
   pieces: [Piece; 4],
   place: u8,
+  size: u8,
 ) {
   count = each(1..=4)
   ramp = ramp_of(pieces[..count])
@@ -64,7 +72,8 @@ test "a point on the line between two others doesn't change the rollers' push an
   added = Point { x: left.x + share * (right.x - left.x), y: left.y + share * (right.y - left.y) }
   longer = ramp[..cut + 1] + [added] + ramp[cut + 1..]
 
-  (sparse, dense) = (on_ramp(ramp), on_ramp(longer))
+  smoothing = each_smoothing(ramp, size)
+  (sparse, dense) = (on_ramp(ramp, smoothing), on_ramp(longer, smoothing))
   evenly = List.filled_by(101, i => ramp[count].x * (F64(i) / 100.0))
   for travel in evenly + longer.map(point => point.x) {
     push = push_at(sparse, travel)
@@ -88,9 +97,9 @@ test "on any ramp, the rollers do just the work that they gain by moving outward
   pieces: [Piece; 4],
 ) {
   ramp = ramp_of(pieces[..each(1..=4)])
-  pulleys = on_ramp(ramp)
+  pulleys = on_ramp(ramp, 1e-5)
 
-  // A corner may be rounded, so this looks at the middle of each piece, and at the stop.
+  // No piece is shorter than that smoothing, so no corner is felt at a middle or at the stop.
   var places = List.filled_by(ramp.size - 1, i => {
     Point { x: (ramp[i].x + ramp[i + 1].x) / 2.0, y: (ramp[i].y + ramp[i + 1].y) / 2.0 }
   })
@@ -143,6 +152,7 @@ test "the narrowest and the widest wedge are accepted" {
   variator = Variator {
     ..stock_variator,
     ramp: [Point { x: 0.0, y: 0.03 }, Point { x: 1e-4, y: 0.04 }],
+    ramp_smoothing: 1e-4,
   }
 
   belt = Belt { ..stock_belt, wedge_degrees: each(1.0, 89.0), worn_narrowing: 0.0 }
@@ -174,7 +184,9 @@ test "a ramp that starts late, falls or is too long is named" {
     (2, Point { x: 0.0084, y: 0.03 }, "variator.ramp[2].y"),
     (3, Point { x: 0.04, y: 0.04 }, "variator.ramp"),
   )
-  var variator = stock_variator
+
+  // The ramp is named even if its smoothing is bad too.
+  var variator = Variator { ..stock_variator, ramp_smoothing: each(0.0042, 0.0) }
   variator.ramp[at] = point
   _ = build(variator) catch e {
     expect e.field == field

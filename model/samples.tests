@@ -31,6 +31,7 @@ pub const stock_variator = Variator {
   hub_radius: 0.024,
   shift_per_turn: 0.001,
   shift_friction: 0.03,
+  ramp_smoothing: 0.0042,
 }
 
 pub const stock_driven = DrivenPulley {

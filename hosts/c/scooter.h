@@ -19,7 +19,7 @@ static inline belt_drive_Parts stock_parts(void) {
       .engine = {.torque = CURVE(torque), .braking = 0.2, .idle_rpm = 1700, .limit_rpm = 9000,
                  .inertia = 0.008},
       .variator = {.roller_count = 6, .roller_mass = 0.013, .ramp = CURVE(ramp), .hub_radius = 0.024,
-                   .shift_per_turn = 0.001, .shift_friction = 0.03},
+                   .shift_per_turn = 0.001, .shift_friction = 0.03, .ramp_smoothing = 0.0042},
       .belt = {.length = 0.792, .wedge_degrees = 30, .friction = 0.45, .drag = 0.03, .life = 4e8,
                .worn_stretch = 0.004, .worn_narrowing = 0.0015,
                .cooling = {.heat_capacity = 1500, .conductance = 12}},

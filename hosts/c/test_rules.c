@@ -214,16 +214,22 @@ static double preload_radius(const belt_drive_Parts *parts) {
   return low;
 }
 
-static double slope_between(belt_drive_Point a, belt_drive_Point b) { return (b.y - a.y) / (b.x - a.x); }
+// Returns how much of the span from `left` to `right` is within `reach` of 0.
+static double length_within(double left, double right, double reach) {
+  return clamp(right, -reach, reach) - clamp(left, -reach, reach);
+}
 
-// Adds up how much of each corner's change of slope comes before x. A corner is rounded for half of
-// its shorter piece to either side.
-static double ramp_slope(belt_drive_PointList ramp, double x) {
-  double slope = slope_between(ramp.data[0], ramp.data[1]);
-  for (size_t i = 2; i < ramp.size; i++) {
-    belt_drive_Point left = ramp.data[i - 2], corner = ramp.data[i - 1], right = ramp.data[i];
-    double share = clamp(0.5 + (x - corner.x) / fmin(corner.x - left.x, right.x - corner.x), 0, 1);
-    slope += share * (slope_between(corner, right) - slope_between(left, corner));
+// Averages the slopes of the ramp's pieces, each by how much of the stretch around x is on it or on
+// its mirror image past either end.
+static double ramp_slope(const Ride *ride, double x) {
+  belt_drive_PointList ramp = ride->parts.variator.ramp;
+  double stretch = ride->parts.variator.ramp_smoothing, stop = full_travel(ride), slope = 0;
+  for (size_t i = 1; i < ramp.size; i++) {
+    belt_drive_Point left = ramp.data[i - 1], right = ramp.data[i];
+    double length = length_within(left.x - x, right.x - x, stretch / 2) +
+                    length_within(-right.x - x, -left.x - x, stretch / 2) +
+                    length_within(2 * stop - right.x - x, 2 * stop - left.x - x, stretch / 2);
+    slope += (right.y - left.y) / (right.x - left.x) * length / stretch;
   }
 
   return slope;
@@ -236,7 +242,7 @@ static void check_forces(const Ride *ride, const belt_drive_Reading *now) {
   double at = travel(ride, now);
   double fling = (double)variator->roller_count * variator->roller_mass * square(now->engine_rpm * RPM) *
                  height(variator->ramp, at);
-  CHECK(fabs(now->roller_force - fling * ramp_slope(variator->ramp, at)) <= 1e-5 * fling);
+  CHECK(fabs(now->roller_force - fling * ramp_slope(ride, at)) <= 1e-5 * fling);
 
   // The library finds the preload's radius by a series, which can be 0.0015 mm out.
   double opening = (ride->preload_radius - now->driven_radius) * travel_per_radius(ride) -
@@ -382,6 +388,7 @@ static const struct { const char *name; size_t offset; double low, high; } numbe
     NUMBER(variator.hub_radius, POSITIVE),
     NUMBER(variator.shift_per_turn, POSITIVE),
     NUMBER(variator.shift_friction, SHARE),
+    NUMBER(variator.ramp_smoothing, 1e-9, 0.0126),
     NUMBER(belt.wedge_degrees, ACUTE),
     NUMBER(belt.friction, POSITIVE),
     NUMBER(belt.drag, SHARE),
@@ -454,6 +461,8 @@ static belt_drive_Parts random_parts(Spread spread) {
     ramp[i].y = ramp[i - 1].y + ramp[i].y / (double)(parts.variator.ramp.size - 1);
   }
 
+  // A longer smoothing would only get the scooter refused.
+  parts.variator.ramp_smoothing = fmin(parts.variator.ramp_smoothing, ramp[parts.variator.ramp.size - 1].x);
   return parts;
 }
 
