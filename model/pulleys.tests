@@ -81,6 +81,49 @@ test "a point on the line between two others doesn't change the rollers' push an
   }
 }
 
+// Adds up the slope that the rollers feel, over the sheave's whole travel. That slope only bends
+// where an end of the stretch passes a point or its mirror image, so one sample between each two
+// bends gives the exact sum, however short the stretch is.
+fn felt_rise(ramp: [Point], smoothing: F64) -> F64 {
+  (stop, reach) = (ramp[ramp.size - 1].x, smoothing / 2.0)
+  var bends: List<F64> = [0.0, stop]
+  for point in ramp {
+    bends.extend([(point.x - reach).abs(), stop - (stop - point.x - reach).abs()])
+  }
+
+  bends.sort()
+  pulleys = on_ramp(ramp, smoothing)
+  var total = 0.0
+  for i in 1..bends.size {
+    middle = (bends[i - 1] + bends[i]) / 2.0
+    fling = 0.078 * 500.0 * 500.0 * curve.at(ramp, middle)
+    total += push_at(pulleys, middle) / fling * (bends[i] - bends[i - 1])
+  }
+
+  total
+}
+
+test "on any ramp and with any smoothing, the slopes that the rollers feel add up to its rise" (
+  pieces: [Piece; 4],
+  size: u8,
+) {
+  ramp = ramp_of(pieces[..each(1..=4)])
+  rise = ramp[ramp.size - 1].y - ramp[0].y
+  expect felt_rise(ramp, each_smoothing(ramp, size)).is_near(rise, 1e-12 * rise)
+}
+
+test "the slopes add up on a step that's as narrow as can be, even at an absurd distance" {
+  foot = each(0.028, 1e11)
+  ramp = [
+    Point { x: 0.0, y: foot },
+    Point { x: 0.006, y: foot + 0.004 },
+    Point { x: 0.006000002, y: foot + 0.008 },
+    Point { x: 0.0126, y: foot + 0.01 },
+  ]
+
+  expect felt_rise(ramp, each_smoothing(ramp, 0)).is_near(ramp[3].y - foot, 1e-10)
+}
+
 // Adds up the rollers' push at `speed` rad/s, as the sheave closes from 0 to `travel`.
 fn work_done(take pulleys: Pulleys, speed: F64, travel: F64) -> F64 {
   step = 2.5e-6

@@ -4,6 +4,7 @@
 #include <stdio.h>
 #include <stdlib.h>
 #include <string.h>
+#include <time.h>
 #include "scooter.h"
 
 static int ride_number;
@@ -683,10 +684,38 @@ static void test_the_curves_are_copied(void) {
   belt_drive_drop_Drive(&ride.drive);
 }
 
+// A measuring machine lists the stock ramp with 10,000 points, which include its corners.
+static void test_a_long_ramp_rides_the_same_without_a_wait(void) {
+  static belt_drive_Point points[10000];
+  belt_drive_Parts stock = stock_parts(), measured = stock;
+  for (size_t i = 0; i < COUNT(points); i++) {
+    double x = 0.0126 * ((double)i / (COUNT(points) - 1));
+    points[i] = (belt_drive_Point){x, height(stock.variator.ramp, x)};
+  }
+
+  measured.variator.ramp = CURVE(points);
+  clock_t start = clock();
+  Ride sparse, dense;
+  CHECK(begin(&sparse, stock, warm_day()) && begin(&dense, measured, warm_day()));
+  belt_drive_Controls flat_out = {.throttle = 1};
+  for (int i = 0; i < 200000; i++) {
+    belt_drive_TickOrStepError a = belt_drive_Drive_step(&sparse.drive, &flat_out);
+    belt_drive_TickOrStepError b = belt_drive_Drive_step(&dense.drive, &flat_out);
+    CHECK(a.kind == belt_drive_TickOrStepError_ok && b.kind == belt_drive_TickOrStepError_ok);
+    CHECK(fabs(a.ok.reading.engine_rpm - b.ok.reading.engine_rpm) <= 1e-6);
+  }
+
+  // This takes about 0.2 s of processor time. Visiting each point on each tick would take seconds.
+  CHECK(clock() - start < 2 * CLOCKS_PER_SEC);
+  belt_drive_drop_Drive(&sparse.drive);
+  belt_drive_drop_Drive(&dense.drive);
+}
+
 int main(void) {
   test_a_bad_part_is_named();
   test_each_range_ends_where_it_should();
   test_the_curves_are_copied();
+  test_a_long_ramp_rides_the_same_without_a_wait();
   test_an_hour_in_town();
   test_random_scooters();
   test_absurd_scooters();
