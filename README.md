@@ -44,6 +44,7 @@ These hold for all parts and controls, with rounding included, unless one gives 
 - **No parts or controls can trip a run-time check,** which would abort your program. The one exception is a run of 2⁵⁶ ticks. That, and running out of memory in `Drive_new`, are why the header says that a call "may stop".
 - **Both radii fit the belt's current length,** to within 0.001 mm, when the path is measured by five terms of its series. That length is the new one plus the stretch that its wear calls for. That the series is within 0.003 mm of the true tangents and arcs is only tested.
 - **The belt rides where the sheave puts it.** The driver's radius is within 0.0001 mm of the one that the sheave's position, the wedge and the belt's wear call for. The sheave stays between the hub and its stop, and neither radius is under 0.9 mm. How the forces move the sheave, and the wedge's formula, are only tested.
+- **A ramp's average slope goes by its heights alone, and not by how many points give them.** That slope, times the distance between the stretch's ends, is the ramp's rise between them to within 10⁻¹² m, with the slopes mirrored past the ramp's ends. That's proved for ramps up to 4 m long and 1 m from the shaft. That the heights are on the straight lines between the points, and that the rollers' push uses this slope, are only tested.
 - **A locked clutch has equal speeds on both sides, and a torque within its reported capacity.** It becomes locked exactly when the shoes touch, sliding friction covers the torque that joins the speeds in this tick, and static friction covers that and the next tick's. It stays locked while they touch and static friction holds. Each tick decides this from its own controls, and from the clutch's state and temperature and the shafts' speeds as it starts. The formulas for the clutch's frictions, and the look ahead to the next tick, are only tested.
 - **No lock or shift snaps a speed.** The engine, the shoes and the drum each obey Newton's second law on every tick, to within 0.01 N m, and the belt carries no more than its grip. That's proved for ticks of 0.1 ms or more, inertias from 0.001 to 10 kg m², speeds up to 5000 rad/s, and loads, frictions and grips up to 10,000 N m, all as they're felt at the clutch. The formulas for the engine's torque and gearing, the belt's grip and the road's loads are only tested.
 - **Each tick adds one to the count of the state that it reports,** and to no other, so the three counts add up to the ticks.
@@ -52,7 +53,7 @@ These hold for all parts and controls, with rounding included, unless one gives 
 - **A tick is refused only for a control that's out of range or a worn-out belt,** and always for those. The error names a cause that's true, and nothing changes.
 
 ## What's only tested
-The forces, heat and wear are tested against hand calculations, and the rollers' work against the rise of random ramps. hosts/c/test_rules.c also checks each tick of an hour's ride, and of hundreds of scooters with random parts, curves and air, with formulas of its own:
+The forces, heat and wear are tested against hand calculations. On random ramps, with smoothings from the shortest to the longest, a point that's added on a line changes the rollers' push only by rounding, and the slopes that they feel add up to the ramp's rise. With a short smoothing, their work is checked against that rise too. hosts/c/test_rules.c also checks each tick of an hour's ride, and of hundreds of scooters with random parts, curves and air, with formulas of its own:
 - the belt's exact path, both pulley forces, and how far they move the sheave
 - the engine's torque against its curve and the throttle, and the clutch's capacity and torque
 - Newton's second law on the engine, the shoes and the scooter
@@ -61,4 +62,4 @@ The forces, heat and wear are tested against hand calculations, and the rollers'
 
 Those formulas follow the same model as the library, so they catch a slip in the code and not a wrong model.
 
-It also tests that `Drive_new` accepts good parts, and names each number that's outside its range. That a reading's numbers are finite is only tested too, on thousands of scooters that are absurd or at the ends of their ranges. test/hosts.sh builds and runs all this, and test/readme.sh runs the commands under "Try it". test/names.py reads the charts and samples back, with odd names for the candidates.
+It also tests that `Drive_new` accepts good parts, and names each number that's outside its range, and that a ramp of 10,000 points builds and rides quickly. That a reading's numbers are finite is only tested too, on thousands of scooters that are absurd or at the ends of their ranges. test/hosts.sh builds and runs all this, and test/readme.sh runs the commands under "Try it". test/names.py reads the charts and samples back, with odd names for the candidates.
