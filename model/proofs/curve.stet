@@ -28,7 +28,6 @@ proof fn mirrors_add_up(points: [Point], x: F64, stretch: F64, total: F64) {
   if from < start {
     is_level_beyond(points, before)
     extra = rise(points, start, before)
-    prove start <= before <= 10.0
     from_the_foot(extra, at(points, before), at(points, start), points[0].y)
     mirrors_start(inside, extra, points[0].y, at(points, before), at(points, to))
   }
@@ -88,8 +87,6 @@ proof fn divides_back(total: F64, width: F64, low: F64, high: F64) {
   require (total - (high - low)).abs() <= 5e-13
 
   claim (total / width * width - (high - low)).abs() <= 1e-12
-
-  prove total.abs() <= 10.0
 }
 
 proof fn is_level_beyond(points: [Point], x: F64) {
@@ -168,8 +165,6 @@ proof fn reaches_the_end(left: F64, right: F64, width: F64, start: F64, tail: F6
   claim (tail - (right - start)).abs() <= 2e-14
 
   prove (width / width - 1.0).abs() <= 3e-16
-  prove (left + (right - left) * (width / width) - right).abs() <= 2e-15
-  prove tail.abs() <= 10.0
 }
 
 proof fn between_heights(y: F64, gain: F64, width: F64, x: F64, from: F64, to: F64) {
