@@ -1,16 +1,10 @@
 # Notes
 
 ## Open questions
-- **Should light rollers let the belt slip at launch?** Here the belt grips by the spring and the cam, even while it rests on the variator's hub. So 6 g rollers that push with 326 N get the same 814 N of squeeze as stock ones, and so do rollers of a milligram. Gripping by the rollers' own push would count against light ones, but needs a model of a slack belt at idle.
-- **Should a stalled engine stay stalled?** Here it picks up again on the next tick, since its torque curve is level below the first point. So a clutch that would stall it shows only as a dip in `engine_rpm`. A curve that starts with no torque at 0 rpm keeps it stopped.
-- **How close is "within tolerance"?** SPEC.md gives no number. It's 0.01 mm of belt length here.
-- **Can the belt slip?** SPEC.md only speaks of the clutch slipping. The belt can too, since a spring that's too soft would otherwise look like a good part. Open, slipping and locked are always about the clutch.
-- **What happens to a belt that's worn out?** SPEC.md doesn't say. The run ends there, and further ticks are refused.
-- **Does the driven pulley reach a stop?** Here it always closes far enough to keep the belt taut. So a worn belt has a slightly lower first gear and launches a little better, where on a pulley that's already shut it would go slack. In the sample hill start, the 90% worn belt is the first to 50 m.
-- **How does the group's belt wear?** Here it's by friction heat, twice as fast for each 15 °C above 80 °C and half as fast for each 15 °C below, and stretch and narrowing grow evenly with wear. That's a rule of thumb, so `belt.life` has to come from a bench test.
+None.
 
 ## Rules that must always hold
-1. Both pulley radii fit the belt's current length, to within 0.01 mm, and the driver's is where its sheave puts the belt.
+1. Both pulley radii fit the belt's current length, to within 0.01 mm, which is SPEC.md's "tolerance", and the driver's is where its sheave puts the belt.
 2. The clutch locks only when its two speeds meet and it can hold the torque. They meet by that torque, and never by a jump.
 3. Every tick is counted in exactly one state: open, slipping or locked.
 4. Every change of clutch state is reported once, on the tick when it happens.
@@ -30,7 +24,12 @@
 - Where the stretch of `ramp_smoothing` passes an end of the ramp, the slopes inside are mirrored, so 1 mm past the end counts as 1 mm before it. The rollers' distance from the shaft is read from the straight lines, unsmoothed.
 - `ramp_smoothing` is from 10⁻⁹ to the ramp's last x, and has no default. If the ramp is bad too, the ramp is named.
 - The clutch's capacity during a tick comes from its speed and temperature at the start of that tick. So with 10 ms ticks, a wheel that's stopped dead can take the shoes with it, where with 1 ms ticks the clutch slips and heats. Its shoes aren't self-energizing, so include that effect in the lining's friction.
-- On the tick when the engine stalls, `engine_torque` is net of all its friction, even if less was enough to stop it.
+- A stalled engine picks up again by itself, unless its curve has no torque at 0 rpm. On the tick when it stalls, `engine_torque` is net of all its friction, even if less was enough to stop it.
+- The belt can slip. Open, slipping and locked are always about the clutch.
+- The belt grips by the spring and the cam, however light the rollers are, even while it rests on the variator's hub.
+- The driven pulley has no stop, so it always closes far enough to keep the belt taut.
+- The belt wears by friction heat, twice as fast for each 15 °C above 80 °C and half as fast for each 15 °C below. Its stretch and narrowing grow evenly with wear. That's a rule of thumb, so `belt.life` has to come from a bench test.
+- A run ends when the belt is worn out, and further ticks are refused.
 - The torque cam winds up over about 50 ms, and adds no force under engine braking.
 - The tires never slip. The scooter rolls back on a hill unless the brakes or the clutch hold it.
 - Cooling doesn't depend on speed, and the belt and the clutch don't warm each other.

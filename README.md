@@ -13,6 +13,10 @@ That changes one part at a time, and rides each scooter through a launch and a h
     11 g rollers                4.39 s    10.33 s   30.7 km/h   6053 rpm       8.9 kJ
     16 g rollers                4.57 s    10.97 s   26.4 km/h   5075 rpm       9.0 kJ
 
+Two of the model's rules can flatter a part in such a comparison:
+- **Very light rollers never lose grip at launch.** The belt grips by the spring and the cam, however little the rollers push.
+- **A worn belt gains a slightly lower first gear,** since the driven pulley has no stop. On the sample hill, the 90% worn belt is the first to 50 m.
+
 **The sample scooter is made up, and the model hasn't been compared with a real drive.** Put your measurements in hosts/c/scooter.h, and your candidates in compare.c's `list_variants`.
 
 ## Call it
@@ -30,7 +34,7 @@ A tick takes about 0.4 µs, so an hour's ride in 1 ms ticks takes under two seco
 A ramp is the straight lines between its points. The rollers feel its average slope over `variator.ramp_smoothing`, a stretch of the sheave's travel that's centered on where the sheave is. So a shape rides the same however many points list it. You have to give the stretch, and the sample scooter's is 4.2 mm.
 - **Use the same for all the ramps that you compare.**
 - **Make it much longer than the error of measuring.** Heights that are rounded to 0.01 mm can put the slope out by 0.01 over a stretch of 1 mm, and by 0.1 over one of 0.1 mm.
-- **Detail that's shorter than the stretch is blurred,** so a small lip is felt as a slightly steeper stretch.
+- **Detail that's shorter than the stretch is blurred,** so a small lip's rise is spread over the travel around it.
 - **A very short stretch still needs short ticks,** of about 1 ms or less. At 10 ms the sheave can rattle across a sharp corner and shake the clutch loose.
 
 ## What a tick does

@@ -225,6 +225,21 @@ test "a soft spring and a steep cam let the belt slip" {
   expect after(Parts { ..stock, driven }, flat_out, 1.0).belt_slip_rpm > 100.0
 }
 
+test "the belt grips at launch however light the rollers are" {
+  light = after(with_rollers(1e-6), flat_out, 1.0)
+  expect light.roller_force < 1.0 and light.belt_slip_rpm == 0.0
+  expect light.speed == after(stock, flat_out, 1.0).speed
+}
+
+test "a stalled engine picks up again by itself, unless it has no torque at 0 rpm" {
+  (torque, picks_up) =
+    each((stock.engine.torque, true), ([Point { x: 0.0, y: 0.0 }] + stock.engine.torque, false))
+  var drive = Drive(Parts { ..stock, engine: Engine { ..stock.engine, torque } }, warm_day)
+  drive.motion = Motion { ..drive.motion, engine_speed: 0.0, shoe_speed: 0.0 }
+  rpm = drive.ride(coast, 2.0).engine_rpm
+  expect if picks_up { rpm > 1615.0 } else { rpm == 0.0 }
+}
+
 test "the answer hardly depends on the length of a tick" {
   fine = after(stock, flat_out, 5.0, Setup { ..warm_day, tick_seconds: 0.0005 })
   now = after(stock, flat_out, 5.0, Setup { ..warm_day, tick_seconds: each(0.001, 0.01) })
@@ -312,6 +327,11 @@ test "a belt stretches as it wears, and ends the run when it's worn out" {
   expect last.belt_wear == 1.0 and last.belt_length == 0.796
   expect drive.step(coast) fails :belt_worn_out
   expect drive.reading() == last
+}
+
+test "a worn belt has a lower first gear, since the driven pulley has no stop" {
+  worn = Drive(stock, Setup { ..warm_day, belt_wear: 0.9 }).reading()
+  expect worn.ratio > Drive(stock, warm_day).reading().ratio + 0.03
 }
 
 test "a worn belt has a lower top gear" {
