@@ -35,7 +35,7 @@ A ramp is the straight lines between its points. The rollers feel its average sl
 - **Use the same for all the ramps that you compare.**
 - **Make it much longer than the error of measuring.** Heights that are rounded to 0.01 mm can put the slope out by 0.01 over a stretch of 1 mm, and by 0.1 over one of 0.1 mm.
 - **Detail that's shorter than the stretch is blurred,** so a small lip's rise is spread over the travel around it.
-- **A very short stretch still needs short ticks,** of about 1 ms or less. At 10 ms the sheave can rattle across a sharp corner and shake the clutch loose.
+- **A very short stretch still needs short ticks,** or the sheave can rattle across a sharp corner and shake the clutch loose. On a 0.1 mm lip, 10 ms ticks were short enough for a stretch of 1 mm, but one of 0.1 mm needed 1 ms, and one of 0.001 mm needed 0.1 ms.
 
 ## What a tick does
 1. **The belt wears** by the heat that it last took in, which makes it longer and narrower (model/belt.stet).
