@@ -1,19 +1,26 @@
 # Notes
 
 ## Open questions
-None.
+- **Should the rider brake on the tick when a climbing scooter comes to a stop?** If that tick starts over 2 km/h too slow, rules 11 and 12 leave no choice: the throttle is open and the brake is off. So the scooter can end it rolling back, at up to 0.1 m/s with 10 ms ticks, and all the allowed brake comes on a tick later. If that's barely enough for the hill and the clutch isn't pulling yet, stopping can take more than rule 13's 1 cm. Rules 11 and 12 win there. Shorter ticks, or a little more brake, avoid it.
 
 ## Rules that must always hold
 1. Both pulley radii fit the belt's current length, to within 0.01 mm, which is SPEC.md's "tolerance", and the driver's is where its sheave puts the belt.
 2. The clutch locks only when its two speeds meet and it can hold the torque. They meet by that torque, and never by a jump.
 3. Every tick is counted in exactly one state: open, slipping or locked.
 4. Every change of clutch state is reported once, on the tick when it happens.
-5. No part looks good because of energy from nowhere: speed, height and heat are all paid for by the engine.
+5. No part looks good because of energy from nowhere: engine braking, the four losses, the belt's and clutch's heat, climbing and motion never add up to more than the engine's work, beyond rounding.
 6. A belt never gets less worn.
-7. A bad number is refused by name, and a refused tick changes nothing.
+7. A bad number is refused by name, and a refused tick changes nothing, in the rider either.
 8. No parts or controls abort the caller's program.
 9. A ride depends on the ramp's shape alone. A point added on the line between two others changes the rollers' push by no more than rounding, wherever the sheave is.
 10. Over the sheave's whole travel, the slopes that the rollers feel add up to the ramp's rise, for any ramp and any smoothing.
+11. With a target of 0, or on a tick that starts over 2 km/h too fast, the rider shuts the throttle and uses all the allowed brake. Otherwise, on one that starts over 2 km/h too slow, the throttle is wide open.
+12. The rider's brake never exceeds what's allowed, and never joins the throttle on a tick that starts moving forward.
+13. If the allowed brake can hold the hill, the rider never lets a standing or climbing scooter roll back more than 1 cm, even when its clutch fades.
+14. The rider has only the throttle and the brake: replaying its controls as ordinary ticks gives identical readings and clutch changes. After an ordinary tick, it starts afresh.
+15. On the eight sample variants, with 1 ms or 10 ms ticks, the rider holds a steady target on the flat from 5 to 70 km/h within 0.05 km/h after 50 s, without the throttle hunting.
+16. Fuel never changes a ride.
+17. Each energy total comes from its own forces, and only climbing and motion ever go down. Whatever only holds the scooter still loses nothing.
 
 ## Other rules
 - A run starts at rest, idling, in the lowest gear and at the air's temperature. The clutch counts as open before the first tick, even if its shoes drag at idle.
@@ -33,3 +40,8 @@ None.
 - The torque cam winds up over about 50 ms, and adds no force under engine braking.
 - The tires never slip. The scooter rolls back on a hill unless the brakes or the clutch hold it.
 - Cooling doesn't depend on speed, and the belt and the clutch don't warm each other.
+- A target and an allowed brake are from 0 to 10¹², and a target needn't be reachable. If several things are wrong, the first of the target, the brake, the gradient and the belt is named.
+- Fuel flow goes in a straight line from `fuel_shut` to `fuel_open`, by how far the throttle is open after the governor and the limiter, at the rpm that the tick starts with. So an engine at its limit still burns `fuel_shut`.
+- The fuel curves are checked like the torque's. If both are empty no fuel is counted, and if just one is, that one is named.
+- The engine's net torque drives when it acts the way that the crankshaft is turning, and otherwise resists.
+- Work goes by the speeds at the end of each tick, as heat does, so the account falls a little short, and more so with long ticks. The four losses also count the way that it takes to slow down within a tick, so brakes that stop the scooter dead still get its energy.
