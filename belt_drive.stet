@@ -92,6 +92,9 @@ pub data Reading {
   // All the heat that slipping has made in the clutch since the start, in J.
   clutch_heat: F64,
   clutch_celsius: F64,
+
+  // All the fuel that's been used since the start.
+  fuel_grams: F64,
 }
 
 pub data ClutchChange { from: ClutchState, to: ClutchState }
@@ -111,10 +114,12 @@ pub type Drive {
   clutch_heat: Heat,
   engine_torque: F64 = 0.0,
   distance: F64 = 0.0,
+  fuel_grams: F64 = 0.0,
 }
   claim identical(@pulleys.belt, @parts.belt) and identical(@pulleys.fit.centers, @parts.centers)
   claim identical(@pulleys.variator, @parts.variator)
   claim @parts.engine.torque.size >= 1 and @parts.clutch.lining.size >= 1
+  claim @parts.engine.fuel_open.is_empty() == @parts.engine.fuel_shut.is_empty()
 
 // An ordinary scooter's engine answers its governor in about 15 ms, and a tick has to be shorter.
 const max_tick_seconds = 0.01
@@ -296,6 +301,7 @@ export fn Drive.reading(self) -> Reading {
     clutch_capacity: @grip.holding_torque,
     clutch_heat: @clutch_heat.total,
     clutch_celsius: @clutch_heat.celsius,
+    fuel_grams: @fuel_grams,
   }
 }
 
@@ -364,6 +370,7 @@ fn Drive.turn(edit self, engine_speed: F64, controls: Controls) -> ClutchState {
   @motion = motion
   @engine_torque = crank.torque - crank.friction.copysign(@motion.engine_speed)
   @distance += @road_speed() * @setup.tick_seconds
+  @fuel_grams += @parts.engine.fuel_flow(engine_speed, controls.throttle) * @setup.tick_seconds
   @warm(shafts.shoes.friction)
   state
 }

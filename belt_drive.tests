@@ -338,3 +338,32 @@ test "a worn belt has a lower top gear" {
   worn = after(stock, flat_out, 25.0, Setup { ..warm_day, belt_wear: 0.9 })
   expect worn.ratio > after(stock, flat_out, 25.0).ratio + 0.1
 }
+
+fn with_fuel(fuel_open: [Point], fuel_shut: [Point]) -> Parts {
+  Parts { ..stock, engine: Engine { ..stock.engine, fuel_open, fuel_shut } }
+}
+
+// The owner's figures are good to 0.5%.
+fn is_about(value: F64, figure: F64) -> Bool { value.is_near(figure, 0.005 * figure.abs()) }
+
+test "a launch uses fuel, and rides the same when none is counted" {
+  end = launch(stock).end
+  expect is_about(end.fuel_grams, 10.34)
+  expect launch(with_fuel([], [])).end == Reading { ..end, fuel_grams: 0.0 }
+}
+
+test "a fuel curve that's bad, or empty without the other, is named" {
+  (open, shut) = (stock.engine.fuel_open, stock.engine.fuel_shut)
+  negative = [open[0], Point { x: 3500.0, y: -0.1 }]
+  expect Drive(with_fuel(open, []), warm_day) fails BadValue { field: "engine.fuel_shut", .. }
+  expect Drive(with_fuel([], shut), warm_day) fails BadValue { field: "engine.fuel_open", .. }
+  expect Drive(with_fuel(negative, shut), warm_day) fails BadValue {
+    field: "engine.fuel_open[1].y",
+    ..,
+  }
+
+  expect Drive(with_fuel(open, shut.reversed()), warm_day) fails BadValue {
+    field: "engine.fuel_shut[1].x",
+    ..,
+  }
+}

@@ -16,6 +16,10 @@ pub data Engine {
   limit_rpm: F64,
   // Of the crankshaft, the flywheel and the variator, in kg m².
   inertia: F64,
+  // x is the speed in rpm, and y is the fuel's flow in g/s, with the throttle wide open and with it
+  // shut. If both are empty, no fuel is counted.
+  fuel_open: List<Point>,
+  fuel_shut: List<Point>,
 }
 
 const idle_band = 0.05
@@ -32,6 +36,10 @@ pub fn Engine.check(self) {
   limits.positive("engine.idle_rpm", @idle_rpm)
   limits.between("engine.limit_rpm", @limit_rpm, @idle_rpm, limits.largest)
   limits.positive("engine.inertia", @inertia)
+  if @fuel_open.is_empty() and @fuel_shut.is_empty() { return }
+
+  curve.check("engine.fuel_open", @fuel_open, 1)
+  curve.check("engine.fuel_shut", @fuel_shut, 1)
 }
 
 // Returns the crankshaft and its loads. Its net torque goes in a straight line from the braking
@@ -43,6 +51,17 @@ pub fn Engine.shaft(self, speed: F64, throttle: F64) -> Shaft {
   friction = @braking * rpm.abs() / 1000.0
   torque = @opening(rpm, throttle) * (curve.at(@torque, rpm) + friction)
   Shaft { inertia: @inertia, speed, torque, friction }
+}
+
+// Returns the fuel's flow in g/s. It goes in a straight line from the shut curve to the open one.
+pub fn Engine.fuel_flow(self, speed: F64, throttle: F64) -> F64 {
+  proved require @fuel_open.is_empty() == @fuel_shut.is_empty()
+
+  if @fuel_open.is_empty() { return 0.0 }
+
+  rpm = to_rpm(speed)
+  opening = @opening(rpm, throttle)
+  (1.0 - opening) * curve.at(@fuel_shut, rpm) + opening * curve.at(@fuel_open, rpm)
 }
 
 fn Engine.opening(self, rpm: F64, throttle: F64) -> F64 {

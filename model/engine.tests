@@ -31,3 +31,16 @@ test "the limit can't be below idle" {
     ..,
   }
 }
+
+fn flow(rpm: F64, throttle: F64) -> F64 { stock_engine.fuel_flow(from_rpm(rpm), throttle) }
+
+test "the throttle goes from the shut fuel curve to the open one" {
+  expect flow(5500.0, 0.0).is_near(0.065, 1e-9)
+  expect flow(5500.0, 0.2).is_near(0.142, 1e-9)
+  expect flow(5500.0, 1.0).is_near(0.45, 1e-9)
+}
+
+test "the fuel goes by the opening that the governor and the limiter leave" {
+  expect flow(1500.0, 0.0).is_near(0.09, 1e-9)
+  expect flow(9000.0, 1.0).is_near(0.1, 1e-9)
+}

@@ -66,6 +66,14 @@ pub const stock_engine = Engine {
   idle_rpm: 1700.0,
   limit_rpm: 9000.0,
   inertia: 0.008,
+  fuel_open: [
+    Point { x: 1500.0, y: 0.09 },
+    Point { x: 3500.0, y: 0.26 },
+    Point { x: 5500.0, y: 0.45 },
+    Point { x: 7000.0, y: 0.55 },
+    Point { x: 9000.0, y: 0.61 },
+  ],
+  fuel_shut: [Point { x: 1500.0, y: 0.025 }, Point { x: 9000.0, y: 0.1 }],
 }
 
 pub const stock_vehicle = Vehicle {

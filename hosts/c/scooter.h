@@ -12,12 +12,14 @@
 static inline belt_drive_Parts stock_parts(void) {
   static belt_drive_Point torque[] = {{1500, 5.0}, {3500, 7.8}, {5500, 8.8},
                                       {7000, 7.9}, {8000, 6.9}, {9000, 5.2}};
+  static belt_drive_Point fuel_open[] = {{1500, 0.09}, {3500, 0.26}, {5500, 0.45}, {7000, 0.55}, {9000, 0.61}};
+  static belt_drive_Point fuel_shut[] = {{1500, 0.025}, {9000, 0.1}};
   static belt_drive_Point ramp[] = {{0, 0.0280}, {0.0042, 0.0327}, {0.0084, 0.0361}, {0.0126, 0.0386}};
   static belt_drive_Point lining[] = {{150, 0.4}, {350, 0.2}};
 
   return (belt_drive_Parts){
       .engine = {.torque = CURVE(torque), .braking = 0.2, .idle_rpm = 1700, .limit_rpm = 9000,
-                 .inertia = 0.008},
+                 .inertia = 0.008, .fuel_open = CURVE(fuel_open), .fuel_shut = CURVE(fuel_shut)},
       .variator = {.roller_count = 6, .roller_mass = 0.013, .ramp = CURVE(ramp), .hub_radius = 0.024,
                    .shift_per_turn = 0.001, .shift_friction = 0.03, .ramp_smoothing = 0.0042},
       .belt = {.length = 0.792, .wedge_degrees = 30, .friction = 0.45, .drag = 0.03, .life = 4e8,

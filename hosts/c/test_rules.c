@@ -105,7 +105,7 @@ static void check_belt(const Ride *ride, const belt_drive_Reading *now) {
 static void check_start(const Ride *ride) {
   const belt_drive_Reading *start = &ride->last;
   CHECK(start->ticks == 0 && start->clutch_state == belt_drive_ClutchState_open);
-  CHECK(start->speed == 0 && start->distance == 0 && start->belt_slip_rpm == 0);
+  CHECK(start->speed == 0 && start->distance == 0 && start->belt_slip_rpm == 0 && start->fuel_grams == 0);
   CHECK(fabs(start->engine_rpm / ride->parts.engine.idle_rpm - 1) <= 1e-12);
   CHECK(fabs(start->driver_radius - ride->parts.variator.hub_radius) <= 1e-9);
   CHECK(start->belt_wear == ride->setup.belt_wear && start->belt_heat == 0 && start->clutch_heat == 0);
@@ -151,13 +151,26 @@ static double engine_friction(const Ride *ride) {
   return ride->parts.engine.braking * fabs(ride->last.engine_rpm) / 1000;
 }
 
-// Returns the engine's torque before its own friction, by its speed at the start of the tick.
-static double gross_torque(const Ride *ride, double throttle) {
+// Returns how far the throttle is really open, by the engine's speed at the start of the tick.
+static double opening(const Ride *ride, double throttle) {
   const belt_drive_Engine *engine = &ride->parts.engine;
   double rpm = ride->last.engine_rpm;
   double governor = clamp(20 * (1 - rpm / engine->idle_rpm), 0, 1);
   double limiter = clamp(50 * (1 - rpm / engine->limit_rpm), 0, 1);
-  return fmin(fmax(throttle, governor), limiter) * (height(engine->torque, rpm) + engine_friction(ride));
+  return fmin(fmax(throttle, governor), limiter);
+}
+
+// Returns the engine's torque before its own friction.
+static double gross_torque(const Ride *ride, double throttle) {
+  return opening(ride, throttle) * (height(ride->parts.engine.torque, ride->last.engine_rpm) + engine_friction(ride));
+}
+
+static void check_fuel(const Ride *ride, double throttle, const belt_drive_Reading *now) {
+  double shut = height(ride->parts.engine.fuel_shut, ride->last.engine_rpm);
+  double open = height(ride->parts.engine.fuel_open, ride->last.engine_rpm);
+  double used = now->fuel_grams - ride->last.fuel_grams;
+  CHECK(used >= 0);
+  CHECK(fabs(used - (shut + opening(ride, throttle) * (open - shut)) * ride->setup.tick_seconds) <= 1e-12);
 }
 
 // Returns the angle that the belt wraps on the driver, over the one on the driven pulley.
@@ -350,6 +363,7 @@ static void hold(Ride *ride, belt_drive_Controls controls, long ticks) {
     check_shafts(ride, &controls, now);
     check_motion(ride, &controls, now);
     check_heat(ride, now);
+    check_fuel(ride, controls.throttle, now);
     ride->belt_slip_ticks += now->belt_slip_rpm != 0;
     ride->last = *now;
     CHECK(missing_energy(ride) >= -1e-6);
@@ -444,6 +458,7 @@ static belt_drive_PointList random_curve(belt_drive_Point *points, int fewest, b
 // The parts' curves last until the next call.
 static belt_drive_Parts random_parts(Spread spread) {
   static belt_drive_Point torque[MAX_POINTS], lining[MAX_POINTS], ramp[MAX_POINTS];
+  static belt_drive_Point fuel_open[MAX_POINTS], fuel_shut[MAX_POINTS];
   belt_drive_Parts parts = stock_parts();
 
   // The centers and the belt's length, which come first, have to stay close for the belt to fit.
@@ -464,6 +479,12 @@ static belt_drive_Parts random_parts(Spread spread) {
 
   // A longer smoothing would only get the scooter refused.
   parts.variator.ramp_smoothing = fmin(parts.variator.ramp_smoothing, ramp[parts.variator.ramp.size - 1].x);
+
+  // Fuel changes no ride, so it doesn't change which scooters and controls are drawn next, either.
+  uint64_t next_seed = seed;
+  parts.engine.fuel_open = random_curve(fuel_open, 1, (belt_drive_Point){uniform(-1000, 4000), 0.4}, 7000, spread);
+  parts.engine.fuel_shut = random_curve(fuel_shut, 1, (belt_drive_Point){uniform(-1000, 4000), 0.06}, 7000, spread);
+  seed = next_seed;
   return parts;
 }
 
@@ -531,6 +552,7 @@ static bool ride_absurdly(belt_drive_Parts parts, belt_drive_Setup setup, belt_d
     check_counts(&ride.last, &tick.ok);
     CHECK(isfinite(now->distance + now->engine_rpm + now->engine_torque + now->roller_force +
                    now->belt_force + now->clutch_capacity + now->belt_celsius + now->clutch_celsius));
+    CHECK(isfinite(now->fuel_grams) && now->fuel_grams >= ride.last.fuel_grams);
     ride.last = *now;
   }
 
@@ -578,11 +600,12 @@ static void test_scooters_at_the_limits(void) {
     belt_drive_Setup setup = warm_day();
     if (ride_number % 2) parts.variator.roller_count = parts.clutch.shoe_count = 1000000000000;
 
-    double *all[COUNT(numbers) + 4 + 6 * MAX_POINTS] = {&setup.tick_seconds, &setup.air_celsius,
-                                                        &setup.air_density, &setup.belt_wear};
+    double *all[COUNT(numbers) + 4 + 10 * MAX_POINTS] = {&setup.tick_seconds, &setup.air_celsius,
+                                                         &setup.air_density, &setup.belt_wear};
     size_t size = 4;
     for (size_t i = 0; i < COUNT(numbers); i++) all[size++] = number(&parts, i);
-    belt_drive_PointList curves[] = {parts.engine.torque, parts.clutch.lining, parts.variator.ramp};
+    belt_drive_PointList curves[] = {parts.engine.torque, parts.clutch.lining, parts.variator.ramp,
+                                     parts.engine.fuel_open, parts.engine.fuel_shut};
     for (size_t k = 0; k < COUNT(curves); k++) {
       for (size_t i = 0; i < curves[k].size; i++) {
         all[size++] = &curves[k].data[i].x;
