@@ -8,6 +8,7 @@ must only panic explicitly
 
 import ./model/belt { Belt }
 import ./model/clutch { Clutch, ClutchState, Grip }
+import ./model/energy { Energy }
 import ./model/engine { Engine, from_rpm, to_rpm }
 import ./model/geometry
 import ./model/heat { Heat }
@@ -15,7 +16,7 @@ import ./model/limits { BadValue }
 import ./model/pulleys { DrivenPulley, Pulleys, Variator }
 import ./model/shafts { Motion, Shaft, Shafts }
 import ./model/tally { Tally, TickCounts }
-import ./model/vehicle { Load, Vehicle }
+import ./model/vehicle { Forces, Load, Vehicle }
 
 pub data Parts {
   engine: Engine,
@@ -95,6 +96,8 @@ pub data Reading {
 
   // All the fuel that's been used since the start.
   fuel_grams: F64,
+  // Where the engine's work went, apart from `belt_heat` and `clutch_heat`.
+  energy: Energy,
 }
 
 pub data ClutchChange { from: ClutchState, to: ClutchState }
@@ -115,6 +118,8 @@ pub type Drive {
   engine_torque: F64 = 0.0,
   distance: F64 = 0.0,
   fuel_grams: F64 = 0.0,
+  energy: Energy = Energy {},
+  starting_kinetic_energy: F64 = 0.0,
 }
   claim identical(@pulleys.belt, @parts.belt) and identical(@pulleys.fit.centers, @parts.centers)
   claim identical(@pulleys.variator, @parts.variator)
@@ -146,7 +151,7 @@ export fn Drive.new(parts: Parts, setup: Setup) -> Drive fails BadValue {
   pulleys = Pulleys(parts.variator, parts.driven, parts.belt, parts.centers, setup.belt_wear)
 
   idle = from_rpm(parts.engine.idle_rpm) / pulleys.fit.ratio()
-  Drive {
+  var drive = Drive {
     parts,
     setup,
     pulleys,
@@ -162,6 +167,9 @@ export fn Drive.new(parts: Parts, setup: Setup) -> Drive fails BadValue {
     belt_heat: Heat { celsius: setup.air_celsius },
     clutch_heat: Heat { celsius: setup.air_celsius },
   }
+
+  drive.starting_kinetic_energy = drive.kinetic_energy()
+  drive
 }
 
 // Runs one tick.
@@ -302,6 +310,7 @@ export fn Drive.reading(self) -> Reading {
     clutch_heat: @clutch_heat.total,
     clutch_celsius: @clutch_heat.celsius,
     fuel_grams: @fuel_grams,
+    energy: @energy,
   }
 }
 
@@ -365,6 +374,7 @@ fn Drive.turn(edit self, engine_speed: F64, controls: Controls) -> ClutchState {
     seconds: @setup.tick_seconds,
   }
 
+  forces = @parts.vehicle.forces(@motion.drum_speed, @motion.clutch_torque, load)
   @grip = @parts.clutch.grip(@motion.shoe_speed, @clutch_heat.celsius)
   (state, motion) = clutch.engage(@grip, @tally.state, shafts)
   @motion = motion
@@ -372,6 +382,7 @@ fn Drive.turn(edit self, engine_speed: F64, controls: Controls) -> ClutchState {
   @distance += @road_speed() * @setup.tick_seconds
   @fuel_grams += @parts.engine.fuel_flow(engine_speed, controls.throttle) * @setup.tick_seconds
   @warm(shafts.shoes.friction)
+  @count_energy(forces, shafts.drum)
   state
 }
 
@@ -383,6 +394,21 @@ fn Drive.warm(edit self, belt_drag: F64) {
   clutch_power = (@motion.clutch_torque * @motion.clutch_slip()).abs()
   @belt_heat.add(belt_power * seconds, @parts.belt.cooling, air, seconds)
   @clutch_heat.add(clutch_power * seconds, @parts.clutch.cooling, air, seconds)
+}
+
+// Adds this tick to the account. `forces` and `drum` are as they were when it started.
+fn Drive.count_energy(edit self, forces: Forces, drum: Shaft) {
+  seconds = @setup.tick_seconds
+  rubbed = drum.rubbed_angle(@motion.drum_speed, seconds) * @parts.vehicle.reach()
+  @energy.add_engine(@engine_torque * @engine_speed() * seconds)
+  @energy.add_road(forces, @road_speed() * seconds, rubbed)
+  @energy.motion = @kinetic_energy() - @starting_kinetic_energy
+}
+
+fn Drive.kinetic_energy(self) -> F64 {
+  energy.of_turning(@parts.engine.inertia, @engine_speed())
+    + energy.of_turning(@parts.driven.inertia, @motion.shoe_speed)
+    + energy.of_turning(@parts.vehicle.drum_inertia(), @motion.drum_speed)
 }
 
 fn Drive.engine_speed(self) -> F64 { @motion.engine_speed * @pulleys.fit.ratio() }

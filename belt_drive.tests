@@ -367,3 +367,39 @@ test "a fuel curve that's bad, or empty without the other, is named" {
     ..,
   }
 }
+
+// The account is short of the engine's work, by less than 0.1% of it.
+fn Reading.is_balanced(self) -> Bool {
+  losses = @energy.gears + @energy.tires + @energy.air + @energy.brakes
+  spent =
+    @energy.engine_braking + losses + @belt_heat + @clutch_heat + @energy.climbing + @energy.motion
+  0.999 * @energy.engine_work < spent <= @energy.engine_work
+}
+
+test "a launch accounts for the engine's work" {
+  expect Drive(stock, warm_day).reading().energy == Energy {}
+
+  end = launch(stock).end
+  totals = end.energy
+  expect is_about(totals.engine_work, 110_500.0) and is_about(totals.motion, 47_110.0)
+  expect is_about(totals.gears, 3590.0) and is_about(totals.tires, 9745.0)
+  expect is_about(totals.air, 33_690.0)
+  expect is_about(end.belt_heat, 14_030.0) and is_about(end.clutch_heat, 2293.0)
+  expect totals.engine_braking == 0.0 and totals.brakes == 0.0 and totals.climbing == 0.0
+  expect end.is_balanced()
+}
+
+test "brakes that only hold the scooter on a hill lose nothing" {
+  now = after(stock, Controls { throttle: 1.0, brake_force: 2000.0, gradient: 0.1 }, 3.0)
+  expect now.energy == Energy { engine_work: now.energy.engine_work, motion: now.energy.motion }
+}
+
+test "brakes that stop the scooter dead get its energy" {
+  var drive = Drive(stock, warm_day)
+  rolling = drive.ride(Controls { ..coast, gradient: each(-0.2, 0.2) }, 3.0)
+  stopped = drive.ride(Controls { ..coast, brake_force: each(1e5, 1e12) }, 0.1)
+
+  // With its wheels and gears, the scooter feels like 191.7 kg.
+  expect stopped.speed == 0.0 and stopped.energy.climbing < 0.0
+  expect is_about(stopped.energy.brakes, 0.5 * 191.7 * rolling.speed * rolling.speed)
+}

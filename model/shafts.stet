@@ -119,6 +119,16 @@ pub fn Shaft.geared_down(self, ratio: F64) -> Shaft {
   }
 }
 
+// Returns the angle that this shaft turned against its friction, in a tick that left it at
+// `end_speed`. Any speed that it shed counts for as long as the friction takes to shed it, so a
+// friction that stops it dead does the work of that, and never more than the shaft had to give.
+pub fn Shaft.rubbed_angle(self, end_speed: F64, seconds: F64) -> F64 {
+  shed = max(@speed.abs() - end_speed.abs(), 0.0)
+  impulse = @inertia * shed
+  slowing_seconds = if impulse < @friction * seconds { impulse / @friction } else { seconds }
+  end_speed.abs() * seconds + shed / 2.0 * slowing_seconds
+}
+
 // Returns the belt's torque, and then the speeds of the engine and of the load that it drives.
 fn Shafts.pull_belt(self, load: Shaft) -> (F64, F64, F64) {
   needed = joining_torque(@engine, load, @seconds)

@@ -33,6 +33,14 @@ test "friction stops a shaft, and doesn't turn it back" {
   expect Shaft { inertia: 1.0, speed: 3.0 * way, friction: 50.0 }.speed_after(1.0) == 0.0
 }
 
+test "friction rubs over the way that it takes to slow a shaft, and not while it holds one" {
+  way = each(-1.0, 1.0)
+  shaft = Shaft { inertia: 1.0, speed: 4.0 * way, friction: 2.0 }
+  expect shaft.rubbed_angle(2.0 * way, 1.0) == 3.0
+  expect Shaft { ..shaft, friction: 16.0 }.rubbed_angle(0.0, 1.0) == 0.5
+  expect Shaft { ..shaft, speed: 0.0, torque: way }.rubbed_angle(0.0, 1.0) == 0.0
+}
+
 test "gearing keeps a shaft's energy and power" {
   shaft = Shaft { inertia: 3.0, speed: 8.0, torque: 5.0, friction: 1.0 }
   expect shaft.geared_down(2.0) == Shaft { inertia: 12.0, speed: 4.0, torque: 10.0, friction: 2.0 }

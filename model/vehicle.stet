@@ -23,6 +23,9 @@ pub data Vehicle {
 // What the scooter is up against during a tick.
 pub data Load { gradient: F64, brake_force: F64, air_density: F64 }
 
+// In N at the road. The hill pulls backward, and the others are frictions.
+pub data Forces { gears: F64, tires: F64, air: F64, brakes: F64, hill: F64 }
+
 const gravity = 9.80665
 
 pub fn Vehicle.check(self) {
@@ -38,18 +41,32 @@ pub fn Vehicle.check(self) {
 // Returns how far the scooter goes, in m, while the drum turns by one radian.
 pub fn Vehicle.reach(self) -> F64 { @wheel_radius / @final_ratio }
 
+// Returns what holds the scooter back while its drum turns at `speed` and the gears carry `torque`.
+pub fn Vehicle.forces(self, speed: F64, torque: F64, load: Load) -> Forces {
+  road_speed = speed * @reach()
+  weight_on_road = @mass * gravity / (1.0 + load.gradient * load.gradient).sqrt()
+  Forces {
+    gears: @gear_friction(torque) / @reach(),
+    tires: @rolling_resistance * weight_on_road,
+    air: 0.5 * load.air_density * @drag_area * road_speed * road_speed,
+    brakes: load.brake_force,
+    hill: weight_on_road * load.gradient,
+  }
+}
+
 // Returns the whole scooter as it's felt at the drum, while the gears carry `torque`.
 pub fn Vehicle.shaft(self, speed: F64, torque: F64, load: Load) -> Shaft {
   reach = @reach()
-  road_speed = speed * reach
-  weight_on_road = @mass * gravity / (1.0 + load.gradient * load.gradient).sqrt()
-  air = 0.5 * load.air_density * @drag_area * road_speed * road_speed
-  resistance = @rolling_resistance * weight_on_road + air + load.brake_force
-
+  forces = @forces(speed, torque, load)
   Shaft {
-    inertia: @inertia + @mass * reach * reach,
+    inertia: @drum_inertia(),
     speed,
-    torque: -weight_on_road * load.gradient * reach,
-    friction: resistance * reach + @gear_loss * torque.abs(),
+    torque: -forces.hill * reach,
+    friction: (forces.tires + forces.air + forces.brakes) * reach + @gear_friction(torque),
   }
 }
+
+// Returns the inertia of the whole scooter as it's felt at the drum, in kg m².
+pub fn Vehicle.drum_inertia(self) -> F64 { @inertia + @mass * @reach() * @reach() }
+
+fn Vehicle.gear_friction(self, torque: F64) -> F64 { @gear_loss * torque.abs() }

@@ -110,6 +110,7 @@ static void check_start(const Ride *ride) {
   CHECK(fabs(start->driver_radius - ride->parts.variator.hub_radius) <= 1e-9);
   CHECK(start->belt_wear == ride->setup.belt_wear && start->belt_heat == 0 && start->clutch_heat == 0);
   CHECK(start->belt_celsius == ride->setup.air_celsius && start->clutch_celsius == ride->setup.air_celsius);
+  CHECK(memcmp(&start->energy, &(belt_drive_Energy){0}, sizeof start->energy) == 0);
   check_belt(ride, start);
 }
 
@@ -284,16 +285,18 @@ static void check_shift(Ride *ride, const belt_drive_Reading *now) {
   ride->cam_torque.high += share * (fmax(ride->belt_torque.high, 0) - ride->cam_torque.high);
 }
 
+static bool has_gained(double before, double after, double joules) { return fabs(after - before - joules) <= 1e-7; }
+
 // Checks Newton's second law on the scooter, so that a lock can't snap its speed, and the energy.
 static void check_motion(Ride *ride, const belt_drive_Controls *controls, const belt_drive_Reading *now) {
   const belt_drive_Vehicle *vehicle = &ride->parts.vehicle;
   double seconds = ride->setup.tick_seconds, angle = atan(controls->gradient);
   double force_per_torque = vehicle->final_ratio / vehicle->wheel_radius;
   double downhill = -vehicle->mass * GRAVITY * sin(angle);
-  double resistance = vehicle->rolling_resistance * vehicle->mass * GRAVITY * cos(angle) +
-                      ride->setup.air_density * vehicle->drag_area * square(ride->last.speed) / 2 +
-                      vehicle->gear_loss * fabs(ride->last.clutch_torque) * force_per_torque +
-                      controls->brake_force;
+  double tires = vehicle->rolling_resistance * vehicle->mass * GRAVITY * cos(angle);
+  double air = ride->setup.air_density * vehicle->drag_area * square(ride->last.speed) / 2;
+  double gears = vehicle->gear_loss * fabs(ride->last.clutch_torque) * force_per_torque;
+  double resistance = tires + air + gears + controls->brake_force;
   double unspent = now->clutch_torque * force_per_torque + downhill -
                    moving_mass(vehicle) * (now->speed - ride->last.speed) / seconds;
   CHECK(is_friction(unspent, resistance, now->speed, 1e-4));
@@ -301,6 +304,47 @@ static void check_motion(Ride *ride, const belt_drive_Controls *controls, const 
 
   ride->supplied += now->engine_torque * now->engine_rpm * RPM * seconds;
   ride->spent += (resistance * fabs(now->speed) - downhill * now->speed) * seconds;
+
+  // On a tick that slows the scooter, the frictions also act over their stopping distance from the
+  // speed that it shed.
+  double shed = fdim(fabs(ride->last.speed), fabs(now->speed));
+  double meters = fabs(now->speed) * seconds + fmin(shed * seconds, moving_mass(vehicle) * square(shed) / resistance) / 2;
+  const belt_drive_Energy *before = &ride->last.energy, *after = &now->energy;
+  CHECK(has_gained(before->gears, after->gears, gears * meters));
+  CHECK(has_gained(before->tires, after->tires, tires * meters));
+  CHECK(has_gained(before->air, after->air, air * meters));
+  CHECK(has_gained(before->brakes, after->brakes, controls->brake_force * meters));
+  CHECK(has_gained(before->climbing, after->climbing, -downhill * now->speed * seconds));
+}
+
+// Returns all that a reading says the engine's work went to.
+static double accounted_for(const belt_drive_Reading *now) {
+  const belt_drive_Energy *energy = &now->energy;
+  return energy->engine_braking + energy->gears + energy->tires + energy->air + energy->brakes +
+         now->belt_heat + now->clutch_heat + energy->climbing + energy->motion;
+}
+
+// Checks that only climbing and motion go down, and that standing still loses nothing to the road.
+static void check_totals(const belt_drive_Reading *last, const belt_drive_Reading *now) {
+  const belt_drive_Energy *before = &last->energy, *after = &now->energy;
+  CHECK(isfinite(after->engine_work + accounted_for(now)));
+  CHECK(after->engine_work >= before->engine_work && after->engine_braking >= before->engine_braking);
+  double losses[] = {after->gears - before->gears, after->tires - before->tires, after->air - before->air,
+                     after->brakes - before->brakes};
+  bool stood_still = last->drum_rpm == 0 && now->drum_rpm == 0;
+  for (size_t i = 0; i < COUNT(losses); i++) CHECK(stood_still ? losses[i] == 0 : losses[i] >= 0);
+}
+
+// Checks the totals that check_motion doesn't, and that they all balance.
+static void check_account(const Ride *ride, const belt_drive_Reading *now) {
+  const belt_drive_Energy *before = &ride->last.energy, *after = &now->energy;
+  double work = now->engine_torque * now->engine_rpm * RPM * ride->setup.tick_seconds;
+  CHECK(has_gained(before->engine_work, after->engine_work, fmax(work, 0)));
+  CHECK(has_gained(before->engine_braking, after->engine_braking, fmax(-work, 0)));
+  CHECK(has_gained(before->motion, after->motion,
+                   kinetic_energy(&ride->parts, now) - kinetic_energy(&ride->parts, &ride->last)));
+  CHECK(accounted_for(now) <= after->engine_work + 1e-6);
+  check_totals(&ride->last, now);
 }
 
 // Checks that the heat that a part took in either warmed it or went to the air.
@@ -364,6 +408,7 @@ static void hold(Ride *ride, belt_drive_Controls controls, long ticks) {
     check_motion(ride, &controls, now);
     check_heat(ride, now);
     check_fuel(ride, controls.throttle, now);
+    check_account(ride, now);
     ride->belt_slip_ticks += now->belt_slip_rpm != 0;
     ride->last = *now;
     CHECK(missing_energy(ride) >= -1e-6);
@@ -553,6 +598,7 @@ static bool ride_absurdly(belt_drive_Parts parts, belt_drive_Setup setup, belt_d
     CHECK(isfinite(now->distance + now->engine_rpm + now->engine_torque + now->roller_force +
                    now->belt_force + now->clutch_capacity + now->belt_celsius + now->clutch_celsius));
     CHECK(isfinite(now->fuel_grams) && now->fuel_grams >= ride.last.fuel_grams);
+    check_totals(&ride.last, now);
     ride.last = *now;
   }
 
