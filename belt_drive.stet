@@ -1,7 +1,8 @@
 // Steps a scooter's automatic belt drive, for a program in C.
 //
-// Describe the parts, call `Drive.new`, and then call `Drive.step` once for each tick. Units are
-// meters, kilograms, seconds, newtons and joules, unless a field's name or comment gives another.
+// Describe the parts, call `Drive.new`, and then call `Drive.step` or `Drive.follow` once for each
+// tick. Units are meters, kilograms, seconds, newtons and joules, unless a field's name or comment
+// gives another.
 
 // A panic would abort the caller's whole test program.
 must only panic explicitly
@@ -14,6 +15,7 @@ import ./model/geometry
 import ./model/heat { Heat }
 import ./model/limits { BadValue }
 import ./model/pulleys { DrivenPulley, Pulleys, Variator }
+import ./model/rider { Goal, Rider, Scooter }
 import ./model/shafts { Motion, Shaft, Shafts }
 import ./model/tally { Tally, TickCounts }
 import ./model/vehicle { Forces, Load, Vehicle }
@@ -51,7 +53,12 @@ pub data Controls {
 }
 
 // Why a tick was refused. The drive is then just as it was.
-pub type StepError = bad_throttle | bad_brake_force | bad_gradient | belt_worn_out
+pub type StepError =
+  | bad_throttle
+  | bad_brake_force
+  | bad_gradient
+  | belt_worn_out
+  | bad_target_speed
 
 // The drive at the end of a tick, with the torques that acted during it.
 pub data Reading {
@@ -105,6 +112,9 @@ pub data ClutchChange { from: ClutchState, to: ClutchState }
 // What one tick did. `change` is there if the clutch's state differs from the last tick's.
 pub data Tick { reading: Reading, change: ClutchChange? }
 
+// What the rider chose for one tick, and what that did. `Drive.step` does the same with `controls`.
+pub data RiderTick { controls: Controls, tick: Tick }
+
 // One scooter, partway through a run. Free it with `belt_drive_drop_Drive`.
 pub type Drive {
   parts: Parts,
@@ -120,6 +130,7 @@ pub type Drive {
   fuel_grams: F64 = 0.0,
   energy: Energy = Energy {},
   starting_kinetic_energy: F64 = 0.0,
+  rider: Rider = Rider {},
 }
   claim identical(@pulleys.belt, @parts.belt) and identical(@pulleys.fit.centers, @parts.centers)
   claim identical(@pulleys.variator, @parts.variator)
@@ -172,7 +183,7 @@ export fn Drive.new(parts: Parts, setup: Setup) -> Drive fails BadValue {
   drive
 }
 
-// Runs one tick.
+// Runs one tick. The rider of `Drive.follow` starts afresh after it.
 export fn Drive.step(edit self, controls: Controls) -> Tick fails StepError {
   spec before = old @reading()
   spec grip = (old @parts).clutch.grip(old @motion.shoe_speed, before.clutch_celsius)
@@ -239,6 +250,8 @@ export fn Drive.step(edit self, controls: Controls) -> Tick fails StepError {
 
   if @refusal(controls) is some(error) { fail error }
 
+  @rider = Rider {}
+
   // The engine's speed is read first, since the shift changes the ratio that it's stored under.
   engine_speed = @engine_speed()
 
@@ -250,6 +263,23 @@ export fn Drive.step(edit self, controls: Controls) -> Tick fails StepError {
   to = @turn(engine_speed, controls)
   @tally.record(to)
   Tick { reading: @reading(), change: if from == to { none } else { ClutchChange { from, to } } }
+}
+
+// Runs one tick, in which a rider chooses the throttle and the brake to follow a target speed.
+export fn Drive.follow(edit self, goal: Goal) -> RiderTick fails StepError {
+  if not 0.0 <= goal.target_speed <= limits.largest { fail :bad_target_speed }
+  full_brake = Controls {
+    throttle: 0.0,
+    brake_force: goal.max_brake_force,
+    gradient: goal.gradient,
+  }
+
+  if @refusal(full_brake) is some(error) { fail error }
+
+  (controls, next_rider) = @ask_rider(goal)
+  tick = @step(controls)
+  @rider = next_rider
+  RiderTick { controls, tick }
 }
 
 // Returns what the last tick left, or the start if there hasn't been one.
@@ -349,6 +379,25 @@ fn Drive.refusal(self, controls: Controls) -> StepError? {
   if not 0.0 <= controls.brake_force <= limits.largest { return :bad_brake_force }
   if not controls.gradient.abs() <= limits.largest { return :bad_gradient }
   if @pulleys.wear < 1.0 { none } else { :belt_worn_out }
+}
+
+// Returns the rider's controls for the next tick, and the rider as that tick leaves them.
+fn Drive.ask_rider(self, goal: Goal) -> (Controls, Rider) {
+  scooter = Scooter {
+    speed: @road_speed(),
+    mass: @parts.vehicle.moving_mass(),
+    seconds: @setup.tick_seconds,
+  }
+
+  var next_rider = @rider
+  choice = next_rider.chase(goal, scooter)
+  controls = Controls {
+    throttle: choice.throttle,
+    brake_force: choice.brake_force,
+    gradient: goal.gradient,
+  }
+
+  (controls, next_rider)
 }
 
 // Turns the shafts for one tick, at the ratio that the pulleys now have, and returns the state that

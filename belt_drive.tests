@@ -403,3 +403,98 @@ test "brakes that stop the scooter dead get its energy" {
   expect stopped.speed == 0.0 and stopped.energy.climbing < 0.0
   expect is_about(stopped.energy.brakes, 0.5 * 191.7 * rolling.speed * rolling.speed)
 }
+
+const fine_day = Setup { ..warm_day, tick_seconds: 0.001 }
+
+fn at_kmh(target: F64, gradient: F64 = 0.0, max_brake_force: F64 = 1000.0) -> Goal {
+  Goal { target_speed: target / 3.6, max_brake_force, gradient }
+}
+
+// A stretch of riding toward one goal: how it ended, and how far the throttle moved during it.
+type Leg { end: Reading, controls: Controls, throttle_range: F64 }
+
+fn Drive.cruise(edit self, goal: Goal, seconds: F64) -> Leg {
+  var controls = coast, lowest = 1.0, highest = 0.0
+  for _ in 0..Int((seconds / @setup.tick_seconds).round()) {
+    controls = @follow(goal).controls
+    lowest = min(lowest, controls.throttle)
+    highest = max(highest, controls.throttle)
+  }
+
+  Leg { end: @reading(), controls, throttle_range: highest - lowest }
+}
+
+fn Reading.kmh(self) -> F64 { @speed * 3.6 }
+
+test "with a target of 0, it idles, and loses nothing to the road" {
+  var drive = Drive(stock, fine_day)
+  end = drive.cruise(at_kmh(0.0), 60.0).end
+  expect end.distance == 0.0 and is_about(end.fuel_grams, 2.146)
+  expect is_about(end.energy.engine_work, 3068.0) and end.is_balanced()
+  totals = end.energy
+  expect [totals.gears, totals.tires, totals.air, totals.brakes, totals.climbing] == [0.0; 5]
+}
+
+test "a target that's out of reach is a launch at full throttle" {
+  var ridden = Drive(stock, fine_day), launched = Drive(stock, fine_day)
+  for _ in 0..20_000 {
+    expect ridden.follow(at_kmh(120.0)).tick == launched.step(flat_out)
+  }
+}
+
+test "the rider holds 40 km/h with a steady throttle" {
+  var drive = Drive(stock, fine_day)
+  settled = drive.cruise(at_kmh(40.0), 50.0).end
+  last = drive.cruise(at_kmh(40.0), 10.0)
+  expect last.end.kmh().is_near(40.0, 0.05) and is_about(last.end.engine_rpm, 5647.0)
+  expect last.controls.throttle.is_near(0.338, 0.005) and last.throttle_range < 0.01
+  expect (last.end.fuel_grams - settled.fuel_grams).is_near(2.0, 0.02) and last.end.is_balanced()
+}
+
+test "the rider holds 5 km/h on a slipping clutch" {
+  var drive = Drive(stock, fine_day)
+  settled = drive.cruise(at_kmh(5.0), 50.0).end
+  last = drive.cruise(at_kmh(5.0), 10.0)
+  expect last.end.kmh().is_near(5.0, 0.05) and last.end.clutch_state == :slipping
+  expect last.controls.throttle.is_near(0.155, 0.005) and last.throttle_range < 0.01
+  expect (last.end.fuel_grams - settled.fuel_grams).is_near(0.7, 0.01) and last.end.is_balanced()
+}
+
+test "the rider brakes down a hill, with no more than it takes" {
+  var drive = Drive(stock, fine_day)
+  leg = drive.cruise(at_kmh(40.0, -0.15, each(1000.0, 1e12)), 60.0)
+  expect leg.end.kmh().is_near(40.0, 0.05)
+  expect leg.controls.throttle == 0.0 and leg.controls.brake_force.is_near(91.0, 5.0)
+  expect is_about(leg.end.energy.climbing / leg.end.distance, -261.9) and leg.end.is_balanced()
+}
+
+test "with too little brake for a descent, the rider uses all of it" {
+  var drive = Drive(stock, fine_day)
+  leg = drive.cruise(at_kmh(40.0, -0.15, 50.0), 120.0)
+  expect leg.end.kmh().is_near(58.2, 0.3)
+  expect leg.controls.throttle == 0.0 and leg.controls.brake_force == 50.0
+  expect is_about(leg.end.energy.climbing / leg.end.distance, -261.9) and leg.end.is_balanced()
+}
+
+test "the rider starts afresh after an ordinary tick, but not after a refused one" {
+  var ridden = Drive(stock, warm_day), replayed = Drive(stock, warm_day)
+  for _ in 0..4000 { _ = replayed.step(ridden.follow(at_kmh(40.0)).controls) }
+
+  expect ridden.step(Controls { ..coast, throttle: 2.0 }) fails :bad_throttle
+  steady = ridden.follow(at_kmh(40.0)).controls
+  expect steady.throttle.is_near(0.338, 0.005)
+  _ = replayed.step(steady)
+
+  expect ridden.step(steady) == replayed.step(steady)
+  expect ridden.cruise(at_kmh(40.0), 1.0) == replayed.cruise(at_kmh(40.0), 1.0)
+}
+
+test "a bad goal or a worn-out belt is refused by name" {
+  var drive = Drive(stock, Setup { ..warm_day, belt_wear: 1.0 })
+  bad = each(F64.nan(), -F64.infinity(), 2e12)
+  largest = Goal { target_speed: 1e12, max_brake_force: 1e12, gradient: 1e12 }
+  expect drive.follow(Goal { ..largest, target_speed: bad }) fails :bad_target_speed
+  expect drive.follow(Goal { ..largest, max_brake_force: bad }) fails :bad_brake_force
+  expect drive.follow(Goal { ..largest, gradient: bad }) fails :bad_gradient
+  expect drive.follow(largest) fails :belt_worn_out
+}

@@ -69,4 +69,7 @@ pub fn Vehicle.shaft(self, speed: F64, torque: F64, load: Load) -> Shaft {
 // Returns the inertia of the whole scooter as it's felt at the drum, in kg m².
 pub fn Vehicle.drum_inertia(self) -> F64 { @inertia + @mass * @reach() * @reach() }
 
+// Returns the same as it's felt at the road, in kg.
+pub fn Vehicle.moving_mass(self) -> F64 { @drum_inertia() / (@reach() * @reach()) }
+
 fn Vehicle.gear_friction(self, torque: F64) -> F64 { @gear_loss * torque.abs() }
