@@ -15,7 +15,7 @@ import ./model/geometry
 import ./model/heat { Heat }
 import ./model/limits { BadValue }
 import ./model/pulleys { DrivenPulley, Pulleys, Variator }
-import ./model/rider { Goal, Rider, Scooter }
+import ./model/rider { Choice, Goal, Pulls, Rider, Scooter }
 import ./model/shafts { Motion, Shaft, Shafts }
 import ./model/tally { Tally, TickCounts }
 import ./model/vehicle { Forces, Load, Vehicle }
@@ -391,39 +391,35 @@ fn Drive.ask_rider(self, goal: Goal) -> (Controls, Rider) {
 
   var next_rider = @rider
   choice = next_rider.chase(goal, scooter)
-  controls = Controls {
-    throttle: choice.throttle,
-    brake_force: choice.brake_force,
-    gradient: goal.gradient,
-  }
+  controls = controls_for(choice, goal)
+  if goal.gradient <= 0.0 and scooter.speed >= 0.0 { return (controls, next_rider) }
 
-  (controls, next_rider)
+  (controls_for(rider.hold_hill(choice, goal, scooter, @pulls(controls)), goal), next_rider)
+}
+
+fn controls_for(choice: Choice, goal: Goal) -> Controls {
+  Controls { throttle: choice.throttle, brake_force: choice.brake_force, gradient: goal.gradient }
+}
+
+// Looks ahead at the next tick, as it would go if the pulleys stayed where they are.
+fn Drive.pulls(self, controls: Controls) -> Pulls {
+  crank = @parts.engine.shaft(@engine_speed(), controls.throttle)
+  grip = @parts.clutch.grip(@motion.shoe_speed, @clutch_heat.celsius)
+  (_, next) = clutch.engage(grip, @tally.state, @loaded_shafts(crank, controls))
+  reach = @parts.vehicle.reach()
+  Pulls {
+    hill: @forces(controls).hill,
+    last: @motion.clutch_torque / reach,
+    next: next.clutch_torque / reach,
+  }
 }
 
 // Turns the shafts for one tick, at the ratio that the pulleys now have, and returns the state that
 // the clutch was in.
 fn Drive.turn(edit self, engine_speed: F64, controls: Controls) -> ClutchState {
   crank = @parts.engine.shaft(engine_speed, controls.throttle)
-  load = Load {
-    gradient: controls.gradient,
-    brake_force: controls.brake_force,
-    air_density: @setup.air_density,
-  }
-
-  belt_grip = @pulleys.grip()
-  shafts = Shafts {
-    engine: crank.geared_down(@pulleys.fit.ratio()),
-    shoes: Shaft {
-      inertia: @parts.driven.inertia,
-      speed: @motion.shoe_speed,
-      friction: @parts.belt.drag * belt_grip,
-    },
-    drum: @parts.vehicle.shaft(@motion.drum_speed, @motion.clutch_torque, load),
-    belt_grip,
-    seconds: @setup.tick_seconds,
-  }
-
-  forces = @parts.vehicle.forces(@motion.drum_speed, @motion.clutch_torque, load)
+  shafts = @loaded_shafts(crank, controls)
+  forces = @forces(controls)
   @grip = @parts.clutch.grip(@motion.shoe_speed, @clutch_heat.celsius)
   (state, motion) = clutch.engage(@grip, @tally.state, shafts)
   @motion = motion
@@ -433,6 +429,34 @@ fn Drive.turn(edit self, engine_speed: F64, controls: Controls) -> ClutchState {
   @warm(shafts.shoes.friction)
   @count_energy(forces, shafts.drum)
   state
+}
+
+// Returns the three shafts as they're turning now, with the loads of the next tick.
+fn Drive.loaded_shafts(self, crank: Shaft, controls: Controls) -> Shafts {
+  belt_grip = @pulleys.grip()
+  Shafts {
+    engine: crank.geared_down(@pulleys.fit.ratio()),
+    shoes: Shaft {
+      inertia: @parts.driven.inertia,
+      speed: @motion.shoe_speed,
+      friction: @parts.belt.drag * belt_grip,
+    },
+    drum: @parts.vehicle.shaft(@motion.drum_speed, @motion.clutch_torque, @load(controls)),
+    belt_grip,
+    seconds: @setup.tick_seconds,
+  }
+}
+
+fn Drive.forces(self, controls: Controls) -> Forces {
+  @parts.vehicle.forces(@motion.drum_speed, @motion.clutch_torque, @load(controls))
+}
+
+fn Drive.load(self, controls: Controls) -> Load {
+  Load {
+    gradient: controls.gradient,
+    brake_force: controls.brake_force,
+    air_density: @setup.air_density,
+  }
 }
 
 // Turns this tick's friction into heat. `belt_drag` is the torque that the belt lost by wedging.

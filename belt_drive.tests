@@ -410,18 +410,21 @@ fn at_kmh(target: F64, gradient: F64 = 0.0, max_brake_force: F64 = 1000.0) -> Go
   Goal { target_speed: target / 3.6, max_brake_force, gradient }
 }
 
-// A stretch of riding toward one goal: how it ended, and how far the throttle moved during it.
-type Leg { end: Reading, controls: Controls, throttle_range: F64 }
+// A stretch of riding toward one goal: how it ended, how far the throttle moved during it, and the
+// most that the scooter fell behind its farthest point.
+type Leg { end: Reading, controls: Controls, throttle_range: F64, rollback: F64 }
 
 fn Drive.cruise(edit self, goal: Goal, seconds: F64) -> Leg {
-  var controls = coast, lowest = 1.0, highest = 0.0
+  var controls = coast, lowest = 1.0, highest = 0.0, farthest = @distance, rollback = 0.0
   for _ in 0..Int((seconds / @setup.tick_seconds).round()) {
     controls = @follow(goal).controls
     lowest = min(lowest, controls.throttle)
     highest = max(highest, controls.throttle)
+    farthest = max(farthest, @distance)
+    rollback = max(rollback, farthest - @distance)
   }
 
-  Leg { end: @reading(), controls, throttle_range: highest - lowest }
+  Leg { end: @reading(), controls, throttle_range: highest - lowest, rollback }
 }
 
 fn Reading.kmh(self) -> F64 { @speed * 3.6 }
@@ -497,4 +500,44 @@ test "a bad goal or a worn-out belt is refused by name" {
   expect drive.follow(Goal { ..largest, max_brake_force: bad }) fails :bad_brake_force
   expect drive.follow(Goal { ..largest, gradient: bad }) fails :bad_gradient
   expect drive.follow(largest) fails :belt_worn_out
+}
+
+const with_passenger = Parts { ..stock, vehicle: Vehicle { ..stock.vehicle, mass: 250.0 } }
+
+test "the rider starts on a hill without rolling back" {
+  var drive = Drive(with_passenger, fine_day)
+  expect drive.cruise(at_kmh(0.0, 0.2), 5.0).end.distance == 0.0
+
+  leg = drive.cruise(at_kmh(20.0, 0.2), 30.0)
+  expect leg.rollback == 0.0
+  expect leg.end.kmh().is_near(20.0, 0.05) and leg.controls.throttle.is_near(0.76, 0.02)
+  expect is_about(leg.end.energy.climbing / leg.end.distance, 480.8) and leg.end.is_balanced()
+}
+
+test "the rider holds the scooter on a hill that's too steep for it" {
+  var drive = Drive(with_passenger, fine_day)
+  expect drive.cruise(at_kmh(20.0, 0.0, 1500.0), 10.0).rollback == 0.0
+
+  leg = drive.cruise(at_kmh(20.0, 0.45, 1500.0), 60.0)
+  expect leg.end.speed == 0.0 and leg.controls.throttle == 1.0 and leg.end.clutch_state == :slipping
+  expect leg.rollback <= 0.01 and leg.end.is_balanced()
+}
+
+test "the rider catches a climbing scooter whose clutch fades away" {
+  lining = [Point { x: 100.0, y: 0.4 }, Point { x: 150.0, y: 0.0 }]
+  var drive = Drive(Parts { ..with_passenger, clutch: Clutch { ..stock.clutch, lining } }, warm_day)
+
+  // The hill pulls with 810 N.
+  leg = drive.cruise(at_kmh(each(1.0, 20.0), 0.35, each(811.0, 1e12)), 60.0)
+  expect leg.end.distance > 1.0 and leg.end.speed == 0.0 and leg.rollback <= 0.01
+}
+
+test "the rider stops a scooter that's rolling back, and then climbs" {
+  var drive = Drive(stock, warm_day)
+  expect drive.ride(Controls { ..coast, gradient: 0.2 }, 2.0).speed < -3.0
+
+  target = each(1.0, 20.0)
+  expect drive.follow(at_kmh(target, 0.2)).controls
+    == Controls { throttle: 1.0, brake_force: 1000.0, gradient: 0.2 }
+  expect drive.cruise(at_kmh(target, 0.2), 30.0).end.kmh().is_near(target, 0.05)
 }

@@ -13,6 +13,10 @@ pub data Goal {
 // The scooter as a tick starts, and that tick's length. The mass includes its wheels' inertia.
 pub data Scooter { speed: F64, mass: F64, seconds: F64 }
 
+// The hill's pull backward and the clutch's pull forward, in N at the road. The clutch's is from
+// the last tick, and as it's expected for the next.
+pub data Pulls { hill: F64, last: F64, next: F64 }
+
 pub data Choice { throttle: F64, brake_force: F64 }
 
 // The rider makes one effort, which opens the throttle if it's positive and brakes if it's
@@ -62,3 +66,26 @@ pub fn Rider.chase(edit self, goal: Goal, scooter: Scooter) -> Choice {
     brake_force: if brake_force > 0.0 { min(brake_force, goal.max_brake_force) } else { 0.0 },
   }
 }
+
+// Returns a choice with all the allowed brake added, if the scooter could roll back without it.
+pub fn hold_hill(choice: Choice, goal: Goal, scooter: Scooter, pulls: Pulls) -> Choice {
+  // A clutch can chatter, so one tick's pull isn't trusted.
+  could_roll_back =
+    scooter.speed < 0.0 or scooter.speed_after(min(pulls.last, pulls.next) - pulls.hill) < 0.0
+
+  // If the clutch would drag the scooter forward anyway, the brake would have to come off a tick
+  // later, and would only have taken away the speed that carries it through that tick.
+  is_dragged_on = scooter.speed_after(pulls.next - pulls.hill - goal.max_brake_force) > 0.0
+  if not could_roll_back or is_dragged_on { return choice }
+
+  if scooter.speed <= 0.0 {
+    return Choice { ..choice, brake_force: goal.max_brake_force }
+  }
+
+  // It stops within this tick. To brake now, the rider has to be free to shut the throttle.
+  if goal.target_speed - scooter.speed > band { return choice }
+  Choice { throttle: 0.0, brake_force: goal.max_brake_force }
+}
+
+// Returns the speed at the end of the tick, if just this force acts.
+fn Scooter.speed_after(self, force: F64) -> F64 { @speed + force / @mass * @seconds }

@@ -25,3 +25,23 @@ test "a target of 0 makes the rider forget the last one's effort" {
   _ = rider.chase(Goal { ..goal, target_speed: 0.0 }, off_target(0.0))
   expect rider == Rider {}
 }
+
+const driving = Choice { throttle: 1.0, brake_force: 0.0 }
+const standing = Scooter { speed: 0.0, mass: 200.0, seconds: 0.01 }
+
+fn brake_at_rest(last: F64, next: F64) -> F64 {
+  hold_hill(driving, goal, standing, Pulls { hill: 500.0, last, next }).brake_force
+}
+
+test "the brake comes off once two ticks' pulls hold the hill, or one would overcome the brake" {
+  expect brake_at_rest(499.0, 600.0) == 5000.0 and brake_at_rest(600.0, 499.0) == 5000.0
+  expect brake_at_rest(501.0, 501.0) == 0.0 and brake_at_rest(0.0, 5501.0) == 0.0
+}
+
+test "on the tick when a climb ends, the rider brakes only if the throttle may be shut" {
+  stopping = Scooter { ..standing, speed: 0.01 }
+  pulls = Pulls { hill: 500.0, last: 0.0, next: 0.0 }
+  creep = Goal { ..goal, target_speed: 0.5 }
+  expect hold_hill(driving, creep, stopping, pulls) == Choice { throttle: 0.0, brake_force: 5000.0 }
+  expect hold_hill(driving, goal, stopping, pulls) == driving
+}
