@@ -389,6 +389,23 @@ static bool begin(Ride *ride, belt_drive_Parts parts, belt_drive_Setup setup) {
   return true;
 }
 
+static void check_tick(Ride *ride, const belt_drive_Controls *controls, const belt_drive_Tick *tick) {
+  const belt_drive_Reading *now = &tick->reading;
+  check_belt(ride, now);
+  check_counts(&ride->last, tick);
+  check_clutch(ride, now);
+  check_shift(ride, now);
+  check_forces(ride, now);
+  check_shafts(ride, controls, now);
+  check_motion(ride, controls, now);
+  check_heat(ride, now);
+  check_fuel(ride, controls->throttle, now);
+  check_account(ride, now);
+  ride->belt_slip_ticks += now->belt_slip_rpm != 0;
+  ride->last = *now;
+  CHECK(missing_energy(ride) >= -1e-6);
+}
+
 // Holds the controls for some ticks, or until the belt is worn out.
 static void hold(Ride *ride, belt_drive_Controls controls, long ticks) {
   for (long i = 0; i < ticks; i++) {
@@ -398,21 +415,34 @@ static void hold(Ride *ride, belt_drive_Controls controls, long ticks) {
       return;
     }
 
-    const belt_drive_Reading *now = &tick.ok.reading;
-    check_belt(ride, now);
-    check_counts(&ride->last, &tick.ok);
-    check_clutch(ride, now);
-    check_shift(ride, now);
-    check_forces(ride, now);
-    check_shafts(ride, &controls, now);
-    check_motion(ride, &controls, now);
-    check_heat(ride, now);
-    check_fuel(ride, controls.throttle, now);
-    check_account(ride, now);
-    ride->belt_slip_ticks += now->belt_slip_rpm != 0;
-    ride->last = *now;
-    CHECK(missing_energy(ride) >= -1e-6);
+    check_tick(ride, &controls, &tick.ok);
   }
+}
+
+static void check_choice(const belt_drive_Goal *goal, double speed, const belt_drive_Controls *chosen) {
+  double kmh_over = (speed - goal->target_speed) * 3.6;
+  if (goal->target_speed == 0 || kmh_over > 2) CHECK(chosen->throttle == 0 && chosen->brake_force == goal->max_brake_force);
+  else if (kmh_over < -2) CHECK(chosen->throttle == 1);
+
+  CHECK(0 <= chosen->throttle && chosen->throttle <= 1 && chosen->gradient == goal->gradient);
+  CHECK(0 <= chosen->brake_force && chosen->brake_force <= goal->max_brake_force);
+  CHECK(speed <= 0 || chosen->throttle == 0 || chosen->brake_force == 0);
+}
+
+// Has the rider follow a goal for some ticks, or until the belt is worn out. Returns the most that
+// the scooter fell behind its farthest point.
+static double follow(Ride *ride, belt_drive_Goal goal, long ticks) {
+  double farthest = ride->last.distance, rollback = 0;
+  for (long i = 0; i < ticks && ride->last.belt_wear < 1; i++) {
+    belt_drive_RiderTickOrStepError ridden = belt_drive_Drive_follow(&ride->drive, &goal);
+    CHECK(ridden.kind == belt_drive_RiderTickOrStepError_ok);
+    check_choice(&goal, ride->last.speed, &ridden.ok.controls);
+    check_tick(ride, &ridden.ok.controls, &ridden.ok.tick);
+    farthest = fmax(farthest, ride->last.distance);
+    rollback = fmax(rollback, farthest - ride->last.distance);
+  }
+
+  return rollback;
 }
 
 static uint64_t seed = 1;
@@ -582,6 +612,68 @@ static void test_random_scooters(void) {
   CHECK(built > 300 && worn_out > 50 && locked > 200 && belt_slipped > 50);
 }
 
+static void test_random_goals_between_ordinary_ticks(void) {
+  const Spread spread = {.factor = 3, .rarity = 2};
+  int built = 0;
+  for (ride_number = 1; ride_number <= 400; ride_number++) {
+    belt_drive_Parts parts = random_parts(spread);
+    Ride ride;
+    if (!begin(&ride, parts, random_setup(spread))) continue;
+    for (int turn = 0; turn < 30; turn++) {
+      belt_drive_Controls controls = random_controls();
+      if (turn % 5 == 4) hold(&ride, controls, (long)uniform(1, 100));
+
+      // Half of the targets are near enough to leave the rider a choice.
+      double target = fmax(turn % 2 ? ride.last.speed + uniform(-0.6, 0.6) : uniform(-5, 25), 0);
+      belt_drive_Goal goal = {target, fmax(uniform(-500, 2000), 0), controls.gradient};
+      follow(&ride, goal, (long)uniform(1, 1000));
+    }
+
+    built++;
+    belt_drive_drop_Drive(&ride.drive);
+  }
+
+  CHECK(built > 100);
+}
+
+// A few of these clutches chatter, which could walk a scooter down the hill a tick at a time.
+static void test_random_scooters_hold_a_hill(void) {
+  const Spread spread = {.factor = 3, .rarity = 2};
+  int climbing = 0, standing = 0;
+  for (ride_number = 1; ride_number <= 3000; ride_number++) {
+    belt_drive_Parts parts = random_parts(spread);
+    if (ride_number % 5 == 0) parts.belt.friction /= 4;
+    belt_drive_Setup setup = random_setup(spread);
+    setup.tick_seconds = 0.01;
+
+    Ride ride;
+    if (!begin(&ride, parts, setup)) continue;
+    double gradient = uniform(0, 0.6), hill = parts.vehicle.mass * GRAVITY * sin(atan(gradient));
+    belt_drive_Goal goal = {.target_speed = uniform(0, ride_number % 3 ? 8 : 0.6)};
+    goal.max_brake_force = hill * fmax(uniform(0, 3), 1);
+    if (ride_number % 2) follow(&ride, goal, (long)uniform(0, 500));
+
+    goal.gradient = gradient;
+    CHECK(follow(&ride, goal, 3000) <= 0.01);
+    climbing += ride.last.speed > 0;
+    standing += ride.last.speed == 0;
+    belt_drive_drop_Drive(&ride.drive);
+  }
+
+  CHECK(climbing > 300 && standing > 300);
+}
+
+static void check_absurd_tick(Ride *ride, const belt_drive_Tick *tick) {
+  const belt_drive_Reading *now = &tick->reading;
+  check_belt(ride, now);
+  check_counts(&ride->last, tick);
+  CHECK(isfinite(now->distance + now->engine_rpm + now->engine_torque + now->roller_force +
+                 now->belt_force + now->clutch_capacity + now->belt_celsius + now->clutch_celsius));
+  CHECK(isfinite(now->fuel_grams) && now->fuel_grams >= ride->last.fuel_grams);
+  check_totals(&ride->last, now);
+  ride->last = *now;
+}
+
 // Parts that are wrong by many powers of ten have to be refused, or give numbers. Rounding is then
 // too coarse for the checks of forces and energy. Returns whether the parts were accepted.
 static bool ride_absurdly(belt_drive_Parts parts, belt_drive_Setup setup, belt_drive_Controls (*next_controls)(void)) {
@@ -592,14 +684,15 @@ static bool ride_absurdly(belt_drive_Parts parts, belt_drive_Setup setup, belt_d
     if (i % 500 == 0) controls = next_controls();
     belt_drive_TickOrStepError tick = belt_drive_Drive_step(&ride.drive, &controls);
     CHECK(tick.kind == belt_drive_TickOrStepError_ok);
-    const belt_drive_Reading *now = &tick.ok.reading;
-    check_belt(&ride, now);
-    check_counts(&ride.last, &tick.ok);
-    CHECK(isfinite(now->distance + now->engine_rpm + now->engine_torque + now->roller_force +
-                   now->belt_force + now->clutch_capacity + now->belt_celsius + now->clutch_celsius));
-    CHECK(isfinite(now->fuel_grams) && now->fuel_grams >= ride.last.fuel_grams);
-    check_totals(&ride.last, now);
-    ride.last = *now;
+    check_absurd_tick(&ride, &tick.ok);
+  }
+
+  belt_drive_Goal goal = {clamp(ride.last.speed + 0.3, 0.3, 1e12), controls.brake_force, controls.gradient};
+  for (int i = 0; i < 300 && ride.last.belt_wear < 1; i++) {
+    belt_drive_RiderTickOrStepError ridden = belt_drive_Drive_follow(&ride.drive, &goal);
+    CHECK(ridden.kind == belt_drive_RiderTickOrStepError_ok);
+    check_choice(&goal, ride.last.speed, &ridden.ok.controls);
+    check_absurd_tick(&ride, &ridden.ok.tick);
   }
 
   belt_drive_drop_Drive(&ride.drive);
@@ -789,5 +882,7 @@ int main(void) {
   test_random_scooters();
   test_absurd_scooters();
   test_scooters_at_the_limits();
+  test_random_goals_between_ordinary_ticks();
+  test_random_scooters_hold_a_hill();
   puts("The rules held on every tick.");
 }
