@@ -26,3 +26,6 @@ for trial in launch hill; do
   test "$(wc -l < "$out/$trial.csv")" -eq $((8 * 401 + 1))
   test "$(grep -c "fill='none'" "$out/$trial.svg")" -eq $((8 * 6))
 done
+
+test "$(wc -l < "$out/city.csv")" -eq $((8 * 401 + 1))
+test "$(grep -c "fill='none'" "$out/city.svg")" -eq $((8 * 10))

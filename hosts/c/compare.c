@@ -1,4 +1,4 @@
-// Changes one part at a time, and compares the scooters in a launch and on a hill.
+// Changes one part at a time, and compares the scooters in a launch, on a hill and in a city.
 // Prints a table for each trial, and writes its chart (.svg) and its samples (.csv) to a folder.
 #include <stdlib.h>
 #include "chart.h"
@@ -13,17 +13,28 @@ typedef struct {
 typedef struct {
   const char *file, *title;
   double extra_mass, gradient, seconds;
+  belt_drive_PointList cycle;  // The speeds to follow, in km/h against s. With none, the throttle is wide open.
 } Trial;
 
+static belt_drive_Point city_cycle[] = {
+    {0, 0},   {16, 0},  {22, 14}, {26, 22}, {30, 13}, {32, 13}, {37, 23}, {42, 31},  {45, 25}, {49, 25}, {51, 21},
+    {59, 34}, {66, 42}, {69, 37}, {76, 37}, {78, 34}, {85, 42}, {94, 27}, {101, 14}, {108, 0}, {110, 0}};
+
 static const Trial trials[] = {
-    {"launch", "Launch at full throttle, on the flat", 0, 0, 20},
-    {"hill", "Hill start at full throttle, up 20% with a passenger", 70, 0.2, 20},
+    {"launch", "Launch at full throttle, on the flat", 0, 0, 20, {0}},
+    {"hill", "Hill start at full throttle, up 20% with a passenger", 70, 0.2, 20, {0}},
+    {"city", "City cycle, on the flat", 0, 0, 110, {.data = city_cycle, .size = COUNT(city_cycle)}},
 };
 
-enum { SPEED, LEAD, ENGINE, RATIO, SLIP, CLUTCH, PANELS };
+static const double GRAMS_PER_LITRE = 740;
+static const double FAIR_MISS = 2;  // In km/h. A scooter that falls further behind can save fuel by it.
+
+// The panels from TARGET on are only for a cycle.
+enum { SPEED, LEAD, ENGINE, RATIO, SLIP, CLUTCH, TARGET, MISS, FUEL, EXTRA_FUEL, PANELS };
 static const char *const panel_titles[PANELS] = {
-    "Speed (km/h)", "Lead over stock (m)", "Engine (rpm)",
-    "Ratio",        "Clutch slip (rpm)",   "Clutch temperature (°C)"};
+    "Speed (km/h)",        "Lead over stock (m)",      "Engine (rpm)", "Ratio",
+    "Clutch slip (rpm)",   "Clutch temperature (°C)",
+    "Target speed (km/h)", "Speed over target (km/h)", "Fuel (g)",     "Fuel over stock (g)"};
 static double stock_distance[SAMPLES];
 static double samples[PANELS][MAX_LINES][SAMPLES];
 
@@ -57,6 +68,7 @@ static void write_name(FILE *csv, const char *name) {
   fputc('"', csv);
 }
 
+// Begins a row of the samples, for the caller to end.
 static void keep_sample(FILE *csv, const Variant *variant, int line, int at, belt_drive_Reading now) {
   static const char *const states[] = {"open", "slipping", "locked"};
   samples[SPEED][line][at] = now.speed * 3.6;
@@ -67,7 +79,7 @@ static void keep_sample(FILE *csv, const Variant *variant, int line, int at, bel
   samples[SLIP][line][at] = now.shoe_rpm - now.drum_rpm;
   samples[CLUTCH][line][at] = now.clutch_celsius;
   write_name(csv, variant->name);
-  fprintf(csv, ",%.3f,%.3f,%.3f,%.0f,%.4f,%s,%.2f,%.2f\n", now.seconds, now.distance,
+  fprintf(csv, ",%.3f,%.3f,%.3f,%.0f,%.4f,%s,%.2f,%.2f", now.seconds, now.distance,
           now.speed * 3.6, now.engine_rpm, now.ratio, states[now.clutch_state], now.clutch_celsius,
           now.belt_celsius);
 }
@@ -78,8 +90,7 @@ static void print_time(double seconds) {
   else printf("%9.2f s", seconds);
 }
 
-static void ride(const Trial *trial, Variant variant, int line, FILE *csv) {
-  variant.parts.vehicle.mass += trial->extra_mass;
+static belt_drive_Drive build(Variant variant) {
   belt_drive_DriveOrBadValue made = belt_drive_Drive_new(&variant.parts, &variant.setup);
   if (made.kind == belt_drive_DriveOrBadValue_failed) {
     belt_drive_Text field = made.failed.field, reason = made.failed.reason;
@@ -87,22 +98,33 @@ static void ride(const Trial *trial, Variant variant, int line, FILE *csv) {
     exit(1);
   }
 
-  belt_drive_Reading now = belt_drive_Drive_reading(&made.ok);
+  return made.ok;
+}
+
+static void give_up(const Variant *variant, belt_drive_StepError error) {
+  bool is_worn_out = error == belt_drive_StepError_belt_worn_out;
+  fprintf(stderr, "%s: %s\n", variant->name, is_worn_out ? "the belt wore out" : "a control is out of range");
+  exit(1);
+}
+
+static int64_t ticks_at_sample(const Trial *trial, const Variant *variant, int at) {
+  return llround(trial->seconds * at / (SAMPLES - 1) / variant->setup.tick_seconds);
+}
+
+static void ride_flat_out(const Trial *trial, Variant variant, int line, FILE *csv) {
+  belt_drive_Drive drive = build(variant);
+  belt_drive_Reading now = belt_drive_Drive_reading(&drive);
   double locked_at = -1, covered_at = -1;
   for (int at = 0; at < SAMPLES; at++) {
-    while (now.ticks < llround(trial->seconds * at / (SAMPLES - 1) / variant.setup.tick_seconds)) {
+    while (now.ticks < ticks_at_sample(trial, &variant, at)) {
       // The rider holds the brake until the drive can hold the hill.
       const belt_drive_Vehicle *vehicle = &variant.parts.vehicle;
       double pull = now.clutch_torque * vehicle->final_ratio / vehicle->wheel_radius;
       double rollback = vehicle->mass * 9.81 * sin(atan(trial->gradient));
       belt_drive_Controls controls = {.throttle = 1, .gradient = trial->gradient,
                                       .brake_force = now.speed > 0 ? 0 : fmax(rollback - pull, 0)};
-      belt_drive_TickOrStepError tick = belt_drive_Drive_step(&made.ok, &controls);
-      if (tick.kind == belt_drive_TickOrStepError_failed) {
-        bool is_worn_out = tick.failed == belt_drive_StepError_belt_worn_out;
-        fprintf(stderr, "%s: %s\n", variant.name, is_worn_out ? "the belt wore out" : "a control is out of range");
-        exit(1);
-      }
+      belt_drive_TickOrStepError tick = belt_drive_Drive_step(&drive, &controls);
+      if (tick.kind == belt_drive_TickOrStepError_failed) give_up(&variant, tick.failed);
 
       now = tick.ok.reading;
       bool locks = tick.ok.change.is_some && tick.ok.change.value.to == belt_drive_ClutchState_locked;
@@ -111,13 +133,64 @@ static void ride(const Trial *trial, Variant variant, int line, FILE *csv) {
     }
 
     keep_sample(csv, &variant, line, at, now);
+    fputc('\n', csv);
   }
 
   printf("%-23s", variant.name);
   print_time(locked_at);
   print_time(covered_at);
   printf("%7.1f km/h%7.0f rpm%10.1f kJ\n", now.speed * 3.6, now.engine_rpm, now.clutch_heat / 1000);
-  belt_drive_drop_Drive(&made.ok);
+  belt_drive_drop_Drive(&drive);
+}
+
+// Returns a cycle's speed in km/h. It's straight between its points, and level beyond them.
+static double target_at(belt_drive_PointList cycle, double seconds) {
+  if (seconds <= cycle.data[0].x) return cycle.data[0].y;
+  for (size_t i = 1; i < cycle.size; i++) {
+    belt_drive_Point left = cycle.data[i - 1], right = cycle.data[i];
+    if (seconds < right.x) return left.y + (right.y - left.y) * ((seconds - left.x) / (right.x - left.x));
+  }
+
+  return cycle.data[cycle.size - 1].y;
+}
+
+static void print_economy(const char *name, belt_drive_Reading end, double worst_miss) {
+  printf("%-23s", name);
+  if (end.fuel_grams == 0) printf("%11s", "no fuel");
+  else printf("%6.1f km/l", end.distance / 1000 / (end.fuel_grams / GRAMS_PER_LITRE));
+
+  double work = end.energy.engine_work;
+  printf("%8.2f km/h%12.1f%%%13.1f%%", worst_miss, 100 * end.belt_heat / work, 100 * end.clutch_heat / work);
+  if (worst_miss > FAIR_MISS) printf("  * missed by over %g km/h", FAIR_MISS);
+  putchar('\n');
+}
+
+static void ride_cycle(const Trial *trial, Variant variant, int line, FILE *csv) {
+  belt_drive_Drive drive = build(variant);
+  belt_drive_Reading now = belt_drive_Drive_reading(&drive);
+  double target = target_at(trial->cycle, 0), worst_miss = 0;
+  for (int at = 0; at < SAMPLES; at++) {
+    while (now.ticks < ticks_at_sample(trial, &variant, at)) {
+      // A tick's target is the cycle's speed at its end.
+      target = target_at(trial->cycle, (double)(now.ticks + 1) * variant.setup.tick_seconds);
+      belt_drive_Goal goal = {.target_speed = target / 3.6, .max_brake_force = 1000, .gradient = trial->gradient};
+      belt_drive_RiderTickOrStepError ridden = belt_drive_Drive_follow(&drive, &goal);
+      if (ridden.kind == belt_drive_RiderTickOrStepError_failed) give_up(&variant, ridden.failed);
+
+      now = ridden.ok.tick.reading;
+      worst_miss = fmax(worst_miss, fabs(now.speed * 3.6 - target));
+    }
+
+    samples[TARGET][line][at] = target;
+    samples[MISS][line][at] = now.speed * 3.6 - target;
+    samples[FUEL][line][at] = now.fuel_grams;
+    samples[EXTRA_FUEL][line][at] = now.fuel_grams - samples[FUEL][0][at];
+    keep_sample(csv, &variant, line, at, now);
+    fprintf(csv, ",%.3f,%.4f\n", target, now.fuel_grams);
+  }
+
+  print_economy(variant.name, now, worst_miss);
+  belt_drive_drop_Drive(&drive);
 }
 
 static FILE *create(const char *folder, const char *name, const char *extension) {
@@ -148,16 +221,26 @@ int main(int argc, char **argv) {
   int count = list_variants(variants);
   for (const Trial *trial = trials; trial < trials + COUNT(trials); trial++) {
     printf("%s%s, for %g s\n", trial == trials ? "" : "\n", trial->title, trial->seconds);
-    printf("%34s%11s%12s%11s%13s\n", "locks at", "50 m in", "end speed", "engine", "clutch heat");
+    bool is_cycle = trial->cycle.size > 0;
+    if (is_cycle) printf("%34s%13s%13s%14s\n", "economy", "worst miss", "belt share", "clutch share");
+    else printf("%34s%11s%12s%11s%13s\n", "locks at", "50 m in", "end speed", "engine", "clutch heat");
+
     FILE *csv = create(argv[1], trial->file, "csv");
-    fputs("variant,seconds,meters,km_per_hour,engine_rpm,ratio,clutch,clutch_celsius,belt_celsius\n", csv);
-    for (int line = 0; line < count; line++) ride(trial, variants[line], line, csv);
+    fputs("variant,seconds,meters,km_per_hour,engine_rpm,ratio,clutch,clutch_celsius,belt_celsius", csv);
+    fputs(is_cycle ? ",target_km_per_hour,fuel_grams\n" : "\n", csv);
+    for (int line = 0; line < count; line++) {
+      Variant loaded = variants[line];
+      loaded.parts.vehicle.mass += trial->extra_mass;
+      if (is_cycle) ride_cycle(trial, loaded, line, csv);
+      else ride_flat_out(trial, loaded, line, csv);
+    }
     finish(csv);
 
     FILE *svg = create(argv[1], trial->file, "svg");
-    begin_chart(svg, trial->title, PANELS);
+    int panels = is_cycle ? PANELS : TARGET;
+    begin_chart(svg, trial->title, panels);
     for (int line = 0; line < count; line++) draw_key(svg, line, variants[line].name);
-    for (int panel = 0; panel < PANELS; panel++) {
+    for (int panel = 0; panel < panels; panel++) {
       draw_panel(svg, panel, panel_titles[panel], trial->seconds, count, samples[panel]);
     }
     end_chart(svg);

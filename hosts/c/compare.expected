@@ -19,3 +19,14 @@ stiffer pulley spring       4.50 s    10.47 s   30.1 km/h   6001 rpm       9.0 k
 stiffer clutch springs      4.99 s    10.51 s   29.6 km/h   5655 rpm      10.9 kJ
 softer clutch springs       4.31 s    10.70 s   29.5 km/h   5654 rpm       7.7 kJ
 belt 90% worn               4.19 s    10.26 s   30.0 km/h   5784 rpm       8.7 kJ
+
+City cycle, on the flat, for 110 s
+                           economy   worst miss   belt share  clutch share
+stock                    36.1 km/l    1.11 km/h        35.7%          1.9%
+11 g rollers             34.8 km/l    1.11 km/h        35.4%          1.9%
+16 g rollers             37.7 km/l    1.11 km/h        36.0%          1.9%
+straight ramp            35.9 km/l    1.11 km/h        35.6%          1.9%
+stiffer pulley spring    33.4 km/l    1.12 km/h        41.0%          1.8%
+stiffer clutch springs   35.7 km/l    1.35 km/h        35.3%          2.9%
+softer clutch springs    36.4 km/l    0.86 km/h        35.9%          1.2%
+belt 90% worn            36.2 km/l    1.12 km/h        34.5%          1.9%
