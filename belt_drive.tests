@@ -541,3 +541,41 @@ test "the rider stops a scooter that's rolling back, and then climbs" {
     == Controls { throttle: 1.0, brake_force: 1000.0, gradient: 0.2 }
   expect drive.cruise(at_kmh(target, 0.2), 30.0).end.kmh().is_near(target, 0.05)
 }
+
+// The goal for one of the city cycle's 110,000 ticks of 1 ms, which count from 1.
+fn city_goal(tick: Int) -> Goal { at_kmh(curve.at(samples.city_cycle, F64(tick) / 1000.0)) }
+
+test "the city cycle ends at rest, with its fuel and energy accounted for" {
+  var drive = Drive(stock, fine_day)
+  for tick in 1..=110_000 { _ = drive.follow(city_goal(tick)) }
+
+  end = drive.reading()
+  expect end.distance.is_near(658.0, 2.0) and end.speed == 0.0
+  expect is_about(end.fuel_grams, 13.48) and end.is_balanced()
+}
+
+test "the city cycle rides the same after refused ticks, and as a replay of its controls" {
+  var plain = Drive(stock, fine_day)
+  var refused = Drive(stock, fine_day)
+  var replayed = Drive(stock, fine_day)
+  for tick in 1..=110_000 {
+    goal = city_goal(tick)
+    ridden = plain.follow(goal)
+    expect refused.follow(goal) == ridden and replayed.step(ridden.controls) == ridden.tick
+    if tick != 40_000 { continue }
+
+    for target_speed in [-1.0, F64.nan(), 2e12] {
+      expect refused.follow(Goal { ..goal, target_speed }) fails :bad_target_speed
+    }
+
+    expect refused.follow(Goal { ..goal, max_brake_force: -1.0 }) fails :bad_brake_force
+  }
+}
+
+test "the rider rides the city cycle the same when no fuel is counted" {
+  var counted = Drive(stock, fine_day), uncounted = Drive(with_fuel([], []), fine_day)
+  for tick in 1..=110_000 {
+    now = counted.follow(city_goal(tick)).tick.reading
+    expect uncounted.follow(city_goal(tick)).tick.reading == Reading { ..now, fuel_grams: 0.0 }
+  }
+}

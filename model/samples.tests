@@ -85,3 +85,28 @@ pub const stock_vehicle = Vehicle {
   rolling_resistance: 0.018,
   drag_area: 0.6,
 }
+
+// x is in s, and y is in km/h.
+pub const city_cycle: List<Point> = [
+  Point { x: 0.0, y: 0.0 },
+  Point { x: 16.0, y: 0.0 },
+  Point { x: 22.0, y: 14.0 },
+  Point { x: 26.0, y: 22.0 },
+  Point { x: 30.0, y: 13.0 },
+  Point { x: 32.0, y: 13.0 },
+  Point { x: 37.0, y: 23.0 },
+  Point { x: 42.0, y: 31.0 },
+  Point { x: 45.0, y: 25.0 },
+  Point { x: 49.0, y: 25.0 },
+  Point { x: 51.0, y: 21.0 },
+  Point { x: 59.0, y: 34.0 },
+  Point { x: 66.0, y: 42.0 },
+  Point { x: 69.0, y: 37.0 },
+  Point { x: 76.0, y: 37.0 },
+  Point { x: 78.0, y: 34.0 },
+  Point { x: 85.0, y: 42.0 },
+  Point { x: 94.0, y: 27.0 },
+  Point { x: 101.0, y: 14.0 },
+  Point { x: 108.0, y: 0.0 },
+  Point { x: 110.0, y: 0.0 },
+]

@@ -246,4 +246,6 @@ int main(int argc, char **argv) {
     end_chart(svg);
     finish(svg);
   }
+
+  return 0;
 }
