@@ -247,6 +247,10 @@ export fn Drive.step(edit self, controls: Controls) -> Tick fails StepError {
   claim if fails :bad_brake_force { not 0.0 <= controls.brake_force <= 1e12 }
   claim if fails :bad_gradient { not controls.gradient.abs() <= 1e12 }
   claim if fails :belt_worn_out { before.belt_wear == 1.0 }
+  claim never fails :bad_target_speed
+
+  // **Rule 14.**
+  claim if succeeds { identical(@rider, Rider {}) }
 
   if @refusal(controls) is some(error) { fail error }
 
@@ -267,6 +271,48 @@ export fn Drive.step(edit self, controls: Controls) -> Tick fails StepError {
 
 // Runs one tick, in which a rider chooses the throttle and the brake to follow a target speed.
 export fn Drive.follow(edit self, goal: Goal) -> RiderTick fails StepError {
+  spec speed = (old @reading()).speed
+
+  claim never panics except [tally.count_is_full]
+
+  // **Rule 14.** It's an ordinary tick, so all of `step`'s claims hold of it.
+  claim if succeeds {
+    riderless = Drive { ..old self, rider: Rider {} }
+    riderless.stepped(result.controls) is some((replayed, tick))
+      and identical(result.tick, tick)
+      and identical(self, Drive { ..replayed, rider: @rider })
+  }
+
+  claim if succeeds { identical(result.controls.gradient, goal.gradient) }
+
+  // **Rule 11.**
+  claim if succeeds {
+    if goal.target_speed == 0.0 or speed - goal.target_speed > 2.0 / 3.6 {
+      result.controls.throttle == 0.0 and result.controls.brake_force == goal.max_brake_force
+    } else if goal.target_speed - speed > 2.0 / 3.6 {
+      result.controls.throttle == 1.0
+    }
+  }
+
+  // **Rule 12.**
+  claim if succeeds { 0.0 <= result.controls.brake_force <= goal.max_brake_force }
+  claim if succeeds and speed > 0.0 {
+    result.controls.throttle == 0.0 or result.controls.brake_force == 0.0
+  }
+
+  // **Rule 7.**
+  claim succeeds
+    == (0.0 <= goal.target_speed <= 1e12
+      and 0.0 <= goal.max_brake_force <= 1e12
+      and goal.gradient.abs() <= 1e12
+      and old @pulleys.wear < 1.0)
+  claim if fails { identical(self, old self) }
+  claim if fails :bad_target_speed { not 0.0 <= goal.target_speed <= 1e12 }
+  claim if fails :bad_brake_force { not 0.0 <= goal.max_brake_force <= 1e12 }
+  claim if fails :bad_gradient { not goal.gradient.abs() <= 1e12 }
+  claim if fails :belt_worn_out { old @pulleys.wear == 1.0 }
+  claim never fails :bad_throttle
+
   if not 0.0 <= goal.target_speed <= limits.largest { fail :bad_target_speed }
   full_brake = Controls {
     throttle: 0.0,
@@ -365,6 +411,14 @@ spec fn Drive.shafts_under(self, controls: Controls, shifted: Pulleys) -> Shafts
     belt_grip: shifted.grip(),
     seconds: @setup.tick_seconds,
   }
+}
+
+// Returns what an ordinary tick would leave and report, or none if it would be refused. It's here
+// for `follow`'s claim, which can't itself edit a drive.
+fn Drive.stepped(self, controls: Controls) -> (Drive, Tick)? {
+  var drive = copy self
+  tick = drive.step(controls) catch _ { return none }
+  (drive, tick)
 }
 
 fn Setup.check(self) {

@@ -41,7 +41,7 @@ const braking_per_effort = 5.0
 pub fn Rider.chase(edit self, goal: Goal, scooter: Scooter) -> Choice {
   shortfall = goal.target_speed - scooter.speed
   if goal.target_speed == 0.0 { @steady_effort = 0.0 }
-  if goal.target_speed == 0.0 or shortfall < -band {
+  if goal.target_speed == 0.0 or scooter.speed - goal.target_speed > band {
     return Choice { throttle: 0.0, brake_force: goal.max_brake_force }
   }
 
