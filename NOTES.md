@@ -1,7 +1,7 @@
 # Notes
 
 ## Open questions
-- **Should the rider brake on the tick when a climbing scooter comes to a stop?** If that tick starts over 2 km/h too slow, rules 11 and 12 leave no choice: the throttle is open and the brake is off. So the scooter can end it rolling back, at up to 0.1 m/s with 10 ms ticks, and all the allowed brake comes on a tick later. If that's barely enough for the hill and the clutch isn't pulling yet, stopping can take more than rule 13's 1 cm. Such slips can also add up, if a chattering clutch keeps jerking the scooter forward through all of that brake. Rules 11 and 12 win there. Shorter ticks, or a little more brake, avoid it.
+- **Should the rider brake on the tick when a climbing scooter comes to a stop?** If that tick starts over 2 km/h too slow, rules 11 and 12 leave no choice: the throttle is open and the brake is off. So the scooter can end it rolling back, at up to 0.1 m/s with 10 ms ticks, and all the allowed brake comes on a tick later. If that's barely enough for the hill and the clutch isn't pulling yet, stopping can take more than rule 13's 1 cm: 12 mm for the sample scooter on a 100% climb, with a brake that just equals the hill's pull. Such slips can also add up, if a chattering clutch keeps jerking the scooter forward through all of that brake. Rules 11 and 12 win there. With 10% more brake that example is 3 mm, and with 1 ms ticks 0.2 mm.
 
 ## Rules that must always hold
 1. Both pulley radii fit the belt's current length, to within 0.01 mm, which is SPEC.md's "tolerance", and the driver's is where its sheave puts the belt.

@@ -1,17 +1,26 @@
 # Inside a Belt Transmission
-A library for C that steps a scooter's automatic belt drive from its rollers, springs and clutch shoes, so that you can compare parts before you build them. You supply the ramp shape, the springs, the load and the throttle. Each tick gives back the speed, the ratio, the heat, the belt's wear and any change of clutch state.
+A library for C that steps a scooter's automatic belt drive from its rollers, springs and clutch shoes, so that you can compare parts before you build them. You supply the ramp shape, the springs, the load, and either the throttle or a target speed. Each tick gives back the speed, the ratio, the heat, the belt's wear, the fuel used, where the energy went and any change of clutch state.
 
 ## Try it
     stet release --lib c belt_drive.stet -o dist/c
     cc -O2 -iquote dist/c hosts/c/compare.c dist/c/libbelt_drive.a -lm -o dist/compare
     dist/compare dist
 
-That changes one part at a time, and rides each scooter through a launch and a hill start. It writes dist/launch.svg and dist/hill.svg, with a .csv beside each, and prints a table for each. Part of the hill's is:
+That changes one part at a time, and rides each scooter through a launch, a hill start and a city cycle. It writes dist/launch.svg, dist/hill.svg and dist/city.svg, with a .csv beside each, and prints a table for each. Part of the hill's is:
 
                               locks at    50 m in   end speed     engine  clutch heat
     stock                       4.39 s    10.42 s   29.6 km/h   5655 rpm       8.9 kJ
     11 g rollers                4.39 s    10.33 s   30.7 km/h   6053 rpm       8.9 kJ
     16 g rollers                4.57 s    10.97 s   26.4 km/h   5075 rpm       9.0 kJ
+
+Lighter rollers win there, and the city cycle, where all ride at the same speeds, shows their price:
+
+                               economy   worst miss   belt share  clutch share
+    stock                    36.1 km/l    1.11 km/h        35.7%          1.9%
+    11 g rollers             34.8 km/l    1.11 km/h        35.4%          1.9%
+    16 g rollers             37.7 km/l    1.11 km/h        36.0%          1.9%
+
+A litre is 740 g, and the shares are the belt's and the clutch's heat over the engine's work. A scooter that ever misses the target by over 2 km/h is marked with a `*`, since falling behind can save fuel.
 
 Two of the model's rules can flatter a part in such a comparison:
 - **Very light rollers never lose grip at launch.** The belt grips by the spring and the cam, however little the rollers push.
@@ -26,9 +35,24 @@ Start from hosts/c/launch.c, which builds in the same way. dist/c/belt_drive.h e
 |-|-|
 | `belt_drive_Drive_new(&parts, &setup)` | Returns a scooter at rest, or names the field that's wrong. Free either with its `belt_drive_drop_…` function. |
 | `belt_drive_Drive_step(&drive, &controls)` | Runs one tick with a throttle, a brake and a gradient, and returns a reading and the clutch's change, if any. |
+| `belt_drive_Drive_follow(&drive, &goal)` | Runs one tick with a target speed in m/s, the most brake force allowed and a gradient. Returns the `controls` that a rider chose, and the `tick` that they gave. |
 | `belt_drive_Drive_reading(&drive)` | Returns the latest reading again. |
 
-A tick takes about 0.4 µs, so an hour's ride in 1 ms ticks takes under two seconds. With unusual parts, halve the tick and see that the answer stays the same.
+A tick of either kind takes about 0.5 µs, so an hour's ride in 1 ms ticks takes about two seconds. With unusual parts, halve the tick and see that the answer stays the same.
+
+## The rider
+The rider has only the throttle and the brake, and nothing to tune. compare.c's `ride_cycle` is an example.
+- **With a target of 0, or over 2 km/h too fast,** the throttle is shut and all the allowed brake is on. So allow no more than real brakes have.
+- **Over 2 km/h too slow,** the throttle is wide open. A target needn't be reachable.
+- **In between,** the rider makes one effort, which is the throttle if it's positive, and brakes if it's negative, at 5 m/s² for an effort of -1. Each km/h too slow adds 1 to it. Over a few seconds the rider also learns the effort that holds the target, which takes out what's left of the miss.
+- **On a climb,** all the allowed brake holds the scooter, even against the throttle, until the clutch pulls as hard as the hill. It comes back on if the scooter stops or rolls back. NOTES.md has the corner where that can take over 1 cm.
+
+You can mix the two kinds of tick. After an ordinary one, or a target of 0, the rider has forgotten what they learned.
+
+## Fuel and energy
+Give the engine `fuel_open` and `fuel_shut`, in g/s against rpm, and each reading has `fuel_grams`. Leave both empty to count no fuel.
+
+A reading's `energy` has the joules since the start. `engine_work` pays for the rest: `engine_braking`, the losses to the `gears`, `tires`, `air` and `brakes`, `climbing` and `motion`, along with the reading's `belt_heat` and `clutch_heat`. Each comes from its own forces, so they add up to slightly less than the work: by under 0.1% on the city cycle with 1 ms ticks, and by more with longer ticks or sudden stops.
 
 ## Choose the ramp's smoothing
 A ramp is the straight lines between its points. The rollers feel its average slope over `variator.ramp_smoothing`, a stretch of the sheave's travel that's centered on where the sheave is. So a shape rides the same however many points list it. You have to give the stretch, and the sample scooter's is 4.2 mm.
@@ -42,6 +66,9 @@ A ramp is the straight lines between its points. The rollers feel its average sl
 2. **The pulleys shift.** The rollers push up their ramp, and the driven pulley's spring and torque cam push back through the belt. The difference moves the sheave (model/pulleys.stet), and the belt's length then fixes the other radius (model/geometry.stet).
 3. **The shafts turn.** The belt and the clutch each grip if they can carry the torque, and otherwise slide (model/shafts.stet, model/clutch.stet).
 4. **Friction becomes heat** in the belt and the clutch, which the air cools. A hot clutch fades.
+5. **The fuel and the energy are counted** (model/engine.stet, model/energy.stet).
+
+In `Drive_follow`, the rider chooses the controls before all that (model/rider.stet).
 
 ## What's proved
 These hold for all parts and controls, with rounding included, unless one gives its own limits. They're proved of the Stet source, and assume that C uses its pointers and handles as the header says.
@@ -54,7 +81,9 @@ These hold for all parts and controls, with rounding included, unless one gives 
 - **Each tick adds one to the count of the state that it reports,** and to no other, so the three counts add up to the ticks.
 - **A tick reports a change exactly when the clutch's state differs from the last tick's,** with the right two states.
 - **The belt's wear starts where you set it, and never goes down.** How fast it goes up is only tested.
-- **A tick is refused only for a control that's out of range or a worn-out belt,** and always for those. The error names a cause that's true, and nothing changes.
+- **The rider has only the throttle and the brake.** An ordinary tick with the returned controls gives the identical reading and clutch change, and leaves the identical scooter. After an ordinary tick, the rider starts afresh.
+- **The rider keeps to the rules for a target of 0, and for a miss of over 2 km/h.** The brake never exceeds what's allowed, and never joins the throttle on a tick that starts moving forward. That the rider holds a speed, or a hill, is only tested.
+- **A tick of either kind is refused only for a number that's out of range or a worn-out belt,** and always for those. The error names a cause that's true, and nothing changes.
 
 ## What's only tested
 The forces, heat and wear are tested against hand calculations. On random ramps, with smoothings from the shortest to the longest, a point that's added on a line changes the rollers' push only by rounding, and the slopes that they feel add up to the ramp's rise. With a short smoothing, their work is checked against that rise too. hosts/c/test_rules.c also checks each tick of an hour's ride, and of hundreds of scooters with random parts, curves and air, with formulas of its own:
@@ -62,8 +91,12 @@ The forces, heat and wear are tested against hand calculations. On random ramps,
 - the engine's torque against its curve and the throttle, and the clutch's capacity and torque
 - Newton's second law on the engine, the shoes and the scooter
 - the heat and the temperature of the belt and the clutch, and the belt's wear
-- that no energy comes from nowhere
+- the fuel, and each energy total, and that only climbing and motion go down
+- that no energy comes from nowhere, so the account balances
+- that the rider rolls back no more than 1 cm on climbs of up to 60%, if the allowed brake matches the hill's pull
 
 Those formulas follow the same model as the library, so they catch a slip in the code and not a wrong model.
 
-It also tests that `Drive_new` accepts good parts, and names each number that's outside its range, and that a ramp of 10,000 points builds and rides quickly. That a reading's numbers are finite is only tested too, on thousands of scooters that are absurd or at the ends of their ranges. test/hosts.sh builds and runs all this, and test/readme.sh runs the commands under "Try it". test/names.py reads the charts and samples back, with odd names for the candidates.
+hosts/c/test_rider.c checks that all eight variants hold speeds from 5 to 70 km/h within 0.05 km/h after 50 s, with a steady throttle and ticks of 1 or 10 ms. With very different parts the throttle may hunt, so look at the controls that come back. That fuel never changes a ride is tested on a launch and the city cycle.
+
+test_rules.c also tests that `Drive_new` accepts good parts, and names each number that's outside its range, and that a ramp of 10,000 points builds and rides quickly. That a reading's numbers are finite is only tested too, on thousands of scooters that are absurd or at the ends of their ranges. test/hosts.sh and test/rider.sh build and run all this, test/city.py checks the city cycle's table, and test/readme.sh runs the commands under "Try it". test/names.py reads the charts and samples back, with odd names for the candidates.
