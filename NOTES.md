@@ -1,26 +1,29 @@
 # Notes
 
 ## Open questions
-- **Should the rider brake on the tick when a climbing scooter comes to a stop?** If that tick starts over 2 km/h too slow, rules 11 and 12 leave no choice: the throttle is open and the brake is off. So the scooter can end it rolling back, at up to 0.1 m/s with 10 ms ticks, and all the allowed brake comes on a tick later. If that's barely enough for the hill and the clutch isn't pulling yet, stopping can take more than rule 13's 1 cm: 12 mm for the sample scooter on a 100% climb, with a brake that just equals the hill's pull. Such slips can also add up, if a chattering clutch keeps jerking the scooter forward through all of that brake. Rules 11 and 12 win there. With 10% more brake that example is 3 mm, and with 1 ms ticks 0.2 mm.
+- **Is this what a change of mass should do while the scooter is moving?** The ticket allows one, but its cases all stand still. For now every speed stays as it is, as if the load got on or off at the scooter's own speed. The kinetic energy that it brings or takes isn't the engine's work, so by rule 5 it's left out of `motion`. After a load gets on at speed and the scooter stops, `motion` is therefore negative, and that stretch's fuel looks better than if the engine had had to speed the load up.
 
 ## Rules that must always hold
 1. Both pulley radii fit the belt's current length, to within 0.01 mm, which is SPEC.md's "tolerance", and the driver's is where its sheave puts the belt.
 2. The clutch locks only when its two speeds meet and it can hold the torque. They meet by that torque, and never by a jump.
 3. Every tick is counted in exactly one state: open, slipping or locked.
 4. Every change of clutch state is reported once, on the tick when it happens.
-5. No part looks good because of energy from nowhere: engine braking, the four losses, the belt's and clutch's heat, climbing and motion never add up to more than the engine's work, beyond rounding.
+5. No part looks good because of energy from nowhere: engine braking, the four losses, the belt's and clutch's heat, climbing and motion never add up to more than the engine's work, beyond rounding, however the mass changes.
 6. A belt never gets less worn.
-7. A bad number is refused by name, and a refused tick changes nothing, in the rider either.
+7. A bad number is refused by name, and a refused tick or mass changes nothing, in the rider either.
 8. No parts or controls abort the caller's program.
 9. A ride depends on the ramp's shape alone. A point added on the line between two others changes the rollers' push by no more than rounding, wherever the sheave is.
 10. Over the sheave's whole travel, the slopes that the rollers feel add up to the ramp's rise, for any ramp and any smoothing.
 11. With a target of 0, or on a tick that starts over 2 km/h too fast, the rider shuts the throttle and uses all the allowed brake. Otherwise, on one that starts over 2 km/h too slow, the throttle is wide open.
 12. The rider's brake never exceeds what's allowed, and never joins the throttle on a tick that starts moving forward.
-13. If the allowed brake can hold the hill, the rider never lets a standing or climbing scooter roll back more than 1 cm, even when its clutch fades.
-14. The rider has only the throttle and the brake: replaying its controls as ordinary ticks gives identical readings and clutch changes. After an ordinary tick, it starts afresh.
+13. If the allowed brake can hold the hill, the rider never lets a standing or climbing scooter roll back more than 1 cm, even when its clutch fades. The exception is a climb that comes to a stop on a tick that starts over 2 km/h too slow. Rules 11 and 12 win there, so the throttle is open, the brake comes on a tick later, and the rollback can pass 1 cm.
+14. The rider has only the throttle and the brake: replaying its controls as ordinary ticks, with the same changes of mass, gives identical readings and clutch changes. After an ordinary tick, it starts afresh.
 15. On the eight sample variants, with 1 ms or 10 ms ticks, the rider holds a steady target on the flat from 5 to 70 km/h within 0.05 km/h after 50 s, without the throttle hunting.
 16. Fuel never changes a ride.
 17. Each energy total comes from its own forces, and only climbing and motion ever go down. Whatever only holds the scooter still loses nothing.
+18. A change of mass isn't a tick. The reading shows the new mass at once and is otherwise as it was, and the rider doesn't start afresh. From the next tick on, of either kind, everything that goes by the mass uses the new one.
+19. A mass that's given before the first tick rides exactly like a scooter that was built with it.
+20. Giving the mass that the scooter already has changes nothing.
 
 ## Other rules
 - A run starts at rest, idling, in the lowest gear and at the air's temperature. The clutch counts as open before the first tick, even if its shoes drag at idle.
@@ -36,7 +39,7 @@
 - The belt grips by the spring and the cam, however light the rollers are, even while it rests on the variator's hub.
 - The driven pulley has no stop, so it always closes far enough to keep the belt taut.
 - The belt wears by friction heat, twice as fast for each 15 °C above 80 °C and half as fast for each 15 °C below. Its stretch and narrowing grow evenly with wear. That's a rule of thumb, so `belt.life` has to come from a bench test.
-- A run ends when the belt is worn out, and further ticks are refused.
+- A run ends when the belt is worn out, and further ticks are refused. A new mass is still accepted.
 - The torque cam winds up over about 50 ms, and adds no force under engine braking.
 - The tires never slip. The scooter rolls back on a hill unless the brakes or the clutch hold it.
 - Cooling doesn't depend on speed, and the belt and the clutch don't warm each other.
