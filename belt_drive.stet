@@ -1,8 +1,8 @@
 // Steps a scooter's automatic belt drive, for a program in C.
 //
 // Describe the parts, call `Drive.new`, and then call `Drive.step` or `Drive.follow` once for each
-// tick. Units are meters, kilograms, seconds, newtons and joules, unless a field's name or comment
-// gives another.
+// tick. `Drive.set_mass` changes the load between ticks. Units are meters, kilograms, seconds,
+// newtons and joules, unless a field's name or comment gives another.
 
 // A panic would abort the caller's whole test program.
 must only panic explicitly
@@ -52,13 +52,14 @@ pub data Controls {
   gradient: F64,
 }
 
-// Why a tick was refused. The drive is then just as it was.
+// Why a tick or a new mass was refused. The drive is then just as it was.
 pub type StepError =
   | bad_throttle
   | bad_brake_force
   | bad_gradient
   | belt_worn_out
   | bad_target_speed
+  | bad_mass
 
 // The drive at the end of a tick, with the torques that acted during it.
 pub data Reading {
@@ -105,6 +106,9 @@ pub data Reading {
   fuel_grams: F64,
   // Where the engine's work went, apart from `belt_heat` and `clutch_heat`.
   energy: Energy,
+
+  // Of the scooter, its riders and their luggage. A new one shows here at once.
+  mass: F64,
 }
 
 pub data ClutchChange { from: ClutchState, to: ClutchState }
@@ -129,7 +133,8 @@ pub type Drive {
   distance: F64 = 0.0,
   fuel_grams: F64 = 0.0,
   energy: Energy = Energy {},
-  starting_kinetic_energy: F64 = 0.0,
+  // The kinetic energy at which `energy.motion` would be 0.
+  base_kinetic_energy: F64 = 0.0,
   rider: Rider = Rider {},
 }
   claim identical(@pulleys.belt, @parts.belt) and identical(@pulleys.fit.centers, @parts.centers)
@@ -179,7 +184,7 @@ export fn Drive.new(parts: Parts, setup: Setup) -> Drive fails BadValue {
     clutch_heat: Heat { celsius: setup.air_celsius },
   }
 
-  drive.starting_kinetic_energy = drive.kinetic_energy()
+  drive.base_kinetic_energy = drive.kinetic_energy()
   drive
 }
 
@@ -328,7 +333,22 @@ export fn Drive.follow(edit self, goal: Goal) -> RiderTick fails StepError {
   RiderTick { controls, tick }
 }
 
-// Returns what the last tick left, or the start if there hasn't been one.
+// Gives the scooter a new mass for the ticks that follow. It's the whole mass, in kg, with the same
+// range as `vehicle.mass`. This isn't a tick, so the run and its rider carry on. Every speed stays
+// as it is, and the kinetic energy that a moving load brings or takes is left out of the account.
+export fn Drive.set_mass(edit self, mass: F64) fails StepError {
+  if not limits.smallest <= mass <= limits.largest { fail :bad_mass }
+
+  // Even the rounding below would be a change.
+  if mass == @parts.vehicle.mass { return }
+
+  @parts.vehicle.mass = mass
+
+  // The engine didn't speed up the load that got on, so `motion` carries on from where it is.
+  @base_kinetic_energy = @kinetic_energy() - @energy.motion
+}
+
+// Returns what the last tick left, or the start if there hasn't been one, with the latest mass.
 export fn Drive.reading(self) -> Reading {
   claim never panics
 
@@ -387,6 +407,7 @@ export fn Drive.reading(self) -> Reading {
     clutch_celsius: @clutch_heat.celsius,
     fuel_grams: @fuel_grams,
     energy: @energy,
+    mass: @parts.vehicle.mass,
   }
 }
 
@@ -529,7 +550,7 @@ fn Drive.count_energy(edit self, forces: Forces, drum: Shaft) {
   rubbed = drum.rubbed_angle(@motion.drum_speed, seconds) * @parts.vehicle.reach()
   @energy.add_engine(@engine_torque * @engine_speed() * seconds)
   @energy.add_road(forces, @road_speed() * seconds, rubbed)
-  @energy.motion = @kinetic_energy() - @starting_kinetic_energy
+  @energy.motion = @kinetic_energy() - @base_kinetic_energy
 }
 
 fn Drive.kinetic_energy(self) -> F64 {

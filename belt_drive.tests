@@ -579,3 +579,128 @@ test "the rider rides the city cycle the same when no fuel is counted" {
     expect uncounted.follow(city_goal(tick)).tick.reading == Reading { ..now, fuel_grams: 0.0 }
   }
 }
+
+test "a mass that's given before the first tick rides like a scooter that was built with it" {
+  var changed = Drive(stock, fine_day), built = Drive(with_passenger, fine_day)
+  expect changed.reading().mass == 180.0
+
+  changed.set_mass(250.0)
+  expect changed.reading().mass == 250.0 and changed.reading().ticks == 0
+  expect changed.reading() == built.reading()
+
+  climb = at_kmh(120.0, 0.2)
+  for _ in 0..20_000 { expect changed.follow(climb) == built.follow(climb) }
+  expect is_about(changed.reading().distance, 127.2)
+}
+
+// Changes the mass, and expects the reading to be as before but for that.
+fn Drive.reload(edit self, mass: F64) {
+  before = @reading()
+  @set_mass(mass)
+  expect @reading() == Reading { ..before, mass }
+}
+
+test "a fare costs fuel and tire losses, and the belt stays warm from one cycle to the next" {
+  var drive = Drive(stock, fine_day)
+  for (mass, grams, tires, belt_celsius) in [
+    (180.0, 13.48, 20_900.0, 47.3),
+    (250.0, 14.30, 29_000.0, 52.6),
+    (180.0, 13.48, 20_900.0, 54.6),
+  ] {
+    drive.reload(mass)
+    start = drive.reading()
+    for tick in 1..=110_000 { _ = drive.follow(city_goal(tick)) }
+
+    end = drive.reading()
+    expect is_about(end.fuel_grams - start.fuel_grams, grams)
+    expect is_about(end.energy.tires - start.energy.tires, tires)
+    expect end.belt_celsius.is_near(belt_celsius, 0.3) and end.speed == 0.0 and end.is_balanced()
+  }
+
+  expect drive.reading().ticks == 330_000
+}
+
+test "a cooked clutch pulls away once the passenger gets off, but less well than a cold one" {
+  climb = at_kmh(120.0, 0.4, 1500.0)
+  var drive = Drive(with_passenger, fine_day)
+  stuck = drive.cruise(climb, 30.0).end
+  expect stuck.distance == 0.0 and stuck.clutch_state == :slipping
+  expect is_about(stuck.clutch_celsius, 299.0)
+
+  drive.reload(180.0)
+  hot = drive.cruise(climb, 10.0).end
+  expect hot.distance.is_near(29.3, 0.5) and is_about(hot.energy.climbing / hot.distance, 655.6)
+  expect hot.clutch_state == :slipping and is_about(hot.clutch_celsius, 325.0)
+
+  var fresh = Drive(stock, fine_day)
+  cold = fresh.cruise(climb, 10.0).end
+  expect is_about(cold.distance, 36.3) and cold.clutch_state == :locked
+}
+
+test "a brake that holds one on a hill lets two roll back" {
+  held = Controls { throttle: 0.0, brake_force: 400.0, gradient: 0.2 }
+  var drive = Drive(stock, fine_day)
+  expect drive.ride(held, 2.0).distance == 0.0
+
+  drive.reload(250.0)
+  now = drive.ride(held, 2.0)
+  expect is_about(now.speed, -0.287) and is_about(now.distance, -0.287)
+  expect is_about(now.energy.climbing, -138.0)
+}
+
+test "the city cycle rides the same after bad masses, and after the mass that it already has" {
+  // The scooter is standing at 10 s, and speeding up at 40 s.
+  when = each(10_000, 40_000)
+  var plain = Drive(stock, fine_day), asked = Drive(stock, fine_day)
+  for tick in 1..=110_000 {
+    expect asked.follow(city_goal(tick)) == plain.follow(city_goal(tick))
+    if tick != when { continue }
+
+    for mass in [0.0, -70.0, F64.nan(), 2e12] { expect asked.set_mass(mass) fails :bad_mass }
+    asked.reload(180.0)
+  }
+}
+
+test "a load that gets on or off at speed keeps the account balanced" {
+  var drive = Drive(stock, fine_day)
+  before = drive.cruise(at_kmh(40.0), 50.0).end
+
+  // Its own kinetic energy is 70 kg * (11.11 m/s)² / 2.
+  (mass, brought) = each((250.0, 4321.0), (110.0, -4321.0))
+  drive.reload(mass)
+  next = drive.follow(at_kmh(40.0)).tick.reading
+  expect next.energy.motion.is_near(before.energy.motion, 1.0) and next.is_balanced()
+
+  // The idling engine is a little slower than it started, which is worth 16 J.
+  stopped = drive.cruise(at_kmh(0.0), 20.0).end
+  expect stopped.speed == 0.0 and stopped.is_balanced()
+  expect stopped.energy.motion.is_near(-brought, 25.0)
+}
+
+test "a huge mass that's taken back before the next tick leaves the account as it was" {
+  var plain = Drive(stock, fine_day)
+  _ = plain.ride(flat_out, 10.0)
+  var mistaken = copy plain
+  mistaken.reload(1e12)
+  mistaken.reload(180.0)
+  motion = plain.step(flat_out).reading.energy.motion
+  expect mistaken.step(flat_out).reading.energy.motion.is_near(motion, 1e-9)
+}
+
+test "the rider remembers the throttle through a change of mass, and then finds the new one" {
+  var drive = Drive(stock, fine_day)
+  alone = drive.cruise(at_kmh(40.0), 50.0).controls
+  drive.reload(250.0)
+  expect drive.follow(at_kmh(40.0)).controls.throttle.is_near(alone.throttle, 1e-4)
+
+  var built = Drive(with_passenger, fine_day)
+  loaded = drive.cruise(at_kmh(40.0), 50.0)
+  expect loaded.end.kmh().is_near(40.0, 0.05) and loaded.controls.throttle > alone.throttle + 0.01
+  expect loaded.controls.throttle.is_near(built.cruise(at_kmh(40.0), 50.0).controls.throttle, 0.005)
+}
+
+test "a new mass doesn't revive a worn-out belt" {
+  var drive = Drive(stock, Setup { ..warm_day, belt_wear: 1.0 })
+  drive.reload(250.0)
+  expect drive.step(coast) fails :belt_worn_out
+}

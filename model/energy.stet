@@ -15,7 +15,8 @@ pub data Energy {
   brakes: F64 = 0.0,
   // It's negative below the starting height.
   climbing: F64 = 0.0,
-  // The kinetic energy of the scooter and all its shafts, less what they started with.
+  // The kinetic energy of the scooter and all its shafts, less what they started with. It leaves
+  // out what a change of mass brought or took away.
   motion: F64 = 0.0,
 }
 
