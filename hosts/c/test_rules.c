@@ -111,6 +111,7 @@ static void check_start(const Ride *ride) {
   CHECK(start->belt_wear == ride->setup.belt_wear && start->belt_heat == 0 && start->clutch_heat == 0);
   CHECK(start->belt_celsius == ride->setup.air_celsius && start->clutch_celsius == ride->setup.air_celsius);
   CHECK(memcmp(&start->energy, &(belt_drive_Energy){0}, sizeof start->energy) == 0);
+  CHECK(start->mass == ride->parts.vehicle.mass);
   check_belt(ride, start);
 }
 
@@ -299,6 +300,7 @@ static void check_motion(Ride *ride, const belt_drive_Controls *controls, const 
   double resistance = tires + air + gears + controls->brake_force;
   double unspent = now->clutch_torque * force_per_torque + downhill -
                    moving_mass(vehicle) * (now->speed - ride->last.speed) / seconds;
+  CHECK(now->mass == vehicle->mass);
   CHECK(is_friction(unspent, resistance, now->speed, 1e-4));
   CHECK(fabs(now->distance - ride->last.distance - now->speed * seconds) <= 1e-9);
 
@@ -443,6 +445,14 @@ static double follow(Ride *ride, belt_drive_Goal goal, long ticks) {
   }
 
   return rollback;
+}
+
+// Changes the mass, for the library and for the checks. A moving load supplies its own energy.
+static void set_mass(Ride *ride, double mass) {
+  CHECK(belt_drive_Drive_set_mass(&ride->drive, mass).kind == belt_drive_NothingOrStepError_ok);
+  CHECK(belt_drive_Drive_reading(&ride->drive).mass == mass);
+  ride->supplied += (mass - ride->parts.vehicle.mass) * square(ride->last.speed) / 2;
+  ride->parts.vehicle.mass = mass;
 }
 
 static uint64_t seed = 1;
@@ -636,6 +646,33 @@ static void test_random_goals_between_ordinary_ticks(void) {
   CHECK(built > 100);
 }
 
+// Most of these changes come while the scooter is moving, and some just a tick apart.
+static void test_random_masses_between_ticks(void) {
+  const Spread spread = {.factor = 3, .rarity = 2};
+  int moving = 0, standing = 0, locked = 0;
+  for (ride_number = 1; ride_number <= 400; ride_number++) {
+    belt_drive_Parts parts = random_parts(spread);
+    Ride ride;
+    if (!begin(&ride, parts, random_setup(spread))) continue;
+    for (int turn = 0; turn < 40; turn++) {
+      moving += ride.last.speed != 0;
+      standing += ride.last.speed == 0;
+      locked += ride.last.clutch_state == belt_drive_ClutchState_locked;
+      set_mass(&ride, parts.vehicle.mass * pow(5, uniform(-1, 1)));
+
+      belt_drive_Controls controls = random_controls();
+      long ticks = turn % 5 == 4 ? 1 : (long)uniform(1, 1000);
+      double target = fmax(turn % 2 ? ride.last.speed + uniform(-0.6, 0.6) : uniform(-5, 25), 0);
+      if (turn % 3 == 2) hold(&ride, controls, ticks);
+      else follow(&ride, (belt_drive_Goal){target, fmax(uniform(-500, 2000), 0), controls.gradient}, ticks);
+    }
+
+    belt_drive_drop_Drive(&ride.drive);
+  }
+
+  CHECK(moving > 3000 && standing > 500 && locked > 1000);
+}
+
 // A few of these clutches chatter, which could walk a scooter down the hill a tick at a time.
 static void test_random_scooters_hold_a_hill(void) {
   const Spread spread = {.factor = 3, .rarity = 2};
@@ -663,12 +700,48 @@ static void test_random_scooters_hold_a_hill(void) {
   CHECK(climbing > 300 && standing > 300);
 }
 
+// The load changes every two seconds, whether the scooter is standing or climbing. The allowed brake
+// matches the hill's pull on the heaviest one.
+static void test_random_scooters_hold_a_hill_as_the_load_changes(void) {
+  const Spread spread = {.factor = 3, .rarity = 2};
+  int stopped = 0, started = 0;
+  for (ride_number = 1; ride_number <= 1500; ride_number++) {
+    belt_drive_Parts parts = random_parts(spread);
+    belt_drive_Setup setup = random_setup(spread);
+    setup.tick_seconds = 0.01;
+
+    Ride ride;
+    if (!begin(&ride, parts, setup)) continue;
+    double gradient = uniform(0, 0.6), heaviest = 2 * parts.vehicle.mass;
+    belt_drive_Goal goal = {uniform(0, ride_number % 3 ? 8 : 0.6), heaviest * GRAVITY * sin(atan(gradient)), gradient};
+    double farthest = 0;
+    for (int turn = 0; turn < 15; turn++) {
+      set_mass(&ride, heaviest * fmin(uniform(0.2, 1.3), 1));
+      bool was_climbing = ride.last.speed > 0;
+      for (int i = 0; i < 200; i++) {
+        follow(&ride, goal, 1);
+        farthest = fmax(farthest, ride.last.distance);
+        CHECK(farthest - ride.last.distance <= 0.01);
+      }
+
+      stopped += was_climbing && ride.last.speed == 0;
+      started += !was_climbing && ride.last.speed > 0;
+    }
+
+    belt_drive_drop_Drive(&ride.drive);
+  }
+
+  CHECK(stopped > 300 && started > 300);
+}
+
 static void check_absurd_tick(Ride *ride, const belt_drive_Tick *tick) {
   const belt_drive_Reading *now = &tick->reading;
   check_belt(ride, now);
   check_counts(&ride->last, tick);
   CHECK(isfinite(now->distance + now->engine_rpm + now->engine_torque + now->roller_force +
                  now->belt_force + now->clutch_capacity + now->belt_celsius + now->clutch_celsius));
+  CHECK(isfinite(now->seconds + now->speed + now->belt_slip_rpm + now->shoe_rpm + now->drum_rpm + now->clutch_torque));
+  CHECK(now->mass == ride->parts.vehicle.mass);
   CHECK(isfinite(now->fuel_grams) && now->fuel_grams >= ride->last.fuel_grams);
   check_totals(&ride->last, now);
   ride->last = *now;
@@ -689,6 +762,15 @@ static bool ride_absurdly(belt_drive_Parts parts, belt_drive_Setup setup, belt_d
 
   belt_drive_Goal goal = {clamp(ride.last.speed + 0.3, 0.3, 1e12), controls.brake_force, controls.gradient};
   for (int i = 0; i < 300 && ride.last.belt_wear < 1; i++) {
+    belt_drive_RiderTickOrStepError ridden = belt_drive_Drive_follow(&ride.drive, &goal);
+    CHECK(ridden.kind == belt_drive_RiderTickOrStepError_ok);
+    check_choice(&goal, ride.last.speed, &ridden.ok.controls);
+    check_absurd_tick(&ride, &ridden.ok.tick);
+  }
+
+  // The mass then jumps between the ends of its range, at whatever speed the scooter has.
+  for (int i = 0; i < 200 && ride.last.belt_wear < 1; i++) {
+    if (i % 50 == 0) set_mass(&ride, (i / 50 + ride_number) % 2 ? 1e-9 : 1e12);
     belt_drive_RiderTickOrStepError ridden = belt_drive_Drive_follow(&ride.drive, &goal);
     CHECK(ridden.kind == belt_drive_RiderTickOrStepError_ok);
     check_choice(&goal, ride.last.speed, &ridden.ok.controls);
@@ -833,6 +915,25 @@ static void test_each_range_ends_where_it_should(void) {
   CHECK_REFUSED(parts.clutch.shoe_count, 0, "clutch.shoe_count");
 }
 
+static void test_a_new_mass_can_be_at_either_end_of_its_range(void) {
+  for (int is_high = 0; is_high <= 1; is_high++) {
+    Ride ride;
+    CHECK(begin(&ride, stock_parts(), warm_day()));
+    double mass = is_high ? 1e12 : 1e-9;
+    belt_drive_NothingOrStepError past = belt_drive_Drive_set_mass(&ride.drive, nextafter(mass, is_high ? INFINITY : 0));
+    CHECK(past.kind == belt_drive_NothingOrStepError_failed && past.failed == belt_drive_StepError_bad_mass);
+
+    set_mass(&ride, mass);
+    for (int i = 0; i < 1000; i++) {
+      belt_drive_TickOrStepError tick = belt_drive_Drive_step(&ride.drive, &(belt_drive_Controls){.throttle = 1});
+      CHECK(tick.kind == belt_drive_TickOrStepError_ok);
+      check_absurd_tick(&ride, &tick.ok);
+    }
+
+    belt_drive_drop_Drive(&ride.drive);
+  }
+}
+
 static void test_the_curves_are_copied(void) {
   belt_drive_Point torque[] = {{0, 8}}, original[] = {{0, 8}};
   belt_drive_Parts parts = stock_parts();
@@ -876,6 +977,7 @@ static void test_a_long_ramp_rides_the_same_without_a_wait(void) {
 int main(void) {
   test_a_bad_part_is_named();
   test_each_range_ends_where_it_should();
+  test_a_new_mass_can_be_at_either_end_of_its_range();
   test_the_curves_are_copied();
   test_a_long_ramp_rides_the_same_without_a_wait();
   test_an_hour_in_town();
@@ -884,5 +986,7 @@ int main(void) {
   test_scooters_at_the_limits();
   test_random_goals_between_ordinary_ticks();
   test_random_scooters_hold_a_hill();
+  test_random_masses_between_ticks();
+  test_random_scooters_hold_a_hill_as_the_load_changes();
   puts("The rules held on every tick.");
 }
