@@ -45,9 +45,11 @@ The rider has only the throttle and the brake, and nothing to tune. compare.c's 
 - **With a target of 0, or over 2 km/h too fast,** the throttle is shut and all the allowed brake is on. So allow no more than real brakes have.
 - **Over 2 km/h too slow,** the throttle is wide open. A target needn't be reachable.
 - **In between,** the rider makes one effort, which is the throttle if it's positive, and brakes if it's negative, at 5 m/s² for an effort of -1. Each km/h too slow adds 1 to it. Over a few seconds the rider also learns the effort that holds the target, which takes out what's left of the miss.
-- **On a climb,** all the allowed brake holds the scooter, even against the throttle, until the clutch pulls as hard as the hill. It comes back on if the scooter stops or rolls back. NOTES.md has the corner where that can take over 1 cm.
+- **On a climb,** all the allowed brake holds the scooter, even against the throttle, until the clutch pulls as hard as the hill. It comes back on if the scooter stops or rolls back. If the allowed brake can hold the hill, the scooter rolls back no more than 1 cm, apart from the limit below.
 
 You can mix the two kinds of tick. After an ordinary one, or a target of 0, the rider has forgotten what they learned.
+
+**The rollback can pass 1 cm when a climb comes to a stop over 2 km/h too slow.** On that tick the throttle has to be wide open, so the brake has to be off. The scooter can end it rolling back, at up to 0.1 m/s with 10 ms ticks, and the brake comes on a tick later. On a 100% climb, with a brake that just equals the hill's pull, the sample scooter then slips back 12 mm. With 10% more brake that's 3 mm, and with 1 ms ticks it's 0.2 mm. Such slips can add up to several centimeters if the scooter keeps starting and stopping, as it may with a chattering clutch or a load that keeps changing.
 
 ## Fuel and energy
 Give the engine `fuel_open` and `fuel_shut`, in g/s against rpm, and each reading has `fuel_grams`. Leave both empty to count no fuel.

@@ -532,6 +532,21 @@ test "the rider catches a climbing scooter whose clutch fades away" {
   expect leg.end.distance > 1.0 and leg.end.speed == 0.0 and leg.rollback <= 0.01
 }
 
+test "a climb that stops over 2 km/h too slow gets its brake a tick late, and slips back" {
+  // The hill pulls with 1248.2 N. These are README.md's figures.
+  (tick_seconds, brake_force, rollback) =
+    each((0.01, 1248.2, 0.012), (0.01, 1373.0, 0.003), (0.001, 1248.2, 0.0002))
+  var drive = Drive(stock, Setup { ..warm_day, tick_seconds })
+  drive.motion = Motion { ..drive.motion, drum_speed: 1e-6 }
+
+  goal = at_kmh(20.0, 1.0, brake_force)
+  expect drive.follow(goal).controls == Controls { throttle: 1.0, brake_force: 0.0, gradient: 1.0 }
+  expect drive.follow(goal).controls.brake_force == brake_force
+
+  end = drive.cruise(goal, 2.0).end
+  expect end.speed == 0.0 and end.distance.is_near(-rollback, 0.15 * rollback)
+}
+
 test "the rider stops a scooter that's rolling back, and then climbs" {
   var drive = Drive(stock, warm_day)
   expect drive.ride(Controls { ..coast, gradient: 0.2 }, 2.0).speed < -3.0
