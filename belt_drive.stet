@@ -253,6 +253,7 @@ export fn Drive.step(edit self, controls: Controls) -> Tick fails StepError {
   claim if fails :bad_gradient { not controls.gradient.abs() <= 1e12 }
   claim if fails :belt_worn_out { before.belt_wear == 1.0 }
   claim never fails :bad_target_speed
+  claim never fails :bad_mass
 
   // **Rule 14.**
   claim if succeeds { identical(@rider, Rider {}) }
@@ -317,6 +318,7 @@ export fn Drive.follow(edit self, goal: Goal) -> RiderTick fails StepError {
   claim if fails :bad_gradient { not goal.gradient.abs() <= 1e12 }
   claim if fails :belt_worn_out { old @pulleys.wear == 1.0 }
   claim never fails :bad_throttle
+  claim never fails :bad_mass
 
   if not 0.0 <= goal.target_speed <= limits.largest { fail :bad_target_speed }
   full_brake = Controls {
@@ -337,6 +339,25 @@ export fn Drive.follow(edit self, goal: Goal) -> RiderTick fails StepError {
 // range as `vehicle.mass`. This isn't a tick, so the run and its rider carry on. Every speed stays
 // as it is, and the kinetic energy that a moving load brings or takes is left out of the account.
 export fn Drive.set_mass(edit self, mass: F64) fails StepError {
+  claim never panics
+
+  // **Rule 18.** A tick reads the mass from the parts, and the rest of the run is left alone.
+  claim if succeeds { identical(@reading(), Reading { ..old @reading(), mass }) }
+  claim if succeeds {
+    identical(self, Drive {
+      ..old self,
+      parts: (old @parts).with_mass(mass),
+      base_kinetic_energy: @base_kinetic_energy,
+    })
+  }
+
+  // **Rule 20.**
+  claim if mass == (old @reading()).mass { identical(self, old self) }
+
+  // **Rule 7.**
+  claim succeeds == (1e-9 <= mass <= 1e12)
+  claim if fails { fails :bad_mass and identical(self, old self) }
+
   if not limits.smallest <= mass <= limits.largest { fail :bad_mass }
 
   // Even the rounding below would be a change.
@@ -440,6 +461,53 @@ fn Drive.stepped(self, controls: Controls) -> (Drive, Tick)? {
   var drive = copy self
   tick = drive.step(controls) catch _ { return none }
   (drive, tick)
+}
+
+// **Rule 19.** The two scooters are identical, so every ride of theirs is too.
+pub proof fn a_first_mass_is_as_built(parts: Parts, setup: Setup, mass: F64) {
+  claim if build(parts, setup) is some(drive) {
+    identical(drive.given_mass(mass), build(parts.with_mass(mass), setup))
+  }
+
+  if build(parts, setup) is some(drive) {
+    prove (drive.given_mass(mass) is none) == (not 1e-9 <= mass <= 1e12)
+    prove (build(parts.with_mass(mass), setup) is none) == (not 1e-9 <= mass <= 1e12)
+    if build(parts.with_mass(mass), setup) is some(built)
+        and drive.given_mass(mass) is some(given) {
+      prove identical(given.parts, built.parts)
+      prove identical(given.pulleys, built.pulleys)
+      prove identical(given.motion, built.motion)
+      prove identical(given.kinetic_energy(), built.kinetic_energy())
+      prove identical(drive.energy.motion, 0.0)
+      prove identical(built.base_kinetic_energy, built.kinetic_energy())
+      prove identical(drive.base_kinetic_energy, drive.kinetic_energy())
+      prove identical(given.kinetic_energy() - 0.0, given.kinetic_energy())
+      if mass == parts.vehicle.mass {
+        prove identical(given, drive)
+      } else {
+        prove identical(given.base_kinetic_energy, given.kinetic_energy() - drive.energy.motion)
+      }
+
+      prove identical(given.base_kinetic_energy, given.kinetic_energy())
+      prove identical(given.base_kinetic_energy, built.base_kinetic_energy)
+      prove identical(given, built)
+    }
+  }
+}
+
+// These three are here for claims, which can't themselves catch a failure or edit a drive.
+fn build(parts: Parts, setup: Setup) -> Drive? {
+  Drive(parts, setup) catch _ { return none }
+}
+
+fn Drive.given_mass(self, mass: F64) -> Drive? {
+  var drive = copy self
+  drive.set_mass(mass) catch _ { return none }
+  drive
+}
+
+fn Parts.with_mass(self, mass: F64) -> Parts {
+  Parts { ..self, vehicle: Vehicle { ..@vehicle, mass } }
 }
 
 fn Setup.check(self) {
