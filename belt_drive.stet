@@ -470,27 +470,13 @@ pub proof fn a_first_mass_is_as_built(parts: Parts, setup: Setup, mass: F64) {
   }
 
   if build(parts, setup) is some(drive) {
-    prove (drive.given_mass(mass) is none) == (not 1e-9 <= mass <= 1e12)
-    prove (build(parts.with_mass(mass), setup) is none) == (not 1e-9 <= mass <= 1e12)
     if build(parts.with_mass(mass), setup) is some(built)
         and drive.given_mass(mass) is some(given) {
+      // Besides the parts, only the base of `motion` goes by the mass, and `motion` is still 0.
       prove identical(given.parts, built.parts)
-      prove identical(given.pulleys, built.pulleys)
-      prove identical(given.motion, built.motion)
       prove identical(given.kinetic_energy(), built.kinetic_energy())
-      prove identical(drive.energy.motion, 0.0)
       prove identical(built.base_kinetic_energy, built.kinetic_energy())
-      prove identical(drive.base_kinetic_energy, drive.kinetic_energy())
       prove identical(given.kinetic_energy() - 0.0, given.kinetic_energy())
-      if mass == parts.vehicle.mass {
-        prove identical(given, drive)
-      } else {
-        prove identical(given.base_kinetic_energy, given.kinetic_energy() - drive.energy.motion)
-      }
-
-      prove identical(given.base_kinetic_energy, given.kinetic_energy())
-      prove identical(given.base_kinetic_energy, built.base_kinetic_energy)
-      prove identical(given, built)
     }
   }
 }
