@@ -36,7 +36,8 @@ Start from hosts/c/launch.c, which builds in the same way. dist/c/belt_drive.h e
 | `belt_drive_Drive_new(&parts, &setup)` | Returns a scooter at rest, or names the field that's wrong. Free either with its `belt_drive_drop_…` function. |
 | `belt_drive_Drive_step(&drive, &controls)` | Runs one tick with a throttle, a brake and a gradient, and returns a reading and the clutch's change, if any. |
 | `belt_drive_Drive_follow(&drive, &goal)` | Runs one tick with a target speed in m/s, the most brake force allowed and a gradient. Returns the `controls` that a rider chose, and the `tick` that they gave. |
-| `belt_drive_Drive_reading(&drive)` | Returns the latest reading again. |
+| `belt_drive_Drive_set_mass(&drive, kg)` | Changes the whole mass, before the first tick or between any two. Refuses one that isn't from 10⁻⁹ to 10¹² as `bad_mass`. |
+| `belt_drive_Drive_reading(&drive)` | Returns the latest reading again, with the latest `mass`. |
 
 A tick of either kind takes about 0.5 µs, so an hour's ride in 1 ms ticks takes about two seconds. With unusual parts, halve the tick and see that the answer stays the same.
 
@@ -50,6 +51,49 @@ The rider has only the throttle and the brake, and nothing to tune. compare.c's 
 You can mix the two kinds of tick. After an ordinary one, or a target of 0, the rider has forgotten what they learned.
 
 **The rollback can pass 1 cm when a climb comes to a stop over 2 km/h too slow.** On that tick the throttle has to be wide open, so the brake has to be off. The scooter can end it rolling back, at up to 0.1 m/s with 10 ms ticks, and the brake comes on a tick later. On a 100% climb, with a brake that just equals the hill's pull, the sample scooter then slips back 12 mm. With 10% more brake that's 3 mm, and with 1 ms ticks it's 0.2 mm. Such slips can add up to several centimeters if the scooter keeps starting and stopping, as it may with a chattering clutch or a load that keeps changing.
+
+## A passenger gets on
+Give the new mass of the scooter, its riders and their luggage together. That isn't a tick, so the run carries on with its temperatures, wear and totals, and the rider keeps what they've learned. This program builds like those in hosts/c:
+
+```c
+#include <stdio.h>
+#include "scooter.h"
+
+// Climbs a 20% hill for 20 s, and then stops for 10 s.
+static void climb(belt_drive_Drive *drive) {
+  for (int i = 0; i < 30000; i++) {
+    belt_drive_Goal goal = {.target_speed = i < 20000 ? 40 / 3.6 : 0, .max_brake_force = 1000, .gradient = 0.2};
+    if (belt_drive_Drive_follow(drive, &goal).kind == belt_drive_RiderTickOrStepError_failed) break;
+  }
+
+  belt_drive_Reading now = belt_drive_Drive_reading(drive);
+  printf("%.0f s: %.0f kg, %.0f m, clutch %.0f C\n", now.seconds, now.mass, now.distance, now.clutch_celsius);
+}
+
+int main(void) {
+  belt_drive_Parts parts = stock_parts();
+  belt_drive_Setup setup = warm_day();
+  belt_drive_DriveOrBadValue made = belt_drive_Drive_new(&parts, &setup);
+  if (made.kind == belt_drive_DriveOrBadValue_failed) return 1;
+
+  climb(&made.ok);
+
+  // A passenger of 70 kg gets on.
+  if (belt_drive_Drive_set_mass(&made.ok, 180 + 70).kind == belt_drive_NothingOrStepError_failed) return 1;
+
+  climb(&made.ok);
+  belt_drive_drop_Drive(&made.ok);
+}
+```
+
+It prints:
+
+```text
+30 s: 180 kg, 185 m, clutch 43 C
+60 s: 250 kg, 318 m, clutch 56 C
+```
+
+**If the scooter is moving, it keeps its speed,** as if the load got on or off at that speed. The kinetic energy that the load brings or takes is left out of `motion`, so the account still balances. But the engine never paid to speed that load up, so change the mass at a stop when you compare fuel.
 
 ## Fuel and energy
 Give the engine `fuel_open` and `fuel_shut`, in g/s against rpm, and each reading has `fuel_grams`. Leave both empty to count no fuel.
@@ -85,6 +129,9 @@ These hold for all parts and controls, with rounding included, unless one gives 
 - **The belt's wear starts where you set it, and never goes down.** How fast it goes up is only tested.
 - **The rider has only the throttle and the brake.** An ordinary tick with the returned controls gives the identical reading and clutch change, and leaves the identical scooter. After an ordinary tick, the rider starts afresh.
 - **The rider keeps to the rules for a target of 0, and for a miss of over 2 km/h.** The brake never exceeds what's allowed, and never joins the throttle on a tick that starts moving forward. That the rider holds a speed, or a hill, is only tested.
+- **A new mass leaves the run as it was.** The reading is identical but for the mass, and so is the rider. That the ticks which follow use it for every force, and that the account still balances, are only tested.
+- **A mass that's given before the first tick leaves the identical scooter to one that was built with it.** Giving the mass that the scooter already has changes nothing.
+- **A new mass is refused exactly when it's out of range,** as a bad mass, and then nothing changes.
 - **A tick of either kind is refused only for a number that's out of range or a worn-out belt,** and always for those. The error names a cause that's true, and nothing changes.
 
 ## What's only tested
@@ -96,9 +143,10 @@ The forces, heat and wear are tested against hand calculations. On random ramps,
 - the fuel, and each energy total, and that only climbing and motion go down
 - that no energy comes from nowhere, so the account balances
 - that the rider rolls back no more than 1 cm on climbs of up to 60%, if the allowed brake matches the hill's pull
+- all of that as the mass changes, standing or moving
 
 Those formulas follow the same model as the library, so they catch a slip in the code and not a wrong model.
 
 hosts/c/test_rider.c checks that all eight variants hold speeds from 5 to 70 km/h within 0.05 km/h after 50 s, with a steady throttle and ticks of 1 or 10 ms. With very different parts the throttle may hunt, so look at the controls that come back. That fuel never changes a ride is tested on a launch and the city cycle.
 
-test_rules.c also tests that `Drive_new` accepts good parts, and names each number that's outside its range, and that a ramp of 10,000 points builds and rides quickly. That a reading's numbers are finite is only tested too, on thousands of scooters that are absurd or at the ends of their ranges. test/hosts.sh and test/rider.sh build and run all this, test/city.py checks the city cycle's table, and test/readme.sh runs the commands under "Try it". test/names.py reads the charts and samples back, with odd names for the candidates.
+test_rules.c also tests that `Drive_new` accepts good parts, and names each number that's outside its range, and that a ramp of 10,000 points builds and rides quickly. That a reading's numbers are finite is only tested too, on thousands of scooters that are absurd or at the ends of their ranges. test/hosts.sh and test/rider.sh build and run all this, test/city.py checks the city cycle's table, and test/readme.sh runs the commands under "Try it" and the passenger's program. test/names.py reads the charts and samples back, with odd names for the candidates.
