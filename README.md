@@ -118,21 +118,38 @@ In `Drive_follow`, the rider chooses the controls before all that (model/rider.s
 
 ## What's proved
 These hold for all parts and controls, with rounding included, unless one gives its own limits. They're proved of the Stet source, and assume that C uses its pointers and handles as the header says.
-- **No parts or controls can trip a run-time check,** which would abort your program. The one exception is a run of 2⁵⁶ ticks. That, and running out of memory in `Drive_new`, are why the header says that a call "may stop".
-- **Both radii fit the belt's current length,** to within 0.001 mm, when the path is measured by five terms of its series. That length is the new one plus the stretch that its wear calls for. That the series is within 0.003 mm of the true tangents and arcs is only tested.
-- **The belt rides where the sheave puts it.** The driver's radius is within 0.0001 mm of the one that the sheave's position, the wedge and the belt's wear call for. The sheave stays between the hub and its stop, and neither radius is under 0.9 mm. How the forces move the sheave, and the wedge's formula, are only tested.
-- **A ramp's average slope goes by its heights alone, and not by how many points give them.** That slope, times the distance between the stretch's ends, is the ramp's rise between them to within 10⁻¹² m, with the slopes mirrored past the ramp's ends. That's proved for ramps up to 4 m long and 1 m from the shaft. That the heights are on the straight lines between the points, and that the rollers' push uses this slope, are only tested.
-- **A locked clutch has equal speeds on both sides, and a torque within its reported capacity.** It becomes locked exactly when the shoes touch, sliding friction covers the torque that joins the speeds in this tick, and static friction covers that and the next tick's. It stays locked while they touch and static friction holds. Each tick decides this from its own controls, and from the clutch's state and temperature and the shafts' speeds as it starts. The formulas for the clutch's frictions, and the look ahead to the next tick, are only tested.
-- **No lock or shift snaps a speed.** The engine, the shoes and the drum each obey Newton's second law on every tick, to within 0.01 N m, and the belt carries no more than its grip. That's proved for ticks of 0.1 ms or more, inertias from 0.001 to 10 kg m², speeds up to 5000 rad/s, and loads, frictions and grips up to 10,000 N m, all as they're felt at the clutch. The formulas for the engine's torque and gearing, the belt's grip and the road's loads are only tested.
-- **Each tick adds one to the count of the state that it reports,** and to no other, so the three counts add up to the ticks.
+
+**The physical formulas aren't proved.** The rules below hold of the forces that the library works out, but it's only tested that those forces are right: the pulleys' pushes, the belt's grip, when the shoes touch and how hard they grip, the engine's torque and gearing, and the road's loads. The same goes for the road speed, the distance, the heat, the rate of wear, the fuel and the energy account.
+
+### The belt
+- **Both radii fit the belt's current length,** to within 0.001 mm. That length is the new belt's, plus its stretch from wear. The proof measures the belt's path by a close approximation. That this is within 0.003 mm of the exact path is only tested.
+- **The belt rides where the sheave puts it,** to within 0.0001 mm on the driver, allowing for wear. The sheave stays between the hub and its stop, and neither radius is under 0.9 mm. How far the belt climbs for a given wedge angle is only tested.
+- **The belt's wear starts where you set it, and never goes down.**
+- **A ramp's average slope goes by its heights alone, and not by how many points give them.** Over the smoothing's stretch, it gives the ramp's rise to within 10⁻¹² m, with the slopes mirrored past the ramp's ends. That's proved for ramps up to 4 m long and 1 m from the shaft. That the heights lie on the straight lines between the points, and that the rollers' push uses this slope, are only tested.
+
+### The clutch and the shafts
+- **A locked clutch has equal speeds on both sides, and a torque within its reported capacity.**
+- **The clutch locks exactly when its speeds can meet and it can hold the torque.** The shoes have to touch, sliding friction has to be enough to join the speeds in this tick, and static friction has to hold both that torque and the one expected on the next tick. That forecast is only tested. It then stays locked while the shoes touch and static friction holds.
+- **No lock or shift snaps a speed.** On every tick, the engine, the shoes and the drum each obey Newton's second law to within 0.01 N m, and the belt carries no more than its grip. That's proved for ticks of 0.1 ms or more, and for these sizes as they're felt at the clutch: inertias from 0.001 to 10 kg m², speeds up to 5000 rad/s, and torques up to 10,000 N m.
+- **Each tick is counted in the state that it reports,** and in no other, so the three counts add up to the ticks.
 - **A tick reports a change exactly when the clutch's state differs from the last tick's,** with the right two states.
-- **The belt's wear starts where you set it, and never goes down.** How fast it goes up is only tested.
+
+### The rider
 - **The rider has only the throttle and the brake.** An ordinary tick with the returned controls gives the identical reading and clutch change, and leaves the identical scooter. After an ordinary tick, the rider starts afresh.
-- **The rider keeps to the rules for a target of 0, and for a miss of over 2 km/h.** The brake never exceeds what's allowed, and never joins the throttle on a tick that starts moving forward. That the rider holds a speed, or a hill, is only tested.
-- **A new mass leaves the run as it was.** The reading is identical but for the mass, and so is the rider. That the ticks which follow use it for every force, and that the account still balances, are only tested.
-- **A mass that's given before the first tick leaves the identical scooter to one that was built with it.** Giving the mass that the scooter already has changes nothing.
-- **A new mass is refused exactly when it's out of range,** as a bad mass, and then nothing changes.
-- **A tick of either kind is refused only for a number that's out of range or a worn-out belt,** and always for those. The error names a cause that's true, and nothing changes.
+- **With a target of 0, or over 2 km/h too fast, the throttle is shut and all the allowed brake is on.** Over 2 km/h too slow, the throttle is wide open. That the rider holds a speed, holds a hill, or lets go of the brake to pull away, is only tested.
+- **The brake never exceeds what's allowed,** and never joins the throttle on a tick that starts moving forward.
+
+### A change of mass
+- **A new mass leaves the run as it was.** Only the mass changes in the reading, and the rider keeps what they've learned. That later ticks use the new mass for every force is only tested.
+- **A mass that's given before the first tick rides exactly like a scooter that was built with it.**
+- **Giving the mass that the scooter already has changes nothing.**
+
+### Bad input
+- **No parts, controls or mass can abort your program.** Only a run of 2⁵⁶ ticks can, or running out of memory in `Drive_new`. That's why the header says that a call "may stop".
+- **A tick of either kind is refused exactly when a number is out of range or the belt is worn out.** The error names a cause that's true, and nothing changes.
+- **A new mass is refused exactly when it's out of range.** The error is `bad_mass`, and nothing changes.
+
+That `Drive_new` accepts good parts and names bad ones is only tested.
 
 ## What's only tested
 The forces, heat and wear are tested against hand calculations. On random ramps, with smoothings from the shortest to the longest, a point that's added on a line changes the rollers' push only by rounding, and the slopes that they feel add up to the ramp's rise. With a short smoothing, their work is checked against that rise too. hosts/c/test_rules.c also checks each tick of an hour's ride, and of hundreds of scooters with random parts, curves and air, with formulas of its own:
