@@ -3,8 +3,10 @@
 import csv
 import json
 import shutil
+import struct
 import subprocess
 import sys
+from collections import namedtuple
 from pathlib import Path
 from xml.etree import ElementTree
 
@@ -51,7 +53,47 @@ def compare(*candidates, edits={}):
     return {trial: Trial(trial, table) for trial, table in zip(trials, ended.stdout.split("\n\n"), strict=True)}
 
 
-# A trial's printed `rows` and its `samples`, by the candidate's name, and the `texts` on its chart.
+Tick = namedtuple("Tick", "ticks_before is_refused seconds distance belt_slip_rpm")
+
+
+# Also gives each trial the `ticks` that each candidate asked for, as hosts/c/test_spy.h logged them.
+def compare_with_spy(*candidates):
+    log = work / "ticks"
+    include = '#include "scooter.h"'
+    compared = compare(*candidates, edits={include: f'{include}\n#define SPY_LOG "{log}"\n#include "test_spy.h"'})
+
+    rides = []
+    for tick in map(Tick._make, struct.iter_unpack("5d", log.read_bytes())):
+        if tick.ticks_before == 0:
+            rides.append([])
+        rides[-1].append(tick)
+
+    for trial in compared.values():
+        trial.ticks = {name: rides.pop(0) for name in trial.rows}
+
+    assert not rides
+    return compared
+
+
+# Returns a panel's lines in the key's order, as lists of (seconds, value), and what a pixel is worth.
+# It reads them off the axes' labels, as a person would.
+def read_panel(panel):
+    labels = panel.findall("{*}text")
+    heights = [(float(label.get("y")) - 4, float(label.text)) for label in labels if label.get("text-anchor") == "end"]
+    (bottom, low), (top, high) = heights[0], heights[-1]
+    per_pixel = (high - low) / (bottom - top)
+    seconds_per_pixel = float(labels[-1].text.removesuffix(" s")) / float(labels[-1].get("x"))
+
+    def read_point(point):
+        x, y = map(float, point.split(","))
+        return x * seconds_per_pixel, low + (bottom - y) * per_pixel
+
+    lines = reversed(panel.findall("{*}polyline[@fill='none']"))
+    return [[read_point(point) for point in line.get("points").split()] for line in lines], per_pixel
+
+
+# A trial's printed `rows` and its `samples`, by the candidate's name, and its chart's `texts` and
+# `panels`, by their titles.
 class Trial:
     def __init__(self, trial, table):
         with open(folder / f"{trial}.csv", newline="", encoding="utf-8") as file:
@@ -66,4 +108,15 @@ class Trial:
             assert row.startswith(name + " "), row
             self.rows[name] = row.removeprefix(name).strip()
 
-        self.texts = set(ElementTree.parse(folder / f"{trial}.svg").getroot().itertext())
+        chart = ElementTree.parse(folder / f"{trial}.svg").getroot()
+        self.texts = set(chart.itertext())
+        self.panels = {panel[0].text: panel for panel in chart.findall("{*}g")}
+
+    # Checks that a panel draws just these values, which are a list for each candidate.
+    def check_panel(self, title, values, rounding=0):
+        lines, per_pixel = read_panel(self.panels[title])
+        for (name, samples), line, wanted in zip(self.samples.items(), lines, values, strict=True):
+            assert len(line) == len(wanted), (title, name, len(line), len(wanted))
+            for (seconds, drawn), value, sample in zip(line, wanted, samples):
+                assert abs(seconds - float(sample["seconds"])) < 0.05, (title, name, seconds)
+                assert abs(drawn - value) <= 0.1 * per_pixel + rounding, (title, name, seconds, drawn, value)
