@@ -24,6 +24,7 @@
 18. A change of mass isn't a tick. The reading shows the new mass at once and is otherwise as it was, and the rider doesn't start afresh. From the next tick on, of either kind, everything that goes by the mass uses the new one.
 19. A mass that's given before the first tick rides exactly like a scooter that was built with it.
 20. Giving the mass that the scooter already has changes nothing.
+21. A finished row of the comparison says that the belt slipped exactly when it did, on any tick and either way.
 
 ## Other rules
 - A run starts at rest, idling, in the lowest gear and at the air's temperature. The clutch counts as open before the first tick, even if its shoes drag at idle.
@@ -48,3 +49,4 @@
 - The fuel curves are checked like the torque's. If both are empty no fuel is counted, and if just one is, that one is named.
 - The engine's net torque drives when it acts the way that the crankshaft is turning, and otherwise resists.
 - Work goes by the speeds at the end of each tick, as heat does, so the account falls a little short, and more so with long ticks. The four losses also count the way that it takes to slow down within a tick, so brakes that stop the scooter dead still get its energy.
+- In the comparison, the mark for a slipping belt comes after the one for a missed target. A slip of under a millisecond gets more than three decimals, so that it doesn't read as 0.

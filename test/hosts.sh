@@ -24,8 +24,8 @@ compile compare
 diff hosts/c/compare.expected "$out/compare.txt"
 for trial in launch hill; do
   test "$(wc -l < "$out/$trial.csv")" -eq $((8 * 401 + 1))
-  test "$(grep -c "fill='none'" "$out/$trial.svg")" -eq $((8 * 6))
+  test "$(grep -c "fill='none'" "$out/$trial.svg")" -eq $((8 * 7))
 done
 
 test "$(wc -l < "$out/city.csv")" -eq $((8 * 401 + 1))
-test "$(grep -c "fill='none'" "$out/city.svg")" -eq $((8 * 10))
+test "$(grep -c "fill='none'" "$out/city.svg")" -eq $((8 * 11))

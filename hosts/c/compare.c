@@ -30,10 +30,10 @@ static const double GRAMS_PER_LITRE = 740;
 static const double FAIR_MISS = 2;  // In km/h. A scooter that falls further behind can save fuel by it.
 
 // The panels from TARGET on are only for a cycle.
-enum { SPEED, LEAD, ENGINE, RATIO, SLIP, CLUTCH, TARGET, MISS, FUEL, EXTRA_FUEL, PANELS };
+enum { SPEED, LEAD, ENGINE, RATIO, SLIP, CLUTCH, BELT_SLIP, TARGET, MISS, FUEL, EXTRA_FUEL, PANELS };
 static const char *const panel_titles[PANELS] = {
     "Speed (km/h)",        "Lead over stock (m)",      "Engine (rpm)", "Ratio",
-    "Clutch slip (rpm)",   "Clutch temperature (°C)",
+    "Clutch slip (rpm)",   "Clutch temperature (°C)",  "Belt slip (rpm)",
     "Target speed (km/h)", "Speed over target (km/h)", "Fuel (g)",     "Fuel over stock (g)"};
 static double stock_distance[SAMPLES];
 static double samples[PANELS][MAX_LINES][SAMPLES];
@@ -78,6 +78,7 @@ static void keep_sample(FILE *csv, const Variant *variant, int line, int at, bel
   samples[RATIO][line][at] = now.ratio;
   samples[SLIP][line][at] = now.shoe_rpm - now.drum_rpm;
   samples[CLUTCH][line][at] = now.clutch_celsius;
+  samples[BELT_SLIP][line][at] = now.belt_slip_rpm;
   write_name(csv, variant->name);
   fprintf(csv, ",%.3f,%.3f,%.3f,%.0f,%.4f,%s,%.2f,%.2f", now.seconds, now.distance,
           now.speed * 3.6, now.engine_rpm, now.ratio, states[now.clutch_state], now.clutch_celsius,
@@ -88,6 +89,11 @@ static void keep_sample(FILE *csv, const Variant *variant, int line, int at, bel
 static void print_time(double seconds) {
   if (seconds < 0) printf("%11s", "never");
   else printf("%9.2f s", seconds);
+}
+
+// A slip of under a millisecond gets more decimals, so that it doesn't read as none.
+static void print_belt_slip(double seconds) {
+  if (seconds > 0) printf("  belt slipped for %.*f s", (int)fmax(3, ceil(-log10(seconds))), seconds);
 }
 
 static belt_drive_Drive build(Variant variant) {
@@ -115,6 +121,7 @@ static void ride_flat_out(const Trial *trial, Variant variant, int line, FILE *c
   belt_drive_Drive drive = build(variant);
   belt_drive_Reading now = belt_drive_Drive_reading(&drive);
   double locked_at = -1, covered_at = -1;
+  int64_t slip_ticks = 0;
   for (int at = 0; at < SAMPLES; at++) {
     while (now.ticks < ticks_at_sample(trial, &variant, at)) {
       // The rider holds the brake until the drive can hold the hill.
@@ -127,19 +134,22 @@ static void ride_flat_out(const Trial *trial, Variant variant, int line, FILE *c
       if (tick.kind == belt_drive_TickOrStepError_failed) give_up(&variant, tick.failed);
 
       now = tick.ok.reading;
+      slip_ticks += now.belt_slip_rpm != 0;
       bool locks = tick.ok.change.is_some && tick.ok.change.value.to == belt_drive_ClutchState_locked;
       if (locks && locked_at < 0) locked_at = now.seconds;
       if (now.distance >= 50 && covered_at < 0) covered_at = now.seconds;
     }
 
     keep_sample(csv, &variant, line, at, now);
-    fputc('\n', csv);
+    fprintf(csv, ",%g\n", now.belt_slip_rpm);
   }
 
   printf("%-23s", variant.name);
   print_time(locked_at);
   print_time(covered_at);
-  printf("%7.1f km/h%7.0f rpm%10.1f kJ\n", now.speed * 3.6, now.engine_rpm, now.clutch_heat / 1000);
+  printf("%7.1f km/h%7.0f rpm%10.1f kJ", now.speed * 3.6, now.engine_rpm, now.clutch_heat / 1000);
+  print_belt_slip(slip_ticks * variant.setup.tick_seconds);
+  putchar('\n');
   belt_drive_drop_Drive(&drive);
 }
 
@@ -162,13 +172,13 @@ static void print_economy(const char *name, belt_drive_Reading end, double worst
   double work = end.energy.engine_work;
   printf("%8.2f km/h%12.1f%%%13.1f%%", worst_miss, 100 * end.belt_heat / work, 100 * end.clutch_heat / work);
   if (worst_miss > FAIR_MISS) printf("  * missed by over %g km/h", FAIR_MISS);
-  putchar('\n');
 }
 
 static void ride_cycle(const Trial *trial, Variant variant, int line, FILE *csv) {
   belt_drive_Drive drive = build(variant);
   belt_drive_Reading now = belt_drive_Drive_reading(&drive);
   double target = target_at(trial->cycle, 0), worst_miss = 0;
+  int64_t slip_ticks = 0;
   for (int at = 0; at < SAMPLES; at++) {
     while (now.ticks < ticks_at_sample(trial, &variant, at)) {
       // A tick's target is the cycle's speed at its end.
@@ -178,6 +188,7 @@ static void ride_cycle(const Trial *trial, Variant variant, int line, FILE *csv)
       if (ridden.kind == belt_drive_RiderTickOrStepError_failed) give_up(&variant, ridden.failed);
 
       now = ridden.ok.tick.reading;
+      slip_ticks += now.belt_slip_rpm != 0;
       worst_miss = fmax(worst_miss, fabs(now.speed * 3.6 - target));
     }
 
@@ -186,10 +197,12 @@ static void ride_cycle(const Trial *trial, Variant variant, int line, FILE *csv)
     samples[FUEL][line][at] = now.fuel_grams;
     samples[EXTRA_FUEL][line][at] = now.fuel_grams - samples[FUEL][0][at];
     keep_sample(csv, &variant, line, at, now);
-    fprintf(csv, ",%.3f,%.4f\n", target, now.fuel_grams);
+    fprintf(csv, ",%.3f,%.4f,%g\n", target, now.fuel_grams, now.belt_slip_rpm);
   }
 
   print_economy(variant.name, now, worst_miss);
+  print_belt_slip(slip_ticks * variant.setup.tick_seconds);
+  putchar('\n');
   belt_drive_drop_Drive(&drive);
 }
 
@@ -227,7 +240,7 @@ int main(int argc, char **argv) {
 
     FILE *csv = create(argv[1], trial->file, "csv");
     fputs("variant,seconds,meters,km_per_hour,engine_rpm,ratio,clutch,clutch_celsius,belt_celsius", csv);
-    fputs(is_cycle ? ",target_km_per_hour,fuel_grams\n" : "\n", csv);
+    fputs(is_cycle ? ",target_km_per_hour,fuel_grams,belt_slip_rpm\n" : ",belt_slip_rpm\n", csv);
     for (int line = 0; line < count; line++) {
       Variant loaded = variants[line];
       loaded.parts.vehicle.mass += trial->extra_mass;
