@@ -29,7 +29,7 @@ Three of the model's rules can flatter a part in such a comparison:
 - **Very light rollers never lose grip at launch.** The belt grips by the spring and the cam, however little the rollers push.
 - **A worn belt gains a slightly lower first gear,** since the driven pulley has no stop. On the sample hill, the 90% worn belt is the first to 50 m.
 
-**The sample scooter is made up, and the model hasn't been compared with a real drive.** Put your measurements in hosts/c/scooter.h, and your candidates in compare.c's `list_variants`.
+**The sample scooter is made up, and the model hasn't been compared with a real drive.** Put your measurements in hosts/c/scooter.h, and your candidates in compare.c's `list_variants`. If a candidate's parts would be refused in any trial, the comparison names the candidate and the field, and exits with 1 without creating or changing any file.
 
 ## Call it
 Start from hosts/c/launch.c, which builds in the same way. dist/c/belt_drive.h explains each field and its unit, and lists the claims that were proved. Make it with `stet release`, as above. `stet build` skips the proofs, so its header heads the same claims "not proved".
@@ -169,4 +169,4 @@ Those formulas follow the same model as the library, so they catch a slip in the
 
 hosts/c/test_rider.c checks that all eight variants hold speeds from 5 to 70 km/h within 0.05 km/h after 50 s, with a steady throttle and ticks of 1 or 10 ms. With very different parts the throttle may hunt, so look at the controls that come back. That fuel never changes a ride is tested on a launch and the city cycle.
 
-test_rules.c also tests that `Drive_new` accepts good parts, and names each number that's outside its range, and that a ramp of 10,000 points builds and rides quickly. That a reading's numbers are finite is only tested too, on thousands of scooters that are absurd or at the ends of their ranges. test/hosts.sh and test/rider.sh build and run all this, test/city.py checks the city cycle's table, and test/readme.sh runs the commands under "Try it" and the passenger's program. test/names.py reads the charts and samples back, with odd names for the candidates. test/slip.py checks what the comparison says of belt slip against every tick that was ridden, with random belts.
+test_rules.c also tests that `Drive_new` accepts good parts, and names each number that's outside its range, and that a ramp of 10,000 points builds and rides quickly. That a reading's numbers are finite is only tested too, on thousands of scooters that are absurd or at the ends of their ranges. test/hosts.sh and test/rider.sh build and run all this, test/city.py checks the city cycle's table, and test/readme.sh runs the commands under "Try it" and the passenger's program. test/names.py reads the charts and samples back, with odd names for the candidates. test/slip.py checks what the comparison says of belt slip against every tick that was ridden, with random belts. test/refused.py checks that a refused comparison leaves its folder alone.

@@ -16,6 +16,16 @@ typedef struct {
   belt_drive_PointList cycle;  // The speeds to follow, in km/h against s. With none, the throttle is wide open.
 } Trial;
 
+typedef struct {
+  belt_drive_Reading reading;
+  double target;  // In km/h, if the trial has a cycle.
+} Sample;
+
+// What one candidate did in one trial.
+typedef struct {
+  Sample samples[SAMPLES];
+} Ride;
+
 static belt_drive_Point city_cycle[] = {
     {0, 0},   {16, 0},  {22, 14}, {26, 22}, {30, 13}, {32, 13}, {37, 23}, {42, 31},  {45, 25}, {49, 25}, {51, 21},
     {59, 34}, {66, 42}, {69, 37}, {76, 37}, {78, 34}, {85, 42}, {94, 27}, {101, 14}, {108, 0}, {110, 0}};
@@ -35,8 +45,6 @@ static const char *const panel_titles[PANELS] = {
     "Speed (km/h)",        "Lead over stock (m)",      "Engine (rpm)", "Ratio",
     "Clutch slip (rpm)",   "Clutch temperature (°C)",  "Belt slip (rpm)",
     "Target speed (km/h)", "Speed over target (km/h)", "Fuel (g)",     "Fuel over stock (g)"};
-static double stock_distance[SAMPLES];
-static double samples[PANELS][MAX_LINES][SAMPLES];
 
 // Put your own parts here, up to MAX_LINES in all. The others are measured against the first.
 static int list_variants(Variant *variants) {
@@ -57,34 +65,6 @@ static int list_variants(Variant *variants) {
   return COUNT(names);
 }
 
-// Writes a name as one field, in quotes so that it may hold a comma.
-static void write_name(FILE *csv, const char *name) {
-  fputc('"', csv);
-  for (; *name; name++) {
-    if (*name == '"') fputc('"', csv);
-    fputc(*name, csv);
-  }
-
-  fputc('"', csv);
-}
-
-// Begins a row of the samples, for the caller to end.
-static void keep_sample(FILE *csv, const Variant *variant, int line, int at, belt_drive_Reading now) {
-  static const char *const states[] = {"open", "slipping", "locked"};
-  samples[SPEED][line][at] = now.speed * 3.6;
-  if (line == 0) stock_distance[at] = now.distance;
-  samples[LEAD][line][at] = now.distance - stock_distance[at];
-  samples[ENGINE][line][at] = now.engine_rpm;
-  samples[RATIO][line][at] = now.ratio;
-  samples[SLIP][line][at] = now.shoe_rpm - now.drum_rpm;
-  samples[CLUTCH][line][at] = now.clutch_celsius;
-  samples[BELT_SLIP][line][at] = now.belt_slip_rpm;
-  write_name(csv, variant->name);
-  fprintf(csv, ",%.3f,%.3f,%.3f,%.0f,%.4f,%s,%.2f,%.2f", now.seconds, now.distance,
-          now.speed * 3.6, now.engine_rpm, now.ratio, states[now.clutch_state], now.clutch_celsius,
-          now.belt_celsius);
-}
-
 // A negative time means that it never happened.
 static void print_time(double seconds) {
   if (seconds < 0) printf("%11s", "never");
@@ -94,6 +74,13 @@ static void print_time(double seconds) {
 // A slip of under a millisecond gets more decimals, so that it doesn't read as none.
 static void print_belt_slip(double seconds) {
   if (seconds > 0) printf("  belt slipped for %.*f s", (int)fmax(3, ceil(-log10(seconds))), seconds);
+}
+
+static bool has_cycle(const Trial *trial) { return trial->cycle.size > 0; }
+
+static Variant loaded_for(const Trial *trial, Variant variant) {
+  variant.parts.vehicle.mass += trial->extra_mass;
+  return variant;
 }
 
 static belt_drive_Drive build(Variant variant) {
@@ -107,6 +94,16 @@ static belt_drive_Drive build(Variant variant) {
   return made.ok;
 }
 
+// Names a bad part and exits, before any time is spent on the rides.
+static void check_parts(const Variant *variants, int count) {
+  for (size_t i = 0; i < COUNT(trials); i++) {
+    for (int line = 0; line < count; line++) {
+      belt_drive_Drive drive = build(loaded_for(&trials[i], variants[line]));
+      belt_drive_drop_Drive(&drive);
+    }
+  }
+}
+
 static void give_up(const Variant *variant, belt_drive_StepError error) {
   bool is_worn_out = error == belt_drive_StepError_belt_worn_out;
   fprintf(stderr, "%s: %s\n", variant->name, is_worn_out ? "the belt wore out" : "a control is out of range");
@@ -117,7 +114,7 @@ static int64_t ticks_at_sample(const Trial *trial, const Variant *variant, int a
   return llround(trial->seconds * at / (SAMPLES - 1) / variant->setup.tick_seconds);
 }
 
-static void ride_flat_out(const Trial *trial, Variant variant, int line, FILE *csv) {
+static void ride_flat_out(const Trial *trial, Variant variant, Ride *ride) {
   belt_drive_Drive drive = build(variant);
   belt_drive_Reading now = belt_drive_Drive_reading(&drive);
   double locked_at = -1, covered_at = -1;
@@ -140,8 +137,7 @@ static void ride_flat_out(const Trial *trial, Variant variant, int line, FILE *c
       if (now.distance >= 50 && covered_at < 0) covered_at = now.seconds;
     }
 
-    keep_sample(csv, &variant, line, at, now);
-    fprintf(csv, ",%g\n", now.belt_slip_rpm);
+    ride->samples[at] = (Sample){.reading = now};
   }
 
   printf("%-23s", variant.name);
@@ -174,7 +170,7 @@ static void print_economy(const char *name, belt_drive_Reading end, double worst
   if (worst_miss > FAIR_MISS) printf("  * missed by over %g km/h", FAIR_MISS);
 }
 
-static void ride_cycle(const Trial *trial, Variant variant, int line, FILE *csv) {
+static void ride_cycle(const Trial *trial, Variant variant, Ride *ride) {
   belt_drive_Drive drive = build(variant);
   belt_drive_Reading now = belt_drive_Drive_reading(&drive);
   double target = target_at(trial->cycle, 0), worst_miss = 0;
@@ -192,18 +188,26 @@ static void ride_cycle(const Trial *trial, Variant variant, int line, FILE *csv)
       worst_miss = fmax(worst_miss, fabs(now.speed * 3.6 - target));
     }
 
-    samples[TARGET][line][at] = target;
-    samples[MISS][line][at] = now.speed * 3.6 - target;
-    samples[FUEL][line][at] = now.fuel_grams;
-    samples[EXTRA_FUEL][line][at] = now.fuel_grams - samples[FUEL][0][at];
-    keep_sample(csv, &variant, line, at, now);
-    fprintf(csv, ",%.3f,%.4f,%g\n", target, now.fuel_grams, now.belt_slip_rpm);
+    ride->samples[at] = (Sample){now, target};
   }
 
   print_economy(variant.name, now, worst_miss);
   print_belt_slip(slip_ticks * variant.setup.tick_seconds);
   putchar('\n');
   belt_drive_drop_Drive(&drive);
+}
+
+// Rides each candidate through a trial, and prints its table.
+static void ride_trial(const Trial *trial, const Variant *variants, int count, Ride *rides) {
+  printf("%s%s, for %g s\n", trial == trials ? "" : "\n", trial->title, trial->seconds);
+  if (has_cycle(trial)) printf("%34s%13s%13s%14s\n", "economy", "worst miss", "belt share", "clutch share");
+  else printf("%34s%11s%12s%11s%13s\n", "locks at", "50 m in", "end speed", "engine", "clutch heat");
+
+  for (int line = 0; line < count; line++) {
+    Variant loaded = loaded_for(trial, variants[line]);
+    if (has_cycle(trial)) ride_cycle(trial, loaded, &rides[line]);
+    else ride_flat_out(trial, loaded, &rides[line]);
+  }
 }
 
 static FILE *create(const char *folder, const char *name, const char *extension) {
@@ -224,6 +228,68 @@ static void finish(FILE *file) {
   }
 }
 
+// Writes a name as one field, in quotes so that it may hold a comma.
+static void write_name(FILE *csv, const char *name) {
+  fputc('"', csv);
+  for (; *name; name++) {
+    if (*name == '"') fputc('"', csv);
+    fputc(*name, csv);
+  }
+
+  fputc('"', csv);
+}
+
+static void write_samples(FILE *csv, const Trial *trial, const Variant *variants, int count, const Ride *rides) {
+  static const char *const states[] = {"open", "slipping", "locked"};
+  fputs("variant,seconds,meters,km_per_hour,engine_rpm,ratio,clutch,clutch_celsius,belt_celsius", csv);
+  if (has_cycle(trial)) fputs(",target_km_per_hour,fuel_grams", csv);
+  fputs(",belt_slip_rpm\n", csv);
+  for (int line = 0; line < count; line++) {
+    for (int at = 0; at < SAMPLES; at++) {
+      belt_drive_Reading now = rides[line].samples[at].reading;
+      write_name(csv, variants[line].name);
+      fprintf(csv, ",%.3f,%.3f,%.3f,%.0f,%.4f,%s,%.2f,%.2f", now.seconds, now.distance,
+              now.speed * 3.6, now.engine_rpm, now.ratio, states[now.clutch_state], now.clutch_celsius,
+              now.belt_celsius);
+      if (has_cycle(trial)) fprintf(csv, ",%.3f,%.4f", rides[line].samples[at].target, now.fuel_grams);
+      fprintf(csv, ",%g\n", now.belt_slip_rpm);
+    }
+  }
+}
+
+// Fills in a candidate's line on each panel.
+static void plot(double panels[PANELS][MAX_LINES][SAMPLES], int line, const Ride *ride, const Ride *stock) {
+  for (int at = 0; at < SAMPLES; at++) {
+    belt_drive_Reading now = ride->samples[at].reading;
+    double target = ride->samples[at].target;
+    panels[SPEED][line][at] = now.speed * 3.6;
+    panels[ENGINE][line][at] = now.engine_rpm;
+    panels[RATIO][line][at] = now.ratio;
+    panels[SLIP][line][at] = now.shoe_rpm - now.drum_rpm;
+    panels[CLUTCH][line][at] = now.clutch_celsius;
+    panels[BELT_SLIP][line][at] = now.belt_slip_rpm;
+    panels[TARGET][line][at] = target;
+    panels[MISS][line][at] = now.speed * 3.6 - target;
+    panels[FUEL][line][at] = now.fuel_grams;
+    panels[LEAD][line][at] = now.distance - stock->samples[at].reading.distance;
+    panels[EXTRA_FUEL][line][at] = now.fuel_grams - stock->samples[at].reading.fuel_grams;
+  }
+}
+
+static void write_chart(FILE *svg, const Trial *trial, const Variant *variants, int count, const Ride *rides) {
+  static double lines[PANELS][MAX_LINES][SAMPLES];
+  for (int line = 0; line < count; line++) plot(lines, line, &rides[line], &rides[0]);
+
+  int panels = has_cycle(trial) ? PANELS : TARGET;
+  begin_chart(svg, trial->title, panels);
+  for (int line = 0; line < count; line++) draw_key(svg, line, variants[line].name);
+  for (int panel = 0; panel < panels; panel++) {
+    draw_panel(svg, panel, panel_titles[panel], trial->seconds, count, lines[panel]);
+  }
+
+  end_chart(svg);
+}
+
 int main(int argc, char **argv) {
   if (argc != 2) {
     fputs("usage: compare FOLDER\n", stderr);
@@ -232,31 +298,19 @@ int main(int argc, char **argv) {
 
   Variant variants[MAX_LINES];
   int count = list_variants(variants);
-  for (const Trial *trial = trials; trial < trials + COUNT(trials); trial++) {
-    printf("%s%s, for %g s\n", trial == trials ? "" : "\n", trial->title, trial->seconds);
-    bool is_cycle = trial->cycle.size > 0;
-    if (is_cycle) printf("%34s%13s%13s%14s\n", "economy", "worst miss", "belt share", "clutch share");
-    else printf("%34s%11s%12s%11s%13s\n", "locks at", "50 m in", "end speed", "engine", "clutch heat");
+  check_parts(variants, count);
 
-    FILE *csv = create(argv[1], trial->file, "csv");
-    fputs("variant,seconds,meters,km_per_hour,engine_rpm,ratio,clutch,clutch_celsius,belt_celsius", csv);
-    fputs(is_cycle ? ",target_km_per_hour,fuel_grams,belt_slip_rpm\n" : ",belt_slip_rpm\n", csv);
-    for (int line = 0; line < count; line++) {
-      Variant loaded = variants[line];
-      loaded.parts.vehicle.mass += trial->extra_mass;
-      if (is_cycle) ride_cycle(trial, loaded, line, csv);
-      else ride_flat_out(trial, loaded, line, csv);
-    }
+  // Nothing is written until every ride is over, so a refusal leaves the last run's files whole.
+  static Ride rides[COUNT(trials)][MAX_LINES];
+  for (size_t i = 0; i < COUNT(trials); i++) ride_trial(&trials[i], variants, count, rides[i]);
+
+  for (size_t i = 0; i < COUNT(trials); i++) {
+    FILE *csv = create(argv[1], trials[i].file, "csv");
+    write_samples(csv, &trials[i], variants, count, rides[i]);
     finish(csv);
 
-    FILE *svg = create(argv[1], trial->file, "svg");
-    int panels = is_cycle ? PANELS : TARGET;
-    begin_chart(svg, trial->title, panels);
-    for (int line = 0; line < count; line++) draw_key(svg, line, variants[line].name);
-    for (int panel = 0; panel < panels; panel++) {
-      draw_panel(svg, panel, panel_titles[panel], trial->seconds, count, samples[panel]);
-    }
-    end_chart(svg);
+    FILE *svg = create(argv[1], trials[i].file, "svg");
+    write_chart(svg, &trials[i], variants, count, rides[i]);
     finish(svg);
   }
 
