@@ -39,8 +39,9 @@ def build(*candidates, edits={}):
     )
 
 
+# The limit on a file's size stops a chart that never ends before it fills the disk.
 def run():
-    return subprocess.run([work / "compare", folder], capture_output=True, text=True)
+    return subprocess.run(f"ulimit -f 200000 && exec {work}/compare {folder}", shell=True, capture_output=True, text=True)
 
 
 # Runs a comparison that has to succeed, in an empty folder.
