@@ -26,6 +26,7 @@
 20. Giving the mass that the scooter already has changes nothing.
 21. A finished row of the comparison says that the belt slipped exactly when it did, on any tick and either way.
 22. A comparison that's refused, for a candidate's parts or for a control, creates and changes no file.
+23. A worn-out candidate never changes another's rows or samples, and no chart shows a point that wasn't ridden in that trial.
 
 ## Other rules
 - A run starts at rest, idling, in the lowest gear and at the air's temperature. The clutch counts as open before the first tick, even if its shoes drag at idle.
@@ -51,4 +52,5 @@
 - The engine's net torque drives when it acts the way that the crankshaft is turning, and otherwise resists.
 - Work goes by the speeds at the end of each tick, as heat does, so the account falls a little short, and more so with long ticks. The four losses also count the way that it takes to slow down within a tick, so brakes that stop the scooter dead still get its energy.
 - In the comparison, the mark for a slipping belt comes after the one for a missed target. A slip of under a millisecond gets more than three decimals, so that it doesn't read as 0.
+- A belt that wears out on a trial's very last tick has finished it. Each trial starts from the candidate's own wear, and a comparison with worn-out belts still exits with 0.
 - The comparison names a bad part before it prints any table. A control that's out of range, such as the brake that 9 × 10¹¹ kg needs on the hill, stops it at that row, with the candidate's name and an exit status of 1.

@@ -5,11 +5,19 @@
 #include <math.h>
 #include <stdio.h>
 
-enum { MAX_LINES = 8, SAMPLES = 401 };  // A line has a value at each of these evenly spaced times.
+enum { MAX_LINES = 8, SAMPLES = 401 };  // A chart spans this many evenly spaced times.
 enum { LEFT = 70, TOP = 110, PLOT_WIDTH = 440, PLOT_HEIGHT = 230, COLUMN = 520, ROW = 300 };
+
+// A value at each of the first `count` times.
+typedef struct {
+  int count;
+  double values[SAMPLES];
+} Line;
 
 static const char *const colors[MAX_LINES] = {"#000000", "#0072b2", "#d55e00", "#009e73",
                                               "#cc79a7", "#e69f00", "#56b4e9", "#888888"};
+
+static void add_point(Line *line, double value) { line->values[line->count++] = value; }
 
 // Returns 1, 2 or 5 times a power of ten, which divides the span into at most six steps.
 static double grid_step(double span) {
@@ -45,14 +53,14 @@ static void draw_key(FILE *svg, int line, const char *name) {
   finish_label(svg, name);
 }
 
-static void draw_panel(FILE *svg, int panel, const char *title, double seconds, int lines,
-                       double values[][SAMPLES]) {
-  double low = values[0][0], high = low;
-  for (int line = 0; line < lines; line++) {
-    for (int i = 0; i < SAMPLES; i++) low = fmin(low, values[line][i]), high = fmax(high, values[line][i]);
+static void draw_panel(FILE *svg, int panel, const char *title, double seconds, int count, const Line *lines) {
+  double low = lines[0].values[0], high = low;
+  for (const Line *line = lines; line < lines + count; line++) {
+    for (int i = 0; i < line->count; i++) low = fmin(low, line->values[i]), high = fmax(high, line->values[i]);
   }
 
-  if (high == low) high += 1;
+  // Values that differ only by rounding count as level, since no grid could step between them.
+  if (high - low <= 1e-12 * fabs(high)) high += 1;
   double step = grid_step(high - low);
   low = floor(low / step) * step, high = ceil(high / step) * step;
   double scale = PLOT_HEIGHT / (high - low);
@@ -71,10 +79,10 @@ static void draw_panel(FILE *svg, int panel, const char *title, double seconds, 
   }
 
   // The first line is drawn last, so that it's on top.
-  for (int line = lines - 1; line >= 0; line--) {
+  for (int line = count - 1; line >= 0; line--) {
     fputs("<polyline points='", svg);
-    for (int i = 0; i < SAMPLES; i++) {
-      fprintf(svg, "%.1f,%.1f ", i * (double)PLOT_WIDTH / (SAMPLES - 1), (high - values[line][i]) * scale);
+    for (int i = 0; i < lines[line].count; i++) {
+      fprintf(svg, "%.1f,%.1f ", i * (double)PLOT_WIDTH / (SAMPLES - 1), (high - lines[line].values[i]) * scale);
     }
     fprintf(svg, "' stroke='%s' stroke-width='1.6' fill='none'/>\n", colors[line]);
   }

@@ -21,8 +21,9 @@ typedef struct {
   double target;  // In km/h, if the trial has a cycle.
 } Sample;
 
-// What one candidate did in one trial.
+// What one candidate did in one trial. It has fewer than SAMPLES if its belt wore out.
 typedef struct {
+  int count;
   Sample samples[SAMPLES];
 } Ride;
 
@@ -104,10 +105,15 @@ static void check_parts(const Variant *variants, int count) {
   }
 }
 
-static void give_up(const Variant *variant, belt_drive_StepError error) {
-  bool is_worn_out = error == belt_drive_StepError_belt_worn_out;
-  fprintf(stderr, "%s: %s\n", variant->name, is_worn_out ? "the belt wore out" : "a control is out of range");
-  exit(1);
+// Ends a ride whose tick was refused. A worn-out belt gets its row, and anything else exits.
+static void end_early(const Variant *variant, belt_drive_Drive *drive, belt_drive_StepError error) {
+  if (error != belt_drive_StepError_belt_worn_out) {
+    fprintf(stderr, "%s: a control is out of range\n", variant->name);
+    exit(1);
+  }
+
+  printf("%-23s  belt wore out at %.2f s\n", variant->name, belt_drive_Drive_reading(drive).seconds);
+  belt_drive_drop_Drive(drive);
 }
 
 static int64_t ticks_at_sample(const Trial *trial, const Variant *variant, int at) {
@@ -128,7 +134,10 @@ static void ride_flat_out(const Trial *trial, Variant variant, Ride *ride) {
       belt_drive_Controls controls = {.throttle = 1, .gradient = trial->gradient,
                                       .brake_force = now.speed > 0 ? 0 : fmax(rollback - pull, 0)};
       belt_drive_TickOrStepError tick = belt_drive_Drive_step(&drive, &controls);
-      if (tick.kind == belt_drive_TickOrStepError_failed) give_up(&variant, tick.failed);
+      if (tick.kind == belt_drive_TickOrStepError_failed) {
+        end_early(&variant, &drive, tick.failed);
+        return;
+      }
 
       now = tick.ok.reading;
       slip_ticks += now.belt_slip_rpm != 0;
@@ -137,7 +146,7 @@ static void ride_flat_out(const Trial *trial, Variant variant, Ride *ride) {
       if (now.distance >= 50 && covered_at < 0) covered_at = now.seconds;
     }
 
-    ride->samples[at] = (Sample){.reading = now};
+    ride->samples[ride->count++] = (Sample){.reading = now};
   }
 
   printf("%-23s", variant.name);
@@ -181,14 +190,17 @@ static void ride_cycle(const Trial *trial, Variant variant, Ride *ride) {
       target = target_at(trial->cycle, (double)(now.ticks + 1) * variant.setup.tick_seconds);
       belt_drive_Goal goal = {.target_speed = target / 3.6, .max_brake_force = 1000, .gradient = trial->gradient};
       belt_drive_RiderTickOrStepError ridden = belt_drive_Drive_follow(&drive, &goal);
-      if (ridden.kind == belt_drive_RiderTickOrStepError_failed) give_up(&variant, ridden.failed);
+      if (ridden.kind == belt_drive_RiderTickOrStepError_failed) {
+        end_early(&variant, &drive, ridden.failed);
+        return;
+      }
 
       now = ridden.ok.tick.reading;
       slip_ticks += now.belt_slip_rpm != 0;
       worst_miss = fmax(worst_miss, fabs(now.speed * 3.6 - target));
     }
 
-    ride->samples[at] = (Sample){now, target};
+    ride->samples[ride->count++] = (Sample){now, target};
   }
 
   print_economy(variant.name, now, worst_miss);
@@ -245,7 +257,7 @@ static void write_samples(FILE *csv, const Trial *trial, const Variant *variants
   if (has_cycle(trial)) fputs(",target_km_per_hour,fuel_grams", csv);
   fputs(",belt_slip_rpm\n", csv);
   for (int line = 0; line < count; line++) {
-    for (int at = 0; at < SAMPLES; at++) {
+    for (int at = 0; at < rides[line].count; at++) {
       belt_drive_Reading now = rides[line].samples[at].reading;
       write_name(csv, variants[line].name);
       fprintf(csv, ",%.3f,%.3f,%.3f,%.0f,%.4f,%s,%.2f,%.2f", now.seconds, now.distance,
@@ -258,26 +270,29 @@ static void write_samples(FILE *csv, const Trial *trial, const Variant *variants
 }
 
 // Fills in a candidate's line on each panel.
-static void plot(double panels[PANELS][MAX_LINES][SAMPLES], int line, const Ride *ride, const Ride *stock) {
-  for (int at = 0; at < SAMPLES; at++) {
+static void plot(Line panels[PANELS][MAX_LINES], int line, const Ride *ride, const Ride *stock) {
+  for (int panel = 0; panel < PANELS; panel++) panels[panel][line].count = 0;
+  for (int at = 0; at < ride->count; at++) {
     belt_drive_Reading now = ride->samples[at].reading;
     double target = ride->samples[at].target;
-    panels[SPEED][line][at] = now.speed * 3.6;
-    panels[ENGINE][line][at] = now.engine_rpm;
-    panels[RATIO][line][at] = now.ratio;
-    panels[SLIP][line][at] = now.shoe_rpm - now.drum_rpm;
-    panels[CLUTCH][line][at] = now.clutch_celsius;
-    panels[BELT_SLIP][line][at] = now.belt_slip_rpm;
-    panels[TARGET][line][at] = target;
-    panels[MISS][line][at] = now.speed * 3.6 - target;
-    panels[FUEL][line][at] = now.fuel_grams;
-    panels[LEAD][line][at] = now.distance - stock->samples[at].reading.distance;
-    panels[EXTRA_FUEL][line][at] = now.fuel_grams - stock->samples[at].reading.fuel_grams;
+    add_point(&panels[SPEED][line], now.speed * 3.6);
+    add_point(&panels[ENGINE][line], now.engine_rpm);
+    add_point(&panels[RATIO][line], now.ratio);
+    add_point(&panels[SLIP][line], now.shoe_rpm - now.drum_rpm);
+    add_point(&panels[CLUTCH][line], now.clutch_celsius);
+    add_point(&panels[BELT_SLIP][line], now.belt_slip_rpm);
+    add_point(&panels[TARGET][line], target);
+    add_point(&panels[MISS][line], now.speed * 3.6 - target);
+    add_point(&panels[FUEL][line], now.fuel_grams);
+    if (at >= stock->count) continue;
+
+    add_point(&panels[LEAD][line], now.distance - stock->samples[at].reading.distance);
+    add_point(&panels[EXTRA_FUEL][line], now.fuel_grams - stock->samples[at].reading.fuel_grams);
   }
 }
 
 static void write_chart(FILE *svg, const Trial *trial, const Variant *variants, int count, const Ride *rides) {
-  static double lines[PANELS][MAX_LINES][SAMPLES];
+  static Line lines[PANELS][MAX_LINES];
   for (int line = 0; line < count; line++) plot(lines, line, &rides[line], &rides[0]);
 
   int panels = has_cycle(trial) ? PANELS : TARGET;
