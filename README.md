@@ -44,7 +44,13 @@ Start from hosts/c/launch.c, which builds in the same way. dist/c/belt_drive.h e
 | `belt_drive_Drive_set_mass(&drive, kg)` | Changes the whole mass, before the first tick or between any two. Refuses one that isn't from 10⁻⁹ to 10¹² as `bad_mass`. |
 | `belt_drive_Drive_reading(&drive)` | Returns the latest reading again, with the latest `mass`. |
 
-A tick of either kind takes about 0.5 µs, so an hour's ride in 1 ms ticks takes about two seconds. With unusual parts, halve the tick and see that the answer stays the same.
+A tick of either kind takes about 0.5 µs, so an hour's ride in 1 ms ticks takes about two seconds.
+
+**Use 1 ms ticks to compare parts. Whatever the parts, halve the tick and see that the answer stays the same.** With the sample's stiffer clutch springs, 10 ms ticks put a steep hill start 5% short. This is how far that scooter gets in 20 s up a 30% climb, with 250 kg, 1000 N of brake allowed and a target of 120 km/h:
+
+| Tick | 10 ms | 5 ms | 1 ms | 0.1 ms |
+|-|-|-|-|-|
+| Distance | 65.3 m | 67.8 m | 69.0 m | 69.2 m |
 
 ## The rider
 The rider has only the throttle and the brake, and nothing to tune. compare.c's `ride_cycle` is an example.

@@ -514,6 +514,14 @@ test "the rider starts on a hill without rolling back" {
   expect is_about(leg.end.energy.climbing / leg.end.distance, 480.8) and leg.end.is_balanced()
 }
 
+test "10 ms ticks put a steep hill start 5% short, with the stiffer clutch springs" {
+  // These are README.md's figures.
+  (tick_seconds, distance) = each((0.01, 65.3), (0.005, 67.8), (0.001, 69.0), (0.0001, 69.2))
+  stiffer = Parts { ..with_passenger, clutch: Clutch { ..stock.clutch, spring_force: 240.0 } }
+  var drive = Drive(stiffer, Setup { ..warm_day, tick_seconds })
+  expect drive.cruise(at_kmh(120.0, 0.3), 20.0).end.distance.is_near(distance, 0.05)
+}
+
 test "the rider holds the scooter on a hill that's too steep for it" {
   var drive = Drive(with_passenger, fine_day)
   expect drive.cruise(at_kmh(20.0, 0.0, 1500.0), 10.0).rollback == 0.0
