@@ -16,7 +16,7 @@
 10. Over the sheave's whole travel, the slopes that the rollers feel add up to the ramp's rise, for any ramp and any smoothing.
 11. With a target of 0, or on a tick that starts over 2 km/h too fast, the rider shuts the throttle and uses all the allowed brake. Otherwise, on one that starts over 2 km/h too slow, the throttle is wide open.
 12. The rider's brake never exceeds what's allowed, and never joins the throttle on a tick that starts moving forward.
-13. If the allowed brake can hold the hill, the rider never lets a standing or climbing scooter roll back more than 1 cm, even when its clutch fades. The exception is a climb that comes to a stop on a tick that starts over 2 km/h too slow. Rules 11 and 12 win there, so the throttle is open, the brake comes on a tick later, and the rollback can pass 1 cm, by one such slip or by several. README.md gives the figures.
+13. If the allowed brake can hold the hill, the rider never lets a standing or climbing scooter roll back more than 1 cm, even when its clutch fades. The exception is a climb that comes to a stop on a tick that starts over 2 km/h too slow. Rules 11 and 12 win there, so the throttle is open, the brake comes on a tick later, and the rollback can pass 1 cm, by one such slip or by several. That slip has no fixed limit, and grows as the brake's margin shrinks. README.md gives examples.
 14. The rider has only the throttle and the brake: replaying its controls as ordinary ticks, with the same changes of mass, gives identical readings and clutch changes. After an ordinary tick, it starts afresh.
 15. On the eight sample variants, with 1 ms or 10 ms ticks, the rider holds a steady target on the flat from 5 to 70 km/h within 0.05 km/h after 50 s, without the throttle hunting.
 16. Fuel never changes a ride.

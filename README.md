@@ -57,11 +57,19 @@ The rider has only the throttle and the brake, and nothing to tune. compare.c's 
 - **With a target of 0, or over 2 km/h too fast,** the throttle is shut and all the allowed brake is on. So allow no more than real brakes have.
 - **Over 2 km/h too slow,** the throttle is wide open. A target needn't be reachable.
 - **In between,** the rider makes one effort, which is the throttle if it's positive, and brakes if it's negative, at 5 m/s² for an effort of -1. Each km/h too slow adds 1 to it. Over a few seconds the rider also learns the effort that holds the target, which takes out what's left of the miss.
-- **On a climb,** all the allowed brake holds the scooter, even against the throttle, until the clutch pulls as hard as the hill. It comes back on if the scooter stops or rolls back. If the allowed brake can hold the hill, the scooter rolls back no more than 1 cm, apart from the limit below.
+- **On a climb,** all the allowed brake holds the scooter, even against the throttle, until the clutch pulls as hard as the hill. It comes back on if the scooter stops or rolls back. If the allowed brake can hold the hill, the scooter rolls back no more than 1 cm, apart from the exception below.
 
 You can mix the two kinds of tick. After an ordinary one, or a target of 0, the rider has forgotten what they learned.
 
-**The rollback can pass 1 cm when a climb comes to a stop over 2 km/h too slow.** On that tick the throttle has to be wide open, so the brake has to be off. The scooter can end it rolling back, at up to 0.1 m/s with 10 ms ticks, and the brake comes on a tick later. On a 100% climb, with a brake that just equals the hill's pull, the sample scooter then slips back 12 mm. With 10% more brake that's 3 mm, and with 1 ms ticks it's 0.2 mm. Such slips can add up to several centimeters if the scooter keeps starting and stopping, as it may with a chattering clutch or a load that keeps changing.
+**The rollback can pass 1 cm when a climb comes to a stop over 2 km/h too slow.** On that tick the throttle has to be wide open, so the brake has to be off. The scooter can end it rolling back, at up to 0.1 m/s with 10 ms ticks, and the brake comes on a tick later. **This slip has no fixed limit, and grows as the brake's margin shrinks,** which is its force beyond what just holds the hill.
+
+For example, a 100% climb pulls on the sample scooter with 1248.2 N. With just that much brake allowed, 10 ms ticks and a target of 20 km/h, it slips back 12 mm. With 10% more brake that's 3 mm, and with 1 ms ticks it's 0.2 mm. It goes further if the target drops to 0 just after that tick, so that the engine doesn't help. All of these brakes can hold it standing, the weaker two with the tires' help:
+
+| Allowed brake | 1248.2 N | 1230 N | 1226 N |
+|-|-|-|-|
+| Slip, with 10 ms ticks | 17.6 mm | 91 mm | 1.37 m |
+
+Such slips can also add up if the scooter keeps starting and stopping, as it may with a chattering clutch or a load that keeps changing.
 
 ## A passenger gets on
 Give the new mass of the scooter, its riders and their luggage together. That isn't a tick, so the run carries on with its temperatures, wear and totals, and the rider keeps what they've learned. This program builds like those in hosts/c:

@@ -555,6 +555,17 @@ test "a climb that stops over 2 km/h too slow gets its brake a tick late, and sl
   expect end.speed == 0.0 and end.distance.is_near(-rollback, 0.15 * rollback)
 }
 
+test "that slip grows as the brake's margin shrinks" {
+  // These are README.md's figures. With the tires' help, 1225.7 N would just hold the hill.
+  (brake_force, rollback) = each((1248.2, 0.0176), (1230.0, 0.091), (1226.0, 1.37))
+  var drive = Drive(stock, Setup { ..warm_day, tick_seconds: 0.01 })
+  expect drive.step(Controls { ..coast, gradient: -0.02 }).reading.speed.is_near(0.00018, 0.000005)
+
+  _ = drive.follow(at_kmh(20.0, 1.0, brake_force))
+  end = drive.cruise(at_kmh(0.0, 1.0, brake_force), 120.0).end
+  expect end.speed == 0.0 and is_about(end.distance, -rollback)
+}
+
 test "the rider stops a scooter that's rolling back, and then climbs" {
   var drive = Drive(stock, warm_day)
   expect drive.ride(Controls { ..coast, gradient: 0.2 }, 2.0).speed < -3.0
