@@ -119,6 +119,8 @@ Give the engine `fuel_open` and `fuel_shut`, in g/s against rpm, and each readin
 
 A reading's `energy` has the joules since the start. `engine_work` pays for the rest: `engine_braking`, the losses to the `gears`, `tires`, `air` and `brakes`, `climbing` and `motion`, along with the reading's `belt_heat` and `clutch_heat`. Each comes from its own forces, so they add up to slightly less than the work: by under 0.1% on the city cycle with 1 ms ticks, and by more with longer ticks or sudden stops.
 
+In `climbing`, each stretch counts with the mass at the time, so after a change of mass its sign needn't tell the height. Go up 36.2 m with 180 kg and come down 30.8 m with 250 kg, and it's −11.7 kJ, though you're still above the start.
+
 ## Choose the ramp's smoothing
 A ramp is the straight lines between its points. The rollers feel its average slope over `variator.ramp_smoothing`, a stretch of the sheave's travel that's centered on where the sheave is. So a shape rides the same however many points list it. You have to give the stretch, and the sample scooter's is 4.2 mm.
 - **Use the same for all the ramps that you compare.**

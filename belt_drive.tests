@@ -682,6 +682,22 @@ test "a brake that holds one on a hill lets two roll back" {
   expect is_about(now.energy.climbing, -138.0)
 }
 
+test "each stretch of climbing counts with the mass at the time" {
+  var drive = Drive(stock, fine_day)
+  _ = drive.cruise(at_kmh(40.0, 0.2), 20.0)
+  top = drive.cruise(at_kmh(0.0, 0.2), 5.0).end
+  drive.reload(250.0)
+  end = drive.cruise(at_kmh(30.0, -0.2), 20.0).end
+
+  rise_per_meter = 0.2 / (1.0 + 0.2 * 0.2).sqrt()
+  (up, down) = (top.distance * rise_per_meter, (end.distance - top.distance) * rise_per_meter)
+  expect top.speed == 0.0 and is_about(up, 36.2) and is_about(down, 30.8)
+
+  // So it's negative, though the scooter is still above its start.
+  expect end.energy.climbing.is_near(9.80665 * (180.0 * up - 250.0 * down), 0.01)
+  expect is_about(end.energy.climbing, -11_700.0)
+}
+
 test "the city cycle rides the same after bad masses, and after the mass that it already has" {
   // The scooter is standing at 10 s, and speeding up at 40 s.
   when = each(10_000, 40_000)

@@ -13,7 +13,8 @@ pub data Energy {
   tires: F64 = 0.0,
   air: F64 = 0.0,
   brakes: F64 = 0.0,
-  // It's negative below the starting height.
+  // The work of going uphill, less what going downhill gave back. Each stretch counts with the mass
+  // at the time, so after a change of mass its sign needn't tell the height.
   climbing: F64 = 0.0,
   // The kinetic energy of the scooter and all its shafts, less what they started with. It leaves
   // out what a change of mass brought or took away.
