@@ -1,7 +1,7 @@
 # Notes
 
 ## Open questions
-- **Is this what a change of mass should do while the scooter is moving?** The ticket allows one, but its cases all stand still. For now every speed stays as it is, as if the load got on or off at the scooter's own speed. The kinetic energy that it brings or takes isn't the engine's work, so by rule 5 it's left out of `motion`. After a load gets on at speed and the scooter stops, `motion` is therefore negative, and that stretch's fuel looks better than if the engine had had to speed the load up.
+None.
 
 ## Rules that must always hold
 1. Both pulley radii fit the belt's current length, to within 0.01 mm, which is SPEC.md's "tolerance", and the driver's is where its sheave puts the belt.
@@ -27,6 +27,7 @@
 21. A finished row of the comparison says that the belt slipped exactly when it did, on any tick and either way.
 22. A comparison that's refused, for a candidate's parts or for a control, creates and changes no file.
 23. A worn-out candidate never changes another's rows or samples, and no chart shows a point that wasn't ridden in that trial.
+24. A change of mass while moving keeps every speed, and the kinetic energy that the load brings or takes is left out of the account.
 
 ## Other rules
 - A run starts at rest, idling, in the lowest gear and at the air's temperature. The clutch counts as open before the first tick, even if its shoes drag at idle.
@@ -47,6 +48,7 @@
 - The tires never slip. The scooter rolls back on a hill unless the brakes or the clutch hold it.
 - Cooling doesn't depend on speed, and the belt and the clutch don't warm each other.
 - A target and an allowed brake are from 0 to 10¹², and a target needn't be reachable. If several things are wrong, the first of the target, the brake, the gradient and the belt is named.
+- After a load gets on at speed and the scooter stops, `motion` is negative.
 - Fuel flow goes in a straight line from `fuel_shut` to `fuel_open`, by how far the throttle is open after the governor and the limiter, at the rpm that the tick starts with. So an engine at its limit still burns `fuel_shut`.
 - The fuel curves are checked like the torque's. If both are empty no fuel is counted, and if just one is, that one is named.
 - The engine's net torque drives when it acts the way that the crankshaft is turning, and otherwise resists.

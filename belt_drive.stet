@@ -341,7 +341,8 @@ export fn Drive.follow(edit self, goal: Goal) -> RiderTick fails StepError {
 export fn Drive.set_mass(edit self, mass: F64) fails StepError {
   claim never panics
 
-  // **Rule 18.** A tick reads the mass from the parts, and the rest of the run is left alone.
+  // **Rules 18 and 24.** A tick reads the mass from the parts, and the rest of the run is left
+  // alone.
   claim if succeeds { identical(@reading(), Reading { ..old @reading(), mass }) }
   claim if succeeds {
     identical(self, Drive {
