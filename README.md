@@ -27,7 +27,7 @@ In any trial, a row whose belt slipped on any tick, either way, says for how lon
 If a belt wears out before a trial ends, its row has only the time of its last tick, as in `belt wore out at 16.56 s`, and its samples and lines end at the last sample that it reached. The other candidates and trials still run. If that's the first candidate, everyone's lines for the lead and for the fuel over stock end where its samples do.
 
 Three of the model's rules can flatter a part in such a comparison:
-- **Less friction in the belt also means less loss,** since `belt.drag` is a share of its grip. With a `belt.friction` of 0.25 for the stock 0.45, the city cycle gives 38.5 km/l. To compare two belts at the same loss, keep `friction` times `drag` the same. Here that takes a drag of 0.054 for the stock 0.03, and the belt then has stock's figures in all three trials.
+- **Less friction in the belt also means less loss,** since `belt.drag` is a share of its grip. With a `belt.friction` of 0.25 for the stock 0.45, the city cycle gives 38.5 km/l. To compare two belts at the same loss, keep `friction` times `drag` the same, if their wedge angles match. Here that takes a drag of 0.054 for the stock 0.03, and the belt then has stock's figures in all three trials.
 - **Very light rollers never lose grip at launch.** The belt grips by the spring and the cam, however little the rollers push.
 - **A worn belt gains a slightly lower first gear,** since the driven pulley has no stop. On the sample hill, the 90% worn belt is the first to 50 m.
 
@@ -61,7 +61,7 @@ The rider has only the throttle and the brake, and nothing to tune. compare.c's 
 
 You can mix the two kinds of tick. After an ordinary one, or a target of 0, the rider has forgotten what they learned.
 
-**The rollback can pass 1 cm when a climb comes to a stop over 2 km/h too slow.** On that tick the throttle has to be wide open, so the brake has to be off. The scooter can end it rolling back, at up to 0.1 m/s with 10 ms ticks, and the brake comes on a tick later. **This slip has no fixed limit, and grows as the brake's margin shrinks,** which is its force beyond what just holds the hill.
+**The rollback can pass 1 cm when a climb comes to a stop over 2 km/h too slow.** On that tick the throttle has to be wide open, so the brake has to be off. The scooter can end it rolling back, at up to 0.1 m/s with 10 ms ticks, and the brake comes on a tick later. **This slip has no fixed limit, and grows as the brake's margin shrinks.** The margin is the force that's allowed beyond what just holds the hill.
 
 For example, a 100% climb pulls on the sample scooter with 1248.2 N. With just that much brake allowed, 10 ms ticks and a target of 20 km/h, it slips back 12 mm. With 10% more brake that's 3 mm, and with 1 ms ticks it's 0.2 mm. It goes further if the target drops to 0 just after that tick, so that the engine doesn't help. All of these brakes can hold it standing, the weaker two with the tires' help:
 
