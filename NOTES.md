@@ -4,11 +4,13 @@
 None.
 
 ## Rules that must always hold
+Comments in the code cite these by number, and the C header prints those comments.
+
 1. Both pulley radii fit the belt's current length, to within 0.01 mm, which is SPEC.md's "tolerance", and the driver's is where its sheave puts the belt.
 2. The clutch locks only when its two speeds meet and it can hold the torque. They meet by that torque, and never by a jump.
 3. Every tick is counted in exactly one state: open, slipping or locked.
 4. Every change of clutch state is reported once, on the tick when it happens.
-5. No part looks good because of energy from nowhere: engine braking, the four losses, the belt's and clutch's heat, climbing and motion never add up to more than the engine's work, beyond rounding, however the mass changes.
+5. No part looks good because of energy from nowhere: engine braking, the four losses, the belt's and clutch's heat, climbing and motion never add up to more than the engine's work, beyond rounding, however the mass changes. Each of those totals comes from its own forces, and only climbing and motion ever go down. Whatever only holds the scooter still loses nothing.
 6. A belt never gets less worn.
 7. A bad number is refused by name, and a refused tick or mass changes nothing, in the rider either.
 8. No parts or controls abort the caller's program.
@@ -20,14 +22,10 @@ None.
 14. The rider has only the throttle and the brake: replaying its controls as ordinary ticks, with the same changes of mass, gives identical readings and clutch changes. After an ordinary tick, it starts afresh.
 15. On the eight sample variants, with 1 ms or 10 ms ticks, the rider holds a steady target on the flat from 5 to 70 km/h within 0.05 km/h after 50 s, without the throttle hunting.
 16. Fuel never changes a ride.
-17. Each energy total comes from its own forces, and only climbing and motion ever go down. Whatever only holds the scooter still loses nothing.
-18. A change of mass isn't a tick. The reading shows the new mass at once and is otherwise as it was, and the rider doesn't start afresh. From the next tick on, of either kind, everything that goes by the mass uses the new one.
-19. A mass that's given before the first tick rides exactly like a scooter that was built with it.
-20. Giving the mass that the scooter already has changes nothing.
-21. A finished row of the comparison says that the belt slipped exactly when it did, on any tick and either way.
-22. A comparison that's refused, for a candidate's parts or for a control, creates and changes no file.
-23. A worn-out candidate never changes another's rows or samples, and no chart shows a point that wasn't ridden in that trial.
-24. A change of mass while moving keeps every speed, and the kinetic energy that the load brings or takes is left out of the account.
+17. A change of mass isn't a tick. The reading shows the new mass at once and is otherwise as it was, so every speed is kept, and the rider doesn't start afresh. The kinetic energy that a moving load brings or takes is left out of the account. From the next tick on, of either kind, everything that goes by the mass uses the new one. A mass that's given before the first tick rides exactly like a scooter that was built with it, and the mass that the scooter already has changes nothing.
+18. A finished row of the comparison says that the belt slipped exactly when it did, on any tick and either way.
+19. A comparison that's refused, for a variant's parts or for a control, creates and changes no file.
+20. A worn-out variant never changes another's rows or samples, and no chart shows a point that wasn't ridden in that trial.
 
 ## Other rules
 - A run starts at rest, idling, in the lowest gear and at the air's temperature. The clutch counts as open before the first tick, even if its shoes drag at idle.
@@ -54,5 +52,5 @@ None.
 - The engine's net torque drives when it acts the way that the crankshaft is turning, and otherwise resists.
 - Work goes by the speeds at the end of each tick, as heat does, so the account falls a little short, and more so with long ticks. The four losses also count the way that it takes to slow down within a tick, so brakes that stop the scooter dead still get its energy.
 - In the comparison, the mark for a slipping belt comes after the one for a missed target. A slip of under a millisecond gets more than three decimals, so that it doesn't read as 0.
-- A belt that wears out on a trial's very last tick has finished it. Each trial starts from the candidate's own wear, and a comparison with worn-out belts still exits with 0.
-- The comparison names a bad part before it prints any table. A control that's out of range, such as the brake that 9 × 10¹¹ kg needs on the hill, stops it at that row, with the candidate's name and an exit status of 1.
+- A belt that wears out on a trial's very last tick has finished it. Each trial starts from the variant's own wear, and a comparison with worn-out belts still exits with 0.
+- The comparison names a bad part before it prints any table. A control that's out of range, such as the brake that 9 × 10¹¹ kg needs on the hill, stops it at that row, with the variant's name and an exit status of 1.

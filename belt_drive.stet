@@ -341,8 +341,7 @@ export fn Drive.follow(edit self, goal: Goal) -> RiderTick fails StepError {
 export fn Drive.set_mass(edit self, mass: F64) fails StepError {
   claim never panics
 
-  // **Rules 18 and 24.** A tick reads the mass from the parts, and the rest of the run is left
-  // alone.
+  // **Rule 17.** A tick reads the mass from the parts, and the rest of the run is left alone.
   claim if succeeds { identical(@reading(), Reading { ..old @reading(), mass }) }
   claim if succeeds {
     identical(self, Drive {
@@ -352,7 +351,7 @@ export fn Drive.set_mass(edit self, mass: F64) fails StepError {
     })
   }
 
-  // **Rule 20.**
+  // **Rule 17,** for the mass that the scooter already has.
   claim if mass == (old @reading()).mass { identical(self, old self) }
 
   // **Rule 7.**
@@ -464,7 +463,8 @@ fn Drive.stepped(self, controls: Controls) -> (Drive, Tick)? {
   (drive, tick)
 }
 
-// **Rule 19.** The two scooters are identical, so every ride of theirs is too.
+// **Rule 17,** for a mass that's given before the first tick. The two scooters are identical, so
+// every ride of theirs is too.
 pub proof fn a_first_mass_is_as_built(parts: Parts, setup: Setup, mass: F64) {
   claim if build(parts, setup) is some(drive) {
     identical(drive.given_mass(mass), build(parts.with_mass(mass), setup))
