@@ -174,7 +174,18 @@ test "a finely measured ramp rides like its drawing" {
   expect measured.engine_gap(drawn) <= 25.0
 }
 
-fn with_lip() -> Parts { with_ramp([mm(0.0, 28.0), mm(0.1, 28.3), mm(12.6, 38.6)]) }
+fn with_lip(ramp_smoothing: F64 = stock.variator.ramp_smoothing) -> Parts {
+  with_ramp([mm(0.0, 28.0), mm(0.1, 28.3), mm(12.6, 38.6)], ramp_smoothing)
+}
+
+test "a shorter smoothing needs shorter ticks, or a lip shakes the clutch loose" {
+  // These are README.md's figures.
+  expect launch(with_lip(1e-3), 0.01).clutch_changes == 2
+  expect launch(with_lip(1e-4), 0.01).clutch_changes > 2
+  expect launch(with_lip(1e-4), 0.001).clutch_changes == 2
+  expect launch(with_lip(1e-6), 0.001).clutch_changes > 2
+  expect launch(with_lip(1e-6), 0.0001).clutch_changes == 2
+}
 
 test "a small lip doesn't shake the clutch loose with long ticks" {
   parts = Parts { ..with_lip(), vehicle: Vehicle { ..stock.vehicle, mass: each(180.0, 250.0) } }
@@ -254,6 +265,21 @@ test "a bad control is refused, and changes nothing" {
   expect drive.step(Controls { ..coast, brake_force: bad }) fails :bad_brake_force
   expect drive.step(Controls { ..coast, gradient: bad }) fails :bad_gradient
   expect drive.reading() == before
+}
+
+test "of several things that are wrong with a tick, the first is named" {
+  var drive = Drive(stock, Setup { ..fine_day, belt_wear: 1.0 })
+  controls = Controls { throttle: 2.0, brake_force: -1.0, gradient: F64.nan() }
+  expect drive.step(controls) fails :bad_throttle
+  expect drive.step(Controls { ..controls, throttle: 1.0 }) fails :bad_brake_force
+  expect drive.step(Controls { ..flat_out, gradient: controls.gradient }) fails :bad_gradient
+  expect drive.step(flat_out) fails :belt_worn_out
+
+  goal = Goal { target_speed: -1.0, max_brake_force: -1.0, gradient: F64.nan() }
+  expect drive.follow(goal) fails :bad_target_speed
+  expect drive.follow(Goal { ..goal, target_speed: 1.0 }) fails :bad_brake_force
+  expect drive.follow(at_kmh(10.0, goal.gradient)) fails :bad_gradient
+  expect drive.follow(at_kmh(10.0)) fails :belt_worn_out
 }
 
 test "a bad part or setup is refused by name" {
@@ -410,21 +436,30 @@ fn at_kmh(target: F64, gradient: F64 = 0.0, max_brake_force: F64 = 1000.0) -> Go
   Goal { target_speed: target / 3.6, max_brake_force, gradient }
 }
 
-// A stretch of riding toward one goal: how it ended, how far the throttle moved during it, and the
-// most that the scooter fell behind its farthest point.
-type Leg { end: Reading, controls: Controls, throttle_range: F64, rollback: F64 }
+// A stretch of riding toward one goal: how it ended, how far the throttle moved during it, how
+// often the clutch changed state, and the most that the scooter fell behind its farthest point.
+type Leg {
+  end: Reading,
+  controls: Controls,
+  throttle_range: F64,
+  clutch_changes: Int,
+  rollback: F64,
+}
 
 fn Drive.cruise(edit self, goal: Goal, seconds: F64) -> Leg {
   var controls = coast, lowest = 1.0, highest = 0.0, farthest = @distance, rollback = 0.0
+  var clutch_changes = 0
   for _ in 0..Int((seconds / @setup.tick_seconds).round()) {
-    controls = @follow(goal).controls
+    ridden = @follow(goal)
+    controls = ridden.controls
+    if ridden.tick.change is not none { clutch_changes += 1 }
     lowest = min(lowest, controls.throttle)
     highest = max(highest, controls.throttle)
     farthest = max(farthest, @distance)
     rollback = max(rollback, farthest - @distance)
   }
 
-  Leg { end: @reading(), controls, throttle_range: highest - lowest, rollback }
+  Leg { end: @reading(), controls, throttle_range: highest - lowest, clutch_changes, rollback }
 }
 
 fn Reading.kmh(self) -> F64 { @speed * 3.6 }
@@ -461,6 +496,36 @@ test "the rider holds 5 km/h on a slipping clutch" {
   expect last.end.kmh().is_near(5.0, 0.05) and last.end.clutch_state == :slipping
   expect last.controls.throttle.is_near(0.155, 0.005) and last.throttle_range < 0.01
   expect (last.end.fuel_grams - settled.fuel_grams).is_near(0.7, 0.01) and last.end.is_balanced()
+}
+
+test "a smaller hub can make the rider's throttle hunt" {
+  (hub_radius, hunts) = each((0.0192, true), (0.0198, false))
+  var drive =
+    Drive(Parts { ..stock, variator: Variator { ..stock.variator, hub_radius } }, fine_day)
+  _ = drive.cruise(at_kmh(10.0), 50.0)
+  last = drive.cruise(at_kmh(10.0), 10.0)
+  if hunts {
+    expect is_about(last.throttle_range, 0.333) and last.clutch_changes == 20
+  } else {
+    expect last.throttle_range < 0.01 and last.clutch_changes == 0
+  }
+}
+
+test "with a target of 0 and no brake allowed, the scooter coasts to a stop" {
+  var drive = Drive(stock, fine_day)
+  start = drive.ride(flat_out, 8.0)
+  expect is_about(start.kmh(), 56.8)
+
+  for _ in 0..60_000 {
+    ridden = drive.follow(at_kmh(0.0, max_brake_force: 0.0))
+    expect ridden.controls == coast
+    if ridden.tick.reading.speed == 0.0 { break }
+  }
+
+  end = drive.reading()
+  expect end.speed == 0.0 and end.energy.brakes == 0.0
+  expect is_about(end.seconds - start.seconds, 34.3)
+  expect is_about(end.distance - start.distance, 177.0)
 }
 
 test "the rider brakes down a hill, with no more than it takes" {
