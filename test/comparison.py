@@ -1,20 +1,31 @@
 # Runs compare.c with other candidates, and reads back what it printed and wrote. The scripts beside
-# this import it, and each gets its own folder under tmp/.
+# this import it.
 import csv
 import json
 import shutil
 import struct
 import subprocess
-import sys
 from collections import namedtuple
 from pathlib import Path
 from xml.etree import ElementTree
 
-trials = ["launch", "hill", "city"]
-work = Path("tmp") / Path(sys.argv[0]).stem
+from callers import build_caller, work
+
 folder = work / "charts"
 
-subprocess.run(f"stet build --lib c belt_drive.stet -o {work}/c", shell=True, check=True)
+flat_out_titles = [
+    "Speed (km/h)",
+    "Lead over stock (m)",
+    "Engine (rpm)",
+    "Ratio",
+    "Clutch slip (rpm)",
+    "Clutch temperature (°C)",
+    "Belt slip (rpm)",
+]
+cycle_titles = [*flat_out_titles, "Target speed (km/h)", "Speed over target (km/h)", "Fuel (g)", "Fuel over stock (g)"]
+
+# The trials in their order, with the panels that each one's chart should have.
+panel_titles = {"launch": flat_out_titles, "hill": flat_out_titles, "city": cycle_titles}
 
 
 # Returns the C that puts the stock scooter on a line, with the assignments in `changes`.
@@ -31,27 +42,28 @@ def build(*candidates, edits={}):
         assert old in source, old
         source = source.replace(old, new)
 
+    work.mkdir(parents=True, exist_ok=True)
     (work / "compare.c").write_text(source, "utf-8")
-    subprocess.run(
-        f"cc -iquote {work}/c -iquote hosts/c {work}/compare.c {work}/c/libbelt_drive.a -lm -o {work}/compare",
-        shell=True,
-        check=True,
-    )
+    return build_caller(work / "compare.c")
 
 
 # The limit on a file's size stops a chart that never ends before it fills the disk.
-def run():
-    return subprocess.run(f"ulimit -f 200000 && exec {work}/compare {folder}", shell=True, capture_output=True, text=True)
+def run(program):
+    return subprocess.run(f"ulimit -f 200000 && exec {program} {folder}", shell=True, capture_output=True, text=True)
 
 
-# Runs a comparison that has to succeed, in an empty folder.
-def compare(*candidates, edits={}):
-    build(*candidates, edits=edits)
+# Runs a comparison that has to succeed, in an empty folder. Returns what it printed, and its trials.
+def read_comparison(program):
     shutil.rmtree(folder, ignore_errors=True)
     folder.mkdir()
-    ended = run()
+    ended = run(program)
     assert (ended.returncode, ended.stderr) == (0, ""), ended
-    return {trial: Trial(trial, table) for trial, table in zip(trials, ended.stdout.split("\n\n"), strict=True)}
+    tables = zip(panel_titles, ended.stdout.split("\n\n"), strict=True)
+    return ended.stdout, {trial: Trial(trial, table) for trial, table in tables}
+
+
+def compare(*candidates, edits={}):
+    return read_comparison(build(*candidates, edits=edits))[1]
 
 
 Tick = namedtuple("Tick", "ticks_before is_refused seconds distance belt_slip_rpm")
@@ -112,6 +124,7 @@ class Trial:
         chart = ElementTree.parse(folder / f"{trial}.svg").getroot()
         self.texts = set(chart.itertext())
         self.panels = {panel[0].text: panel for panel in chart.findall("{*}g")}
+        assert len(self.panels) == len(chart.findall("{*}g")), "two panels have the same title"
 
     # Checks that a panel draws just these values, which are a list for each candidate.
     def check_panel(self, title, values, rounding=0):

@@ -10,24 +10,23 @@ def files():
     return {path.name: (path.read_bytes(), path.stat().st_mtime_ns) for path in folder.iterdir()}
 
 
-# Runs the comparison that was last built, and expects this error.
-def check_refused(error):
+# Runs a comparison, expects this error, and returns what it printed.
+def check_refused(program, error):
     before = files()
-    ended = run()
+    ended = run(program)
     assert ended.returncode == 1 and ended.stderr.startswith(error), (error, ended)
     assert files() == before, f"the folder changed, with {ended.stderr}"
+    return ended.stdout
 
 
 def a_bad_part_leaves_the_earlier_run():
     compare()
     assert len(files()) == 6
 
-    build(candidate(2, "third", "parts.variator.roller_mass = -1"))
-    check_refused("third: variator.roller_mass ")
+    check_refused(build(candidate(2, "third", "parts.variator.roller_mass = -1")), "third: variator.roller_mass ")
 
     # This is refused only on the hill, with its passenger.
-    build(candidate(2, "third", "parts.vehicle.mass = 1e12"))
-    check_refused("third: vehicle.mass ")
+    check_refused(build(candidate(2, "third", "parts.vehicle.mass = 1e12")), "third: vehicle.mass ")
 
 
 # Each is a change to a candidate, any edits to the trials, and the error that follows its name.
@@ -53,18 +52,16 @@ def no_refusal_creates_or_changes_a_file():
                 path.unlink()
 
         for change, edits, error in refusals:
-            build(candidate(draw.randrange(8), "bad", change), edits=edits)
-            check_refused(f"bad: {error}")
+            check_refused(build(candidate(draw.randrange(8), "bad", change), edits=edits), f"bad: {error}")
 
         # This stops the last trial, near the end of a ride.
-        build(edits={"{101, 14}": "{101, -14}"})
-        check_refused("stock: a control is out of range")
+        check_refused(build(edits={"{101, 14}": "{101, -14}"}), "stock: a control is out of range")
 
 
 def a_bad_part_is_named_before_any_ride():
-    build(candidate(1, "unheld", "parts.vehicle.mass = 9e11"), candidate(7, "bad", "parts.vehicle.mass = 1e12"))
-    check_refused("bad: vehicle.mass ")
-    assert run().stdout == ""
+    unheld = candidate(1, "unheld", "parts.vehicle.mass = 9e11")
+    bad = candidate(7, "bad", "parts.vehicle.mass = 1e12")
+    assert check_refused(build(unheld, bad), "bad: vehicle.mass ") == ""
 
 
 a_bad_part_leaves_the_earlier_run()

@@ -1,0 +1,25 @@
+#!/usr/bin/env python3
+# Runs the two sample programs as they are. The .expected files are what they printed before, so they
+# catch a change and not a wrong model.
+from pathlib import Path
+
+from callers import build_caller, output_of
+from comparison import panel_titles, read_comparison, read_panel
+
+
+def the_launch_prints_what_it_did():
+    printed = output_of(build_caller("hosts/c/launch.c"))
+    assert printed == Path("hosts/c/launch.expected").read_text("utf-8"), printed
+
+
+def the_comparison_prints_what_it_did_and_draws_every_variant():
+    printed, trials = read_comparison(build_caller("hosts/c/compare.c"))
+    assert printed == Path("hosts/c/compare.expected").read_text("utf-8"), printed
+    for name, trial in trials.items():
+        assert [len(samples) for samples in trial.samples.values()] == [401] * 8
+        assert list(trial.panels) == panel_titles[name]
+        assert all(len(read_panel(panel)[0]) == 8 for panel in trial.panels.values())
+
+
+the_launch_prints_what_it_did()
+the_comparison_prints_what_it_did_and_draws_every_variant()
