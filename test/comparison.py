@@ -66,6 +66,15 @@ def compare(*candidates, edits={}):
     return read_comparison(build(*candidates, edits=edits))[1]
 
 
+# Returns the rows that the sample comparison prints, by the trial and then the candidate's name.
+def sample_rows():
+    tables = Path("hosts/c/compare.expected").read_text("utf-8").split("\n\n")
+    return {
+        trial: {row[:23].strip(): row[23:].strip() for row in table.splitlines()[2:]}
+        for trial, table in zip(panel_titles, tables, strict=True)
+    }
+
+
 Tick = namedtuple("Tick", "ticks_before is_refused seconds distance belt_slip_rpm")
 
 

@@ -1,10 +1,10 @@
 #!/usr/bin/env python3
-# Runs the two sample programs as they are. The .expected files are what they printed before, so they
-# catch a change and not a wrong model.
+# Runs the two sample programs. The .expected files are what they printed before, so they catch a
+# change and not a wrong model.
 from pathlib import Path
 
 from callers import build_caller, output_of
-from comparison import panel_titles, read_comparison, read_panel
+from comparison import compare, panel_titles, read_comparison, read_panel, sample_rows
 
 
 def the_launch_prints_what_it_did():
@@ -21,5 +21,15 @@ def the_comparison_prints_what_it_did_and_draws_every_variant():
         assert all(len(read_panel(panel)[0]) == 8 for panel in trial.panels.values())
 
 
+def stock_can_be_compared_alone():
+    for name, trial in compare("return 1;").items():
+        assert trial.rows == {"stock": sample_rows()[name]["stock"]}
+        assert len(trial.samples["stock"]) == 401
+        assert list(trial.panels) == panel_titles[name]
+        assert all(len(read_panel(panel)[0]) == 1 for panel in trial.panels.values())
+        trial.check_panel("Lead over stock (m)", [[0] * 401])
+
+
 the_launch_prints_what_it_did()
 the_comparison_prints_what_it_did_and_draws_every_variant()
+stock_can_be_compared_alone()

@@ -2,9 +2,8 @@
 # Checks that compare.c carries on past a belt that wears out, and shows just what was ridden. It runs
 # in the package's folder.
 import random
-from pathlib import Path
 
-from comparison import candidate, compare, compare_with_spy, folder, read_panel
+from comparison import candidate, compare, compare_with_spy, folder, read_panel, sample_rows
 
 
 def lengths(trial, title):
@@ -12,14 +11,12 @@ def lengths(trial, title):
 
 
 def a_belt_is_worn_out_from_the_start():
-    expected = Path("hosts/c/compare.expected").read_text("utf-8").split("\n\n")
     trials = compare(candidate(2, "third", "setup.belt_wear = 1"))
     assert len(list(folder.iterdir())) == 6
-    for trial, table in zip(trials.values(), expected, strict=True):
+    for trial, today in zip(trials.values(), sample_rows().values(), strict=True):
         assert trial.rows.pop("third") == "belt wore out at 0.00 s"
         assert [len(samples) for samples in trial.samples.values()] == [401, 401, 1, 401, 401, 401, 401, 401]
 
-        today = {row[:23].strip(): row[23:].strip() for row in table.splitlines()[2:]}
         del today["16 g rollers"]
         assert trial.rows == today
 
