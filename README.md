@@ -53,7 +53,7 @@ A tick of either kind takes about 0.5 µs, so an hour's ride in 1 ms ticks takes
 | Distance | 65.3 m | 67.8 m | 69.0 m | 69.2 m |
 
 ## The rider
-The rider has only the throttle and the brake, and nothing to tune. compare.c's `ride_cycle` is an example.
+The rider has only the throttle and the brake, and nothing to tune. compare.c's `tick_in_cycle` is an example.
 - **With a target of 0, or over 2 km/h too fast,** the throttle is shut and all the allowed brake is on. So allow no more than real brakes have.
 - **Over 2 km/h too slow,** the throttle is wide open. A target needn't be reachable.
 - **In between,** the rider makes one effort, which is the throttle if it's positive, and brakes if it's negative, at 5 m/s² for an effort of -1. Each km/h too slow adds 1 to it. Over a few seconds the rider also learns the effort that holds the target, which takes out what's left of the miss.

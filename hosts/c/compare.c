@@ -21,10 +21,17 @@ typedef struct {
   double target;  // In km/h, if the trial has a cycle.
 } Sample;
 
-// What one candidate did in one trial. It has fewer than SAMPLES if its belt wore out.
+// What one candidate did in one trial.
 typedef struct {
-  int count;
+  enum { NOT_REFUSED, BELT_WORE_OUT, BAD_CONTROL } refusal;  // What ended it early, if anything.
+  Sample last;  // After the last tick that was ridden.
+  int count;    // It's less than SAMPLES if the ride ended early.
   Sample samples[SAMPLES];
+
+  // These go by every tick, and not just by the samples. A negative time means never.
+  double locked_at, covered_50_m_at;
+  double worst_miss;  // In km/h, if the trial has a cycle.
+  int64_t belt_slip_ticks;
 } Ride;
 
 static belt_drive_Point city_cycle[] = {
@@ -66,17 +73,6 @@ static int list_variants(Variant *variants) {
   return COUNT(names);
 }
 
-// A negative time means that it never happened.
-static void print_time(double seconds) {
-  if (seconds < 0) printf("%11s", "never");
-  else printf("%9.2f s", seconds);
-}
-
-// A slip of under a millisecond gets more decimals, so that it doesn't read as none.
-static void print_belt_slip(double seconds) {
-  if (seconds > 0) printf("  belt slipped for %.*f s", (int)fmax(3, ceil(-log10(seconds))), seconds);
-}
-
 static bool has_cycle(const Trial *trial) { return trial->cycle.size > 0; }
 
 static Variant loaded_for(const Trial *trial, Variant variant) {
@@ -105,59 +101,6 @@ static void check_parts(const Variant *variants, int count) {
   }
 }
 
-// Ends a ride whose tick was refused. A worn-out belt gets its row, and anything else exits.
-static void end_early(const Variant *variant, belt_drive_Drive *drive, belt_drive_StepError error) {
-  if (error != belt_drive_StepError_belt_worn_out) {
-    fprintf(stderr, "%s: a control is out of range\n", variant->name);
-    exit(1);
-  }
-
-  printf("%-23s  belt wore out at %.2f s\n", variant->name, belt_drive_Drive_reading(drive).seconds);
-  belt_drive_drop_Drive(drive);
-}
-
-static int64_t ticks_at_sample(const Trial *trial, const Variant *variant, int at) {
-  return llround(trial->seconds * at / (SAMPLES - 1) / variant->setup.tick_seconds);
-}
-
-static void ride_flat_out(const Trial *trial, Variant variant, Ride *ride) {
-  belt_drive_Drive drive = build(variant);
-  belt_drive_Reading now = belt_drive_Drive_reading(&drive);
-  double locked_at = -1, covered_at = -1;
-  int64_t slip_ticks = 0;
-  for (int at = 0; at < SAMPLES; at++) {
-    while (now.ticks < ticks_at_sample(trial, &variant, at)) {
-      // The rider holds the brake until the drive can hold the hill.
-      const belt_drive_Vehicle *vehicle = &variant.parts.vehicle;
-      double pull = now.clutch_torque * vehicle->final_ratio / vehicle->wheel_radius;
-      double rollback = vehicle->mass * 9.81 * sin(atan(trial->gradient));
-      belt_drive_Controls controls = {.throttle = 1, .gradient = trial->gradient,
-                                      .brake_force = now.speed > 0 ? 0 : fmax(rollback - pull, 0)};
-      belt_drive_TickOrStepError tick = belt_drive_Drive_step(&drive, &controls);
-      if (tick.kind == belt_drive_TickOrStepError_failed) {
-        end_early(&variant, &drive, tick.failed);
-        return;
-      }
-
-      now = tick.ok.reading;
-      slip_ticks += now.belt_slip_rpm != 0;
-      bool locks = tick.ok.change.is_some && tick.ok.change.value.to == belt_drive_ClutchState_locked;
-      if (locks && locked_at < 0) locked_at = now.seconds;
-      if (now.distance >= 50 && covered_at < 0) covered_at = now.seconds;
-    }
-
-    ride->samples[ride->count++] = (Sample){.reading = now};
-  }
-
-  printf("%-23s", variant.name);
-  print_time(locked_at);
-  print_time(covered_at);
-  printf("%7.1f km/h%7.0f rpm%10.1f kJ", now.speed * 3.6, now.engine_rpm, now.clutch_heat / 1000);
-  print_belt_slip(slip_ticks * variant.setup.tick_seconds);
-  putchar('\n');
-  belt_drive_drop_Drive(&drive);
-}
-
 // Returns a cycle's speed in km/h. It's straight between its points, and level beyond them.
 static double target_at(belt_drive_PointList cycle, double seconds) {
   if (seconds <= cycle.data[0].x) return cycle.data[0].y;
@@ -169,56 +112,127 @@ static double target_at(belt_drive_PointList cycle, double seconds) {
   return cycle.data[cycle.size - 1].y;
 }
 
-static void print_economy(const char *name, belt_drive_Reading end, double worst_miss) {
-  printf("%-23s", name);
-  if (end.fuel_grams == 0) printf("%11s", "no fuel");
-  else printf("%6.1f km/l", end.distance / 1000 / (end.fuel_grams / GRAMS_PER_LITRE));
-
-  double work = end.energy.engine_work;
-  printf("%8.2f km/h%12.1f%%%13.1f%%", worst_miss, 100 * end.belt_heat / work, 100 * end.clutch_heat / work);
-  if (worst_miss > FAIR_MISS) printf("  * missed by over %g km/h", FAIR_MISS);
+// Adds a tick that was ridden toward `target` to a ride's figures.
+static void record(Ride *ride, const belt_drive_Tick *tick, double target) {
+  const belt_drive_Reading *now = &tick->reading;
+  bool locks = tick->change.is_some && tick->change.value.to == belt_drive_ClutchState_locked;
+  if (locks && ride->locked_at < 0) ride->locked_at = now->seconds;
+  if (now->distance >= 50 && ride->covered_50_m_at < 0) ride->covered_50_m_at = now->seconds;
+  ride->belt_slip_ticks += now->belt_slip_rpm != 0;
+  ride->last.reading = *now;
+  ride->last.target = target;
 }
 
-static void ride_cycle(const Trial *trial, Variant variant, Ride *ride) {
-  belt_drive_Drive drive = build(variant);
-  belt_drive_Reading now = belt_drive_Drive_reading(&drive);
-  double target = target_at(trial->cycle, 0), worst_miss = 0;
-  int64_t slip_ticks = 0;
-  for (int at = 0; at < SAMPLES; at++) {
-    while (now.ticks < ticks_at_sample(trial, &variant, at)) {
-      // A tick's target is the cycle's speed at its end.
-      target = target_at(trial->cycle, (double)(now.ticks + 1) * variant.setup.tick_seconds);
-      belt_drive_Goal goal = {.target_speed = target / 3.6, .max_brake_force = 1000, .gradient = trial->gradient};
-      belt_drive_RiderTickOrStepError ridden = belt_drive_Drive_follow(&drive, &goal);
-      if (ridden.kind == belt_drive_RiderTickOrStepError_failed) {
-        end_early(&variant, &drive, ridden.failed);
-        return;
-      }
+static void end_early(Ride *ride, belt_drive_StepError error) {
+  ride->refusal = error == belt_drive_StepError_belt_worn_out ? BELT_WORE_OUT : BAD_CONTROL;
+}
 
-      now = ridden.ok.tick.reading;
-      slip_ticks += now.belt_slip_rpm != 0;
-      worst_miss = fmax(worst_miss, fabs(now.speed * 3.6 - target));
-    }
+// Rides a tick at full throttle, with the brake on until the drive can hold the hill.
+static void tick_flat_out(const Trial *trial, const Variant *variant, belt_drive_Drive *drive, Ride *ride) {
+  const belt_drive_Vehicle *vehicle = &variant->parts.vehicle;
+  const belt_drive_Reading *last = &ride->last.reading;
+  double pull = last->clutch_torque * vehicle->final_ratio / vehicle->wheel_radius;
+  double hill = vehicle->mass * 9.81 * sin(atan(trial->gradient));
+  belt_drive_Controls controls = {.throttle = 1, .gradient = trial->gradient,
+                                  .brake_force = last->speed > 0 ? 0 : fmax(hill - pull, 0)};
+  belt_drive_TickOrStepError tick = belt_drive_Drive_step(drive, &controls);
+  if (tick.kind == belt_drive_TickOrStepError_failed) end_early(ride, tick.failed);
+  else record(ride, &tick.ok, 0);
+}
 
-    ride->samples[ride->count++] = (Sample){now, target};
+// Has the library's rider ride a tick, toward the speed that the cycle has at its end.
+static void tick_in_cycle(const Trial *trial, const Variant *variant, belt_drive_Drive *drive, Ride *ride) {
+  double target = target_at(trial->cycle, (double)(ride->last.reading.ticks + 1) * variant->setup.tick_seconds);
+  belt_drive_Goal goal = {.target_speed = target / 3.6, .max_brake_force = 1000, .gradient = trial->gradient};
+  belt_drive_RiderTickOrStepError ridden = belt_drive_Drive_follow(drive, &goal);
+  if (ridden.kind == belt_drive_RiderTickOrStepError_failed) {
+    end_early(ride, ridden.failed);
+    return;
   }
 
-  print_economy(variant.name, now, worst_miss);
-  print_belt_slip(slip_ticks * variant.setup.tick_seconds);
-  putchar('\n');
+  record(ride, &ridden.ok.tick, target);
+  ride->worst_miss = fmax(ride->worst_miss, fabs(ridden.ok.tick.reading.speed * 3.6 - target));
+}
+
+// Rides a candidate until the trial is over or a tick is refused.
+static void ride_trial(const Trial *trial, const Variant *variant, Ride *ride) {
+  Variant loaded = loaded_for(trial, *variant);
+  belt_drive_Drive drive = build(loaded);
+  Sample start = {belt_drive_Drive_reading(&drive), has_cycle(trial) ? target_at(trial->cycle, 0) : 0};
+  *ride = (Ride){.last = start, .locked_at = -1, .covered_50_m_at = -1};
+
+  while (ride->count < SAMPLES) {
+    int64_t sample_ticks = llround(trial->seconds * ride->count / (SAMPLES - 1) / loaded.setup.tick_seconds);
+    while (ride->last.reading.ticks < sample_ticks && ride->refusal == NOT_REFUSED) {
+      if (has_cycle(trial)) tick_in_cycle(trial, &loaded, &drive, ride);
+      else tick_flat_out(trial, &loaded, &drive, ride);
+    }
+
+    if (ride->refusal != NOT_REFUSED) break;
+    ride->samples[ride->count++] = ride->last;
+  }
+
   belt_drive_drop_Drive(&drive);
 }
 
-// Rides each candidate through a trial, and prints its table.
-static void ride_trial(const Trial *trial, const Variant *variants, int count, Ride *rides) {
-  printf("%s%s, for %g s\n", trial == trials ? "" : "\n", trial->title, trial->seconds);
+static void print_heading(const Trial *trial) {
+  printf("%s, for %g s\n", trial->title, trial->seconds);
   if (has_cycle(trial)) printf("%34s%13s%13s%14s\n", "economy", "worst miss", "belt share", "clutch share");
   else printf("%34s%11s%12s%11s%13s\n", "locks at", "50 m in", "end speed", "engine", "clutch heat");
+}
 
-  for (int line = 0; line < count; line++) {
-    Variant loaded = loaded_for(trial, variants[line]);
-    if (has_cycle(trial)) ride_cycle(trial, loaded, &rides[line]);
-    else ride_flat_out(trial, loaded, &rides[line]);
+static void print_time(double seconds) {
+  if (seconds < 0) printf("%11s", "never");
+  else printf("%9.2f s", seconds);
+}
+
+static void print_flat_out_figures(const Ride *ride) {
+  const belt_drive_Reading *end = &ride->last.reading;
+  print_time(ride->locked_at);
+  print_time(ride->covered_50_m_at);
+  printf("%7.1f km/h%7.0f rpm%10.1f kJ", end->speed * 3.6, end->engine_rpm, end->clutch_heat / 1000);
+}
+
+static void print_cycle_figures(const Ride *ride) {
+  const belt_drive_Reading *end = &ride->last.reading;
+  if (end->fuel_grams == 0) printf("%11s", "no fuel");
+  else printf("%6.1f km/l", end->distance / 1000 / (end->fuel_grams / GRAMS_PER_LITRE));
+
+  double work = end->energy.engine_work;
+  printf("%8.2f km/h%12.1f%%%13.1f%%", ride->worst_miss, 100 * end->belt_heat / work, 100 * end->clutch_heat / work);
+  if (ride->worst_miss > FAIR_MISS) printf("  * missed by over %g km/h", FAIR_MISS);
+}
+
+// A slip of under a millisecond gets more decimals, so that it doesn't read as none.
+static void print_belt_slip(double seconds) {
+  if (seconds > 0) printf("  belt slipped for %.*f s", (int)fmax(3, ceil(-log10(seconds))), seconds);
+}
+
+static void print_row(const Trial *trial, const Variant *variant, const Ride *ride) {
+  printf("%-23s", variant->name);
+  if (ride->refusal == BELT_WORE_OUT) {
+    printf("  belt wore out at %.2f s\n", ride->last.reading.seconds);
+    return;
+  }
+
+  if (has_cycle(trial)) print_cycle_figures(ride);
+  else print_flat_out_figures(ride);
+
+  print_belt_slip(ride->belt_slip_ticks * variant->setup.tick_seconds);
+  putchar('\n');
+}
+
+// Rides each candidate through a trial, and prints its row as soon as it's known.
+static void run_trial(const Trial *trial, const Variant *variants, int count, Ride *rides) {
+  print_heading(trial);
+  for (int i = 0; i < count; i++) {
+    ride_trial(trial, &variants[i], &rides[i]);
+    if (rides[i].refusal == BAD_CONTROL) {
+      fprintf(stderr, "%s: a control is out of range\n", variants[i].name);
+      exit(1);
+    }
+
+    print_row(trial, &variants[i], &rides[i]);
   }
 }
 
@@ -317,7 +331,10 @@ int main(int argc, char **argv) {
 
   // Nothing is written until every ride is over, so a refusal leaves the last run's files whole.
   static Ride rides[COUNT(trials)][MAX_LINES];
-  for (size_t i = 0; i < COUNT(trials); i++) ride_trial(&trials[i], variants, count, rides[i]);
+  for (size_t i = 0; i < COUNT(trials); i++) {
+    if (i > 0) putchar('\n');
+    run_trial(&trials[i], variants, count, rides[i]);
+  }
 
   for (size_t i = 0; i < COUNT(trials); i++) {
     FILE *csv = create(argv[1], trials[i].file, "csv");
