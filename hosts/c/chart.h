@@ -17,14 +17,12 @@ typedef struct {
 static const char *const colors[MAX_LINES] = {"#000000", "#0072b2", "#d55e00", "#009e73",
                                               "#cc79a7", "#e69f00", "#56b4e9", "#888888"};
 
-static void add_point(Line *line, double value) { line->values[line->count++] = value; }
-
 // Returns 1, 2 or 5 times a power of ten, which divides the span into at most six steps.
 static double grid_step(double span) {
   double power = pow(10, floor(log10(span / 6)));
-  for (int times = 1; times <= 5; times += times == 1 ? 1 : 3) {
-    if (span <= 6 * times * power) return times * power;
-  }
+  if (span <= 6 * power) return power;
+  if (span <= 6 * 2 * power) return 2 * power;
+  if (span <= 6 * 5 * power) return 5 * power;
   return 10 * power;
 }
 
@@ -38,12 +36,12 @@ static void finish_label(FILE *svg, const char *words) {
   fputs("</text>\n", svg);
 }
 
-static void begin_chart(FILE *svg, const char *title, int panels) {
+static void begin_chart(FILE *svg, const char *title, int panel_count) {
   fprintf(svg,
           "<svg xmlns='http://www.w3.org/2000/svg' viewBox='0 0 %d %d' font-family='sans-serif' "
           "font-size='13'>\n<rect width='100%%' height='100%%' fill='white'/>\n"
           "<text x='%d' y='28' font-size='19'>",
-          2 * COLUMN + 20, TOP + (panels + 1) / 2 * ROW - 20, LEFT);
+          2 * COLUMN + 20, TOP + (panel_count + 1) / 2 * ROW - 20, LEFT);
   finish_label(svg, title);
 }
 

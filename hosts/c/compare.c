@@ -47,13 +47,6 @@ static const Trial trials[] = {
 static const double GRAMS_PER_LITRE = 740;
 static const double FAIR_MISS = 2;  // In km/h. A scooter that falls further behind can save fuel by it.
 
-// The panels from TARGET on are only for a cycle.
-enum { SPEED, LEAD, ENGINE, RATIO, SLIP, CLUTCH, BELT_SLIP, TARGET, MISS, FUEL, EXTRA_FUEL, PANELS };
-static const char *const panel_titles[PANELS] = {
-    "Speed (km/h)",        "Lead over stock (m)",      "Engine (rpm)", "Ratio",
-    "Clutch slip (rpm)",   "Clutch temperature (°C)",  "Belt slip (rpm)",
-    "Target speed (km/h)", "Speed over target (km/h)", "Fuel (g)",     "Fuel over stock (g)"};
-
 // Put your own parts here, up to MAX_LINES in all. The others are measured against the first.
 static int list_variants(Variant *variants) {
   static belt_drive_Point straight_ramp[] = {{0, 0.0280}, {0.0126, 0.0386}};
@@ -283,37 +276,60 @@ static void write_samples(FILE *csv, const Trial *trial, const Variant *variants
   }
 }
 
-// Fills in a candidate's line on each panel.
-static void plot(Line panels[PANELS][MAX_LINES], int line, const Ride *ride, const Ride *stock) {
-  for (int panel = 0; panel < PANELS; panel++) panels[panel][line].count = 0;
-  for (int at = 0; at < ride->count; at++) {
-    belt_drive_Reading now = ride->samples[at].reading;
-    double target = ride->samples[at].target;
-    add_point(&panels[SPEED][line], now.speed * 3.6);
-    add_point(&panels[ENGINE][line], now.engine_rpm);
-    add_point(&panels[RATIO][line], now.ratio);
-    add_point(&panels[SLIP][line], now.shoe_rpm - now.drum_rpm);
-    add_point(&panels[CLUTCH][line], now.clutch_celsius);
-    add_point(&panels[BELT_SLIP][line], now.belt_slip_rpm);
-    add_point(&panels[TARGET][line], target);
-    add_point(&panels[MISS][line], now.speed * 3.6 - target);
-    add_point(&panels[FUEL][line], now.fuel_grams);
-    if (at >= stock->count) continue;
+static double speed_kmh(const Sample *sample) { return sample->reading.speed * 3.6; }
+static double meters(const Sample *sample) { return sample->reading.distance; }
+static double engine_rpm(const Sample *sample) { return sample->reading.engine_rpm; }
+static double ratio(const Sample *sample) { return sample->reading.ratio; }
+static double clutch_slip_rpm(const Sample *sample) { return sample->reading.shoe_rpm - sample->reading.drum_rpm; }
+static double clutch_celsius(const Sample *sample) { return sample->reading.clutch_celsius; }
+static double belt_slip_rpm(const Sample *sample) { return sample->reading.belt_slip_rpm; }
+static double target_kmh(const Sample *sample) { return sample->target; }
+static double kmh_over_target(const Sample *sample) { return speed_kmh(sample) - sample->target; }
+static double fuel_grams(const Sample *sample) { return sample->reading.fuel_grams; }
 
-    add_point(&panels[LEAD][line], now.distance - stock->samples[at].reading.distance);
-    add_point(&panels[EXTRA_FUEL][line], now.fuel_grams - stock->samples[at].reading.fuel_grams);
+typedef struct {
+  const char *title;
+  double (*value)(const Sample *);
+  bool is_over_stock;  // It draws each value less the first candidate's at the same time.
+  bool needs_cycle;
+} Panel;
+
+static const Panel panels[] = {
+    {"Speed (km/h)", .value = speed_kmh},
+    {"Lead over stock (m)", .value = meters, .is_over_stock = true},
+    {"Engine (rpm)", .value = engine_rpm},
+    {"Ratio", .value = ratio},
+    {"Clutch slip (rpm)", .value = clutch_slip_rpm},
+    {"Clutch temperature (°C)", .value = clutch_celsius},
+    {"Belt slip (rpm)", .value = belt_slip_rpm},
+    {"Target speed (km/h)", .value = target_kmh, .needs_cycle = true},
+    {"Speed over target (km/h)", .value = kmh_over_target, .needs_cycle = true},
+    {"Fuel (g)", .value = fuel_grams, .needs_cycle = true},
+    {"Fuel over stock (g)", .value = fuel_grams, .is_over_stock = true, .needs_cycle = true},
+};
+
+// Fills in a ride's line on a panel. One that's over stock ends where either ride's samples do.
+static void plot(const Panel *panel, const Ride *ride, const Ride *stock, Line *line) {
+  line->count = panel->is_over_stock && stock->count < ride->count ? stock->count : ride->count;
+  for (int at = 0; at < line->count; at++) {
+    line->values[at] = panel->value(&ride->samples[at]);
+    if (panel->is_over_stock) line->values[at] -= panel->value(&stock->samples[at]);
   }
 }
 
 static void write_chart(FILE *svg, const Trial *trial, const Variant *variants, int count, const Ride *rides) {
-  static Line lines[PANELS][MAX_LINES];
-  for (int line = 0; line < count; line++) plot(lines, line, &rides[line], &rides[0]);
+  const Panel *shown[COUNT(panels)];
+  int shown_count = 0;
+  for (size_t i = 0; i < COUNT(panels); i++) {
+    if (has_cycle(trial) || !panels[i].needs_cycle) shown[shown_count++] = &panels[i];
+  }
 
-  int panels = has_cycle(trial) ? PANELS : TARGET;
-  begin_chart(svg, trial->title, panels);
+  begin_chart(svg, trial->title, shown_count);
   for (int line = 0; line < count; line++) draw_key(svg, line, variants[line].name);
-  for (int panel = 0; panel < panels; panel++) {
-    draw_panel(svg, panel, panel_titles[panel], trial->seconds, count, lines[panel]);
+  for (int place = 0; place < shown_count; place++) {
+    static Line lines[MAX_LINES];
+    for (int line = 0; line < count; line++) plot(shown[place], &rides[line], &rides[0], &lines[line]);
+    draw_panel(svg, place, shown[place]->title, trial->seconds, count, lines);
   }
 
   end_chart(svg);
