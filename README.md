@@ -24,14 +24,14 @@ A litre is 740 g, and the shares are the belt's and the clutch's heat over the e
 
 In any trial, a row whose belt slipped on any tick, either way, says for how long in all, as in `belt slipped for 4.899 s`. The samples' last column, `belt_slip_rpm`, and the chart's "Belt slip (rpm)" say by how much, though a brief slip can fall between two samples.
 
-If a belt wears out before a trial ends, its row has only the time of its last tick, as in `belt wore out at 16.56 s`, and its samples and lines end at the last sample that it reached. The other candidates and trials still run. If that's the first candidate, everyone's lines for the lead and for the fuel over stock end where its samples do.
+If a belt wears out before a trial ends, its row has only the time of its last tick, as in `belt wore out at 16.56 s`, and its samples and lines end at the last sample that it reached. The other variants and trials still run. If that's the first variant, everyone's lines for the lead and for the fuel over stock end where its samples do.
 
 Three of the model's rules can flatter a part in such a comparison:
 - **Less friction in the belt also means less loss,** since `belt.drag` is a share of its grip. With a `belt.friction` of 0.25 for the stock 0.45, the city cycle gives 38.5 km/l. To compare two belts at the same loss, keep `friction` times `drag` the same, if their wedge angles match. Here that takes a drag of 0.054 for the stock 0.03, and the belt then has stock's figures in all three trials.
 - **Very light rollers never lose grip at launch.** The belt grips by the spring and the cam, however little the rollers push.
 - **A worn belt gains a slightly lower first gear,** since the driven pulley has no stop. On the sample hill, the 90% worn belt is the first to 50 m.
 
-**The sample scooter is made up, and the model hasn't been compared with a real drive.** Put your measurements in hosts/c/scooter.h, and your candidates in compare.c's `list_variants`. If a candidate's parts would be refused in any trial, the comparison names the candidate and the field, and exits with 1 without creating or changing any file.
+**The sample scooter is made up, and the model hasn't been compared with a real drive.** Put your measurements in hosts/c/scooter.h, and your variants in compare.c's `list_variants`. If a variant's parts would be refused in any trial, the comparison names the variant and the field, and exits with 1 without creating or changing any file.
 
 ## Call it
 Start from hosts/c/launch.c, which builds in the same way. dist/c/belt_drive.h explains each field and its unit, and lists the claims that were proved. Make it with `stet release`, as above. `stet build` skips the proofs, so its header heads the same claims "not proved".
@@ -187,4 +187,4 @@ Those formulas follow the same model as the library, so they catch a slip in the
 
 hosts/c/test_rider.c checks that all eight variants hold speeds from 5 to 70 km/h within 0.05 km/h after 50 s, with a steady throttle and ticks of 1 or 10 ms. With other parts the throttle may hunt, even if just one is changed, so look at the controls that come back. That fuel never changes a ride is tested on a launch and the city cycle.
 
-test_rules.c also tests that `Drive_new` accepts good parts, and names each number that's outside its range, and that a ramp of 10,000 points builds and rides quickly. That a reading's numbers are finite is only tested too, on thousands of scooters that are absurd or at the ends of their ranges. test/rules.py and test/rider.py build and run all this, test/city.py checks the city cycle's table, and test/readme.py runs the commands under "Try it" and the passenger's program. test/names.py reads the charts and samples back, with odd names for the candidates. test/slip.py checks what the comparison says of belt slip against every tick that was ridden, with random belts. test/worn.py does the same for belts that wear out, and reads their charts back. test/refused.py checks that a refused comparison leaves its folder alone.
+test_rules.c also tests that `Drive_new` accepts good parts, and names each number that's outside its range, and that a ramp of 10,000 points builds and rides quickly. That a reading's numbers are finite is only tested too, on thousands of scooters that are absurd or at the ends of their ranges. test/rules.py and test/rider.py build and run all this, test/city.py checks the city cycle's table, and test/readme.py runs the commands under "Try it" and the passenger's program. test/names.py reads the charts and samples back, with odd names for the variants. test/slip.py checks what the comparison says of belt slip against every tick that was ridden, with random belts. test/worn.py does the same for belts that wear out, and reads their charts back. test/refused.py checks that a refused comparison leaves its folder alone.

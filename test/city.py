@@ -2,11 +2,11 @@
 # Checks the comparison's city cycle: its economy, its misses and its fuel.
 from math import isclose
 
-from comparison import candidate, compare, sample_rows
+from comparison import variant, compare, sample_rows
 
 
 def it_has_the_owners_figures_and_marks_a_scooter_that_falls_behind():
-    city = compare(candidate(7, "1000 kg", "parts.vehicle.mass = 1000"))["city"]
+    city = compare(variant(7, "1000 kg", "parts.vehicle.mass = 1000"))["city"]
 
     table = {name: row.split() for name, row in city.rows.items()}
     for name, km_per_litre in {"stock": 36.1, "11 g rollers": 34.8, "16 g rollers": 37.7}.items():
@@ -26,7 +26,7 @@ def it_has_the_owners_figures_and_marks_a_scooter_that_falls_behind():
 def a_scooter_without_fuel_curves_has_no_economy():
     name = "11 g rollers"
     no_fuel = ["parts.engine.fuel_open.size = 0", "parts.engine.fuel_shut.size = 0"]
-    trials = compare(candidate(1, name, "parts.variator.roller_mass = 0.011", *no_fuel))
+    trials = compare(variant(1, name, "parts.variator.roller_mass = 0.011", *no_fuel))
 
     assert trials["city"].rows[name].split() == ["no", "fuel", "1.11", "km/h", "35.4%", "1.9%"]
     assert [sample["fuel_grams"] for sample in trials["city"].samples[name]] == ["0.0000"] * 401

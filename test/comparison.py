@@ -1,4 +1,4 @@
-# Runs compare.c with other candidates, and reads back what it printed and wrote. The scripts beside
+# Runs compare.c with other variants, and reads back what it printed and wrote. The scripts beside
 # this import it.
 import csv
 import json
@@ -29,16 +29,16 @@ panel_titles = {"launch": flat_out_titles, "hill": flat_out_titles, "city": cycl
 
 
 # Returns the C that puts the stock scooter on a line, with the assignments in `changes`.
-def candidate(line, name, *changes):
+def variant(line, name, *changes):
     stock = f"variants[{line}] = (Variant){{{json.dumps(name, ensure_ascii=False)}, stock_parts(), warm_day()}};"
     return stock + "".join(f" variants[{line}].{change};" for change in changes)
 
 
-# Builds compare.c with `candidates` in place of the sample's on their lines, and `edits` to its text.
-def build(*candidates, edits={}):
+# Builds compare.c with `variants` in place of the sample's on their lines, and `edits` to its text.
+def build(*variants, edits={}):
     source = Path("hosts/c/compare.c").read_text("utf-8")
     end = "return COUNT(names);"
-    for old, new in {end: "\n".join([*candidates, end]), **edits}.items():
+    for old, new in {end: "\n".join([*variants, end]), **edits}.items():
         assert old in source, old
         source = source.replace(old, new)
 
@@ -62,11 +62,11 @@ def read_comparison(program):
     return ended.stdout, {trial: Trial(trial, table) for trial, table in tables}
 
 
-def compare(*candidates, edits={}):
-    return read_comparison(build(*candidates, edits=edits))[1]
+def compare(*variants, edits={}):
+    return read_comparison(build(*variants, edits=edits))[1]
 
 
-# Returns the rows that the sample comparison prints, by the trial and then the candidate's name.
+# Returns the rows that the sample comparison prints, by the trial and then the variant's name.
 def sample_rows():
     tables = Path("hosts/c/compare.expected").read_text("utf-8").split("\n\n")
     return {
@@ -78,11 +78,11 @@ def sample_rows():
 Tick = namedtuple("Tick", "ticks_before is_refused seconds distance belt_slip_rpm")
 
 
-# Also gives each trial the `ticks` that each candidate asked for, as hosts/c/test_spy.h logged them.
-def compare_with_spy(*candidates):
+# Also gives each trial the `ticks` that each variant asked for, as hosts/c/test_spy.h logged them.
+def compare_with_spy(*variants):
     log = work / "ticks"
     include = '#include "scooter.h"'
-    compared = compare(*candidates, edits={include: f'{include}\n#define SPY_LOG "{log}"\n#include "test_spy.h"'})
+    compared = compare(*variants, edits={include: f'{include}\n#define SPY_LOG "{log}"\n#include "test_spy.h"'})
 
     rides = []
     for tick in map(Tick._make, struct.iter_unpack("5d", log.read_bytes())):
@@ -114,7 +114,7 @@ def read_panel(panel):
     return [[read_point(point) for point in line.get("points").split()] for line in lines], per_pixel
 
 
-# A trial's printed `rows` and its `samples`, by the candidate's name, and its chart's `texts` and
+# A trial's printed `rows` and its `samples`, by the variant's name, and its chart's `texts` and
 # `panels`, by their titles.
 class Trial:
     def __init__(self, trial, table):
@@ -135,7 +135,7 @@ class Trial:
         self.panels = {panel[0].text: panel for panel in chart.findall("{*}g")}
         assert len(self.panels) == len(chart.findall("{*}g")), "two panels have the same title"
 
-    # Checks that a panel draws just these values, which are a list for each candidate.
+    # Checks that a panel draws just these values, which are a list for each variant.
     def check_panel(self, title, values, rounding=0):
         lines, per_pixel = read_panel(self.panels[title])
         for (name, samples), line, wanted in zip(self.samples.items(), lines, values, strict=True):

@@ -1,5 +1,5 @@
 #!/usr/bin/env python3
-# Checks that whatever a user calls a candidate or a trial in compare.c reads back from its charts
+# Checks that whatever a user calls a variant or a trial in compare.c reads back from its charts
 # and samples. It runs in the package's folder.
 import json
 

@@ -3,7 +3,7 @@
 # package's folder.
 import random
 
-from comparison import build, candidate, compare, folder, run
+from comparison import build, variant, compare, folder, run
 
 
 def files():
@@ -23,13 +23,13 @@ def a_bad_part_leaves_the_earlier_run():
     compare()
     assert len(files()) == 6
 
-    check_refused(build(candidate(2, "third", "parts.variator.roller_mass = -1")), "third: variator.roller_mass ")
+    check_refused(build(variant(2, "third", "parts.variator.roller_mass = -1")), "third: variator.roller_mass ")
 
     # This is refused only on the hill, with its passenger.
-    check_refused(build(candidate(2, "third", "parts.vehicle.mass = 1e12")), "third: vehicle.mass ")
+    check_refused(build(variant(2, "third", "parts.vehicle.mass = 1e12")), "third: vehicle.mass ")
 
 
-# Each is a change to a candidate, any edits to the trials, and the error that follows its name.
+# Each is a change to a variant, any edits to the trials, and the error that follows its name.
 refusals = [
     ("parts.belt.friction = NAN", {}, "belt.friction "),
     ("parts.clutch.lining.size = 0", {}, "clutch.lining "),
@@ -52,15 +52,15 @@ def no_refusal_creates_or_changes_a_file():
                 path.unlink()
 
         for change, edits, error in refusals:
-            check_refused(build(candidate(draw.randrange(8), "bad", change), edits=edits), f"bad: {error}")
+            check_refused(build(variant(draw.randrange(8), "bad", change), edits=edits), f"bad: {error}")
 
         # This stops the last trial, near the end of a ride.
         check_refused(build(edits={"{101, 14}": "{101, -14}"}), "stock: a control is out of range")
 
 
 def a_bad_part_is_named_before_any_ride():
-    unheld = candidate(1, "unheld", "parts.vehicle.mass = 9e11")
-    bad = candidate(7, "bad", "parts.vehicle.mass = 1e12")
+    unheld = variant(1, "unheld", "parts.vehicle.mass = 9e11")
+    bad = variant(7, "bad", "parts.vehicle.mass = 1e12")
     assert check_refused(build(unheld, bad), "bad: vehicle.mass ") == ""
 
 

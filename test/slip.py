@@ -5,7 +5,7 @@ import random
 import re
 from math import isclose
 
-from comparison import candidate, compare, compare_with_spy
+from comparison import variant, compare, compare_with_spy
 
 
 # Returns how long a row says that the belt slipped for, or 0 if it isn't marked.
@@ -24,8 +24,8 @@ def slips(trial, name):
 
 def a_slippery_belt_is_marked():
     launch, hill, city = compare(
-        candidate(1, "0.20", "parts.belt.friction = 0.20"),
-        candidate(2, "0.15", "parts.belt.friction = 0.15"),
+        variant(1, "0.20", "parts.belt.friction = 0.20"),
+        variant(2, "0.15", "parts.belt.friction = 0.15"),
     ).values()
 
     for trial, name, seconds in [
@@ -46,8 +46,8 @@ def a_slippery_belt_is_marked():
 
 def belts_with_the_same_loss_tie():
     trials = compare(
-        candidate(1, "less loss", "parts.belt.friction = 0.25"),
-        candidate(2, "same loss", "parts.belt.friction = 0.25", "parts.belt.drag = 0.054"),
+        variant(1, "less loss", "parts.belt.friction = 0.25"),
+        variant(2, "same loss", "parts.belt.friction = 0.25", "parts.belt.drag = 0.054"),
     )
 
     assert trials["city"].rows["less loss"].startswith("38.5 km/l")
@@ -88,8 +88,8 @@ def random_belts_are_marked_exactly_when_they_slip():
     draw = random.Random(1)
     seen = set()
     for _ in range(8):
-        candidates = [
-            candidate(
+        variants = [
+            variant(
                 line,
                 f"belt {line}",
                 f"parts.belt.friction = {0.02 * 25 ** draw.random()}",
@@ -100,13 +100,13 @@ def random_belts_are_marked_exactly_when_they_slip():
             )
             for line in range(8)
         ]
-        seen |= check_against_ticks(compare_with_spy(*candidates))
+        seen |= check_against_ticks(compare_with_spy(*variants))
 
     assert seen == {"grips", "slips behind", "slips ahead", "slips only between samples", "slips and misses"}, seen
 
 
 def a_slip_of_under_a_millisecond_is_marked():
-    bald = candidate(1, "bald", "parts.belt.friction = 1e-9", "setup.tick_seconds = 0.0001")
+    bald = variant(1, "bald", "parts.belt.friction = 1e-9", "setup.tick_seconds = 0.0001")
     launch = compare(bald, edits={'flat", 0, 0, 20,': 'flat", 0, 0, 0.0003,'})["launch"]
     assert seconds_slipped(launch.rows["bald"]) == 0.0003, launch.rows["bald"]
 

@@ -3,7 +3,7 @@
 # in the package's folder.
 import random
 
-from comparison import candidate, compare, compare_with_spy, folder, read_panel, sample_rows
+from comparison import variant, compare, compare_with_spy, folder, read_panel, sample_rows
 
 
 def lengths(trial, title):
@@ -11,7 +11,7 @@ def lengths(trial, title):
 
 
 def a_belt_is_worn_out_from_the_start():
-    trials = compare(candidate(2, "third", "setup.belt_wear = 1"))
+    trials = compare(variant(2, "third", "setup.belt_wear = 1"))
     assert len(list(folder.iterdir())) == 6
     for trial, today in zip(trials.values(), sample_rows().values(), strict=True):
         assert trial.rows.pop("third") == "belt wore out at 0.00 s"
@@ -21,8 +21,8 @@ def a_belt_is_worn_out_from_the_start():
         assert trial.rows == today
 
 
-def the_first_candidate_wears_out():
-    launch, hill, city = compare(candidate(0, "stock", "setup.belt_wear = 0.999996")).values()
+def the_first_variant_wears_out():
+    launch, hill, city = compare(variant(0, "stock", "setup.belt_wear = 0.999996")).values()
     assert launch.rows["stock"] == "belt wore out at 16.56 s" and len(launch.samples["stock"]) == 332
     assert hill.rows["stock"].split()[2] == "10.24" and len(hill.samples["stock"]) == 401
     assert city.rows["stock"] == "belt wore out at 61.66 s" and len(city.samples["stock"]) == 225
@@ -87,7 +87,7 @@ def random_worn_belts_change_only_their_own_rides():
     ]
 
     def with_wears(wears):
-        return [candidate(i, f"belt {i}", *parts[i], f"setup.belt_wear = {wear}") for i, wear in enumerate(wears)]
+        return [variant(i, f"belt {i}", *parts[i], f"setup.belt_wear = {wear}") for i, wear in enumerate(wears)]
 
     # These belts wear out at once, partway through some of the trials, or not at all.
     drawn = [[draw.choice([0, 1, 1 - draw.uniform(0, 4e-6), 1 - 1e-7]) for _ in range(8)] for _ in range(8)]
@@ -103,7 +103,7 @@ def random_worn_belts_change_only_their_own_rides():
 
 
 def a_belt_that_lasts_to_the_final_tick_finishes():
-    worn = candidate(0, "stock", "setup.belt_wear = 0.999996")
+    worn = variant(0, "stock", "setup.belt_wear = 0.999996")
     last_tick = compare_with_spy(worn)["launch"].ticks["stock"][-1].seconds
     for seconds, is_finished in (last_tick, True), (last_tick + 0.001, False):
         launch = compare(worn, edits={'flat", 0, 0, 20,': f'flat", 0, 0, {seconds},'})["launch"]
@@ -112,6 +112,6 @@ def a_belt_that_lasts_to_the_final_tick_finishes():
 
 
 a_belt_is_worn_out_from_the_start()
-the_first_candidate_wears_out()
+the_first_variant_wears_out()
 random_worn_belts_change_only_their_own_rides()
 a_belt_that_lasts_to_the_final_tick_finishes()

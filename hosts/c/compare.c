@@ -21,7 +21,7 @@ typedef struct {
   double target;  // In km/h, if the trial has a cycle.
 } Sample;
 
-// What one candidate did in one trial.
+// What one variant did in one trial.
 typedef struct {
   enum { NOT_REFUSED, BELT_WORE_OUT, BAD_CONTROL } refusal;  // What ended it early, if anything.
   Sample last;  // After the last tick that was ridden.
@@ -147,7 +147,7 @@ static void tick_in_cycle(const Trial *trial, const Variant *variant, belt_drive
   ride->worst_miss = fmax(ride->worst_miss, fabs(ridden.ok.tick.reading.speed * 3.6 - target));
 }
 
-// Rides a candidate until the trial is over or a tick is refused.
+// Rides a variant until the trial is over or a tick is refused.
 static void ride_trial(const Trial *trial, const Variant *variant, Ride *ride) {
   Variant loaded = loaded_for(trial, *variant);
   belt_drive_Drive drive = build(loaded);
@@ -215,7 +215,7 @@ static void print_row(const Trial *trial, const Variant *variant, const Ride *ri
   putchar('\n');
 }
 
-// Rides each candidate through a trial, and prints its row as soon as it's known.
+// Rides each variant through a trial, and prints its row as soon as it's known.
 static void run_trial(const Trial *trial, const Variant *variants, int count, Ride *rides) {
   print_heading(trial);
   for (int i = 0; i < count; i++) {
@@ -290,7 +290,7 @@ static double fuel_grams(const Sample *sample) { return sample->reading.fuel_gra
 typedef struct {
   const char *title;
   double (*value)(const Sample *);
-  bool is_over_stock;  // It draws each value less the first candidate's at the same time.
+  bool is_over_stock;  // It draws each value less the first variant's at the same time.
   bool needs_cycle;
 } Panel;
 
