@@ -31,7 +31,7 @@ Three of the model's rules can flatter a part in such a comparison:
 - **Very light rollers never lose grip at launch.** The belt grips by the spring and the cam, however little the rollers push.
 - **A worn belt gains a slightly lower first gear,** since the driven pulley has no stop. On the sample hill, the 90% worn belt is the first to 50 m.
 
-**The sample scooter is made up, and the model hasn't been compared with a real drive.** Put your measurements in hosts/c/scooter.h, and your variants in compare.c's `list_variants`. If a variant's parts would be refused in any trial, the comparison names the variant and the field, and exits with 1 without creating or changing any file.
+**The sample scooter is made up, and the model hasn't been compared with a real drive.** Put your measurements in hosts/c/scooter.h, and your variants in hosts/c/variants.h. If a variant's parts would be refused in any trial, the comparison names the variant and the field, and exits with 1 without creating or changing any file.
 
 ## Call it
 Start from hosts/c/launch.c, which builds in the same way. dist/c/belt_drive.h explains each field and its unit, and lists the claims that were proved. Make it with `stet release`, as above. `stet build` skips the proofs, so its header heads the same claims "not proved".
@@ -53,7 +53,7 @@ A tick of either kind takes about 0.5 µs, so an hour's ride in 1 ms ticks takes
 | Distance | 65.3 m | 67.8 m | 69.0 m | 69.2 m |
 
 ## The rider
-The rider has only the throttle and the brake, and nothing to tune. compare.c's `tick_in_cycle` is an example.
+The rider has only the throttle and the brake, and nothing to tune. `tick_in_cycle` in hosts/c/comparison/ride.h is an example.
 - **With a target of 0, or over 2 km/h too fast,** the throttle is shut and all the allowed brake is on. So allow no more than real brakes have.
 - **Over 2 km/h too slow,** the throttle is wide open. A target needn't be reachable.
 - **In between,** the rider makes one effort, which is the throttle if it's positive, and brakes if it's negative, at 5 m/s² for an effort of -1. Each km/h too slow adds 1 to it. Over a few seconds the rider also learns the effort that holds the target, which takes out what's left of the miss.
@@ -185,6 +185,6 @@ The forces, heat and wear are tested against hand calculations. On random ramps,
 
 Those formulas follow the same model as the library, so they catch a slip in the code and not a wrong model.
 
-hosts/c/test_rider.c checks that all eight variants hold speeds from 5 to 70 km/h within 0.05 km/h after 50 s, with a steady throttle and ticks of 1 or 10 ms. With other parts the throttle may hunt, even if just one is changed, so look at the controls that come back. That fuel never changes a ride is tested on a launch and the city cycle.
+test/c/rider.c checks that all eight variants hold speeds from 5 to 70 km/h within 0.05 km/h after 50 s, with a steady throttle and ticks of 1 or 10 ms. With other parts the throttle may hunt, even if just one is changed, so look at the controls that come back. That fuel never changes a ride is tested on a launch and the city cycle.
 
 test_rules.c also tests that `Drive_new` accepts good parts, and names each number that's outside its range, and that a ramp of 10,000 points builds and rides quickly. That a reading's numbers are finite is only tested too, on thousands of scooters that are absurd or at the ends of their ranges. test/rules.py and test/rider.py build and run all this, test/city.py checks the city cycle's table, and test/readme.py runs the commands under "Try it" and the passenger's program. test/names.py reads the charts and samples back, with odd names for the variants. test/slip.py checks what the comparison says of belt slip against every tick that was ridden, with random belts. test/worn.py does the same for belts that wear out, and reads their charts back. test/refused.py checks that a refused comparison leaves its folder alone.

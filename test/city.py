@@ -2,7 +2,7 @@
 # Checks the comparison's city cycle: its economy, its misses and its fuel.
 from math import isclose
 
-from comparison import variant, compare, sample_rows
+from comparison import change_variant, compare, sample_rows, variant
 
 
 def it_has_the_owners_figures_and_marks_a_scooter_that_falls_behind():
@@ -25,8 +25,7 @@ def it_has_the_owners_figures_and_marks_a_scooter_that_falls_behind():
 
 def a_scooter_without_fuel_curves_has_no_economy():
     name = "11 g rollers"
-    no_fuel = ["parts.engine.fuel_open.size = 0", "parts.engine.fuel_shut.size = 0"]
-    trials = compare(variant(1, name, "parts.variator.roller_mass = 0.011", *no_fuel))
+    trials = compare(change_variant(1, "parts.engine.fuel_open.size = 0", "parts.engine.fuel_shut.size = 0"))
 
     assert trials["city"].rows[name].split() == ["no", "fuel", "1.11", "km/h", "35.4%", "1.9%"]
     assert [sample["fuel_grams"] for sample in trials["city"].samples[name]] == ["0.0000"] * 401

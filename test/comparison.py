@@ -1,4 +1,4 @@
-# Runs compare.c with other variants, and reads back what it printed and wrote. The scripts beside
+# Runs the comparison with other variants or trials, and reads back what it printed and wrote. The scripts beside
 # this import it.
 import csv
 import json
@@ -28,23 +28,33 @@ cycle_titles = [*flat_out_titles, "Target speed (km/h)", "Speed over target (km/
 panel_titles = {"launch": flat_out_titles, "hill": flat_out_titles, "city": cycle_titles}
 
 
-# Returns the C that puts the stock scooter on a line, with the assignments in `changes`.
-def variant(line, name, *changes):
-    stock = f"variants[{line}] = (Variant){{{json.dumps(name, ensure_ascii=False)}, stock_parts(), warm_day()}};"
-    return stock + "".join(f" variants[{line}].{change};" for change in changes)
+def c_string(text):
+    return json.dumps(text, ensure_ascii=False)
 
 
-# Builds compare.c with `variants` in place of the sample's on their lines, and `edits` to its text.
-def build(*variants, edits={}):
-    source = Path("hosts/c/compare.c").read_text("utf-8")
-    end = "return COUNT(names);"
-    for old, new in {end: "\n".join([*variants, end]), **edits}.items():
-        assert old in source, old
-        source = source.replace(old, new)
+# A change to the sample comparison is some C, which test/c/changed_compare.c runs before it starts.
+# This one puts the stock scooter on a line, and then makes the assignments to it.
+def variant(line, name, *assignments):
+    stock = f"variants[{line}] = (Variant){{{c_string(name)}, stock_parts(), warm_day()}};"
+    return stock + change_variant(line, *assignments)
 
+
+def change_variant(line, *assignments):
+    return "".join(f" variants[{line}].{assignment};" for assignment in assignments)
+
+
+def change_trial(name, assignment):
+    return f"trials[{list(panel_titles).index(name)}].{assignment};"
+
+
+def keep_variants(count):
+    return f"count = {count};"
+
+
+def build(*changes, flags=()):
     work.mkdir(parents=True, exist_ok=True)
-    (work / "compare.c").write_text(source, "utf-8")
-    return build_caller(work / "compare.c")
+    (work / "changes.inc").write_text("".join(f"{change}\n" for change in changes), "utf-8")
+    return build_caller("test/c/changed_compare.c", "-iquote", work, *flags)
 
 
 # The limit on a file's size stops a chart that never ends before it fills the disk.
@@ -62,8 +72,8 @@ def read_comparison(program):
     return ended.stdout, {trial: Trial(trial, table) for trial, table in tables}
 
 
-def compare(*variants, edits={}):
-    return read_comparison(build(*variants, edits=edits))[1]
+def compare(*changes, flags=()):
+    return read_comparison(build(*changes, flags=flags))[1]
 
 
 # Returns the rows that the sample comparison prints, by the trial and then the variant's name.
@@ -78,11 +88,10 @@ def sample_rows():
 Tick = namedtuple("Tick", "ticks_before is_refused seconds distance belt_slip_rpm")
 
 
-# Also gives each trial the `ticks` that each variant asked for, as hosts/c/test_spy.h logged them.
-def compare_with_spy(*variants):
+# Also gives each trial the `ticks` that each variant asked for, as test/c/spy.h logged them.
+def compare_with_spy(*changes):
     log = work / "ticks"
-    include = '#include "scooter.h"'
-    compared = compare(*variants, edits={include: f'{include}\n#define SPY_LOG "{log}"\n#include "test_spy.h"'})
+    compared = compare(*changes, flags=[f'-DSPY_LOG="{log}"'])
 
     rides = []
     for tick in map(Tick._make, struct.iter_unpack("5d", log.read_bytes())):

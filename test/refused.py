@@ -1,9 +1,8 @@
 #!/usr/bin/env python3
-# Checks that a comparison that's refused says why, and leaves its folder as it was. It runs in the
-# package's folder.
+# Checks that a comparison that's refused says why, and leaves its folder as it was.
 import random
 
-from comparison import build, variant, compare, folder, run
+from comparison import build, change_trial, compare, folder, run, variant
 
 
 def files():
@@ -29,17 +28,17 @@ def a_bad_part_leaves_the_earlier_run():
     check_refused(build(variant(2, "third", "parts.vehicle.mass = 1e12")), "third: vehicle.mass ")
 
 
-# Each is a change to a variant, any edits to the trials, and the error that follows its name.
+# Each is an assignment to a variant, any changes to the trials, and the error that follows its name.
 refusals = [
-    ("parts.belt.friction = NAN", {}, "belt.friction "),
-    ("parts.clutch.lining.size = 0", {}, "clutch.lining "),
-    ("setup.belt_wear = 1.5", {}, "setup.belt_wear "),
-    ("setup.tick_seconds = 0", {}, "setup.tick_seconds "),
-    ("parts.vehicle.mass = -10", {}, "vehicle.mass "),
-    ("parts.vehicle.mass = 1e12 - 69", {}, "vehicle.mass "),
-    ("parts.vehicle.mass = 1e12 - 70", {'flat", 0, 0, 110,': 'flat", 140, 0, 110,'}, "vehicle.mass "),
+    ("parts.belt.friction = NAN", [], "belt.friction "),
+    ("parts.clutch.lining.size = 0", [], "clutch.lining "),
+    ("setup.belt_wear = 1.5", [], "setup.belt_wear "),
+    ("setup.tick_seconds = 0", [], "setup.tick_seconds "),
+    ("parts.vehicle.mass = -10", [], "vehicle.mass "),
+    ("parts.vehicle.mass = 1e12 - 69", [], "vehicle.mass "),
+    ("parts.vehicle.mass = 1e12 - 70", [change_trial("city", "extra_mass = 140")], "vehicle.mass "),
     # No brake is allowed to be strong enough to hold this on the hill.
-    ("parts.vehicle.mass = 9e11", {}, "a control is out of range"),
+    ("parts.vehicle.mass = 9e11", [], "a control is out of range"),
 ]
 
 
@@ -51,11 +50,11 @@ def no_refusal_creates_or_changes_a_file():
             for path in list(folder.iterdir()):
                 path.unlink()
 
-        for change, edits, error in refusals:
-            check_refused(build(variant(draw.randrange(8), "bad", change), edits=edits), f"bad: {error}")
+        for assignment, trial_changes, error in refusals:
+            check_refused(build(variant(draw.randrange(8), "bad", assignment), *trial_changes), f"bad: {error}")
 
-        # This stops the last trial, near the end of a ride.
-        check_refused(build(edits={"{101, 14}": "{101, -14}"}), "stock: a control is out of range")
+        # This stops the last trial, near the end of a ride: the cycle's point at 101 s is below 0.
+        check_refused(build(change_trial("city", "cycle.data[18].y = -14")), "stock: a control is out of range")
 
 
 def a_bad_part_is_named_before_any_ride():

@@ -4,7 +4,7 @@
 from pathlib import Path
 
 from callers import build_caller, output_of
-from comparison import compare, panel_titles, read_comparison, read_panel, sample_rows
+from comparison import compare, keep_variants, panel_titles, read_comparison, read_panel, sample_rows
 
 
 def the_launch_prints_what_it_did():
@@ -22,7 +22,7 @@ def the_comparison_prints_what_it_did_and_draws_every_variant():
 
 
 def stock_can_be_compared_alone():
-    for name, trial in compare("return 1;").items():
+    for name, trial in compare(keep_variants(1)).items():
         assert trial.rows == {"stock": sample_rows()[name]["stock"]}
         assert len(trial.samples["stock"]) == 401
         assert list(trial.panels) == panel_titles[name]

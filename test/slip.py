@@ -1,11 +1,10 @@
 #!/usr/bin/env python3
-# Checks that compare.c's tables, samples and charts show a belt that slips. It runs in the package's
-# folder.
+# Checks that the comparison's tables, samples and charts show a belt that slips.
 import random
 import re
 from math import isclose
 
-from comparison import variant, compare, compare_with_spy
+from comparison import change_trial, compare, compare_with_spy, variant
 
 
 # Returns how long a row says that the belt slipped for, or 0 if it isn't marked.
@@ -107,7 +106,7 @@ def random_belts_are_marked_exactly_when_they_slip():
 
 def a_slip_of_under_a_millisecond_is_marked():
     bald = variant(1, "bald", "parts.belt.friction = 1e-9", "setup.tick_seconds = 0.0001")
-    launch = compare(bald, edits={'flat", 0, 0, 20,': 'flat", 0, 0, 0.0003,'})["launch"]
+    launch = compare(bald, change_trial("launch", "seconds = 0.0003"))["launch"]
     assert seconds_slipped(launch.rows["bald"]) == 0.0003, launch.rows["bald"]
 
 

@@ -1,9 +1,8 @@
 #!/usr/bin/env python3
-# Checks that compare.c carries on past a belt that wears out, and shows just what was ridden. It runs
-# in the package's folder.
+# Checks that the comparison carries on past a belt that wears out, and shows just what was ridden.
 import random
 
-from comparison import variant, compare, compare_with_spy, folder, read_panel, sample_rows
+from comparison import change_trial, compare, compare_with_spy, folder, read_panel, sample_rows, variant
 
 
 def lengths(trial, title):
@@ -106,7 +105,7 @@ def a_belt_that_lasts_to_the_final_tick_finishes():
     worn = variant(0, "stock", "setup.belt_wear = 0.999996")
     last_tick = compare_with_spy(worn)["launch"].ticks["stock"][-1].seconds
     for seconds, is_finished in (last_tick, True), (last_tick + 0.001, False):
-        launch = compare(worn, edits={'flat", 0, 0, 20,': f'flat", 0, 0, {seconds},'})["launch"]
+        launch = compare(worn, change_trial("launch", f"seconds = {seconds}"))["launch"]
         assert ("wore" not in launch.rows["stock"]) == is_finished
         assert len(launch.samples["stock"]) == (401 if is_finished else 400)
 

@@ -1,10 +1,10 @@
 // Tests that the rider holds steady speeds on each of the sample comparison's variants.
-#define main run_comparison
-#include "compare.c"
-#undef main
-
 #undef NDEBUG
 #include <assert.h>
+#include <math.h>
+#include <stdio.h>
+#include <stdlib.h>
+#include "variants.h"
 
 static belt_drive_RiderTick follow(belt_drive_Drive *drive, double kmh) {
   belt_drive_Goal goal = {.target_speed = kmh / 3.6, .max_brake_force = 1000};
@@ -15,7 +15,9 @@ static belt_drive_RiderTick follow(belt_drive_Drive *drive, double kmh) {
 
 static void check_steady(Variant variant, double tick_seconds, double kmh) {
   variant.setup.tick_seconds = tick_seconds;
-  belt_drive_Drive drive = build(variant);
+  belt_drive_DriveOrBadValue made = belt_drive_Drive_new(&variant.parts, &variant.setup);
+  assert(made.kind == belt_drive_DriveOrBadValue_ok);
+  belt_drive_Drive drive = made.ok;
   for (long i = 1; i < lround(50 / tick_seconds); i++) follow(&drive, kmh);
 
   double lowest = 1, highest = 0, miss = 0;
@@ -35,7 +37,7 @@ static void check_steady(Variant variant, double tick_seconds, double kmh) {
 }
 
 int main(void) {
-  Variant variants[MAX_LINES];
+  Variant variants[MAX_VARIANTS];
   int count = list_variants(variants);
   for (int i = 0; i < count; i++) {
     for (int kmh = 5; kmh <= 70; kmh++) check_steady(variants[i], 0.01, kmh);

@@ -4,18 +4,18 @@
 
 #include <math.h>
 #include <stdio.h>
+#include "plan.h"
 
-enum { MAX_LINES = 8, SAMPLES = 401 };  // A chart spans this many evenly spaced times.
 enum { LEFT = 70, TOP = 110, PLOT_WIDTH = 440, PLOT_HEIGHT = 230, COLUMN = 520, ROW = 300 };
 
-// A value at each of the first `count` times.
+// A value at each of a trial's first `count` samples.
 typedef struct {
   int count;
   double values[SAMPLES];
 } Line;
 
-static const char *const colors[MAX_LINES] = {"#000000", "#0072b2", "#d55e00", "#009e73",
-                                              "#cc79a7", "#e69f00", "#56b4e9", "#888888"};
+static const char *const colors[MAX_VARIANTS] = {"#000000", "#0072b2", "#d55e00", "#009e73",
+                                                 "#cc79a7", "#e69f00", "#56b4e9", "#888888"};
 
 // Returns 1, 2 or 5 times a power of ten, which divides the span into at most six steps.
 static double grid_step(double span) {

@@ -1,6 +1,8 @@
-// Logs every tick that compare.c asks the library for, so that a test knows what was really ridden.
+// Logs every tick that the comparison asks the library for, so that a test knows what was really ridden.
 // A record is a Spied, and the log is the file that SPY_LOG names.
 #include <assert.h>
+#include <stdio.h>
+#include "belt_drive.h"
 
 typedef struct {
   double ticks_before, is_refused, seconds, distance, belt_slip_rpm;
