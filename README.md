@@ -173,7 +173,7 @@ These hold for all parts and controls, with rounding included, unless one gives 
 That `Drive_new` accepts good parts and names bad ones is only tested.
 
 ## What's only tested
-The forces, heat and wear are tested against hand calculations. On random ramps, with smoothings from the shortest to the longest, a point that's added on a line changes the rollers' push only by rounding, and the slopes that they feel add up to the ramp's rise. With a short smoothing, their work is checked against that rise too. hosts/c/test_rules.c also checks each tick of an hour's ride, and of hundreds of scooters with random parts, curves and air, with formulas of its own:
+The forces, heat and wear are tested against hand calculations. On random ramps, with smoothings from the shortest to the longest, a point that's added on a line changes the rollers' push only by rounding, and the slopes that they feel add up to the ramp's rise. With a short smoothing, their work is checked against that rise too. test/c/rides.c also checks each tick of an hour's ride, and of hundreds of scooters with random parts, curves and air, with formulas of its own:
 - the belt's exact path, both pulley forces, and how far they move the sheave
 - the engine's torque against its curve and the throttle, and the clutch's capacity and torque
 - Newton's second law on the engine, the shoes and the scooter
@@ -187,4 +187,4 @@ Those formulas follow the same model as the library, so they catch a slip in the
 
 test/c/rider.c checks that all eight variants hold speeds from 5 to 70 km/h within 0.05 km/h after 50 s, with a steady throttle and ticks of 1 or 10 ms. With other parts the throttle may hunt, even if just one is changed, so look at the controls that come back. That fuel never changes a ride is tested on a launch and the city cycle.
 
-test_rules.c also tests that `Drive_new` accepts good parts, and names each number that's outside its range, and that a ramp of 10,000 points builds and rides quickly. That a reading's numbers are finite is only tested too, on thousands of scooters that are absurd or at the ends of their ranges. test/rules.py and test/rider.py build and run all this, test/city.py checks the city cycle's table, and test/readme.py runs the commands under "Try it" and the passenger's program. test/names.py reads the charts and samples back, with odd names for the variants. test/slip.py checks what the comparison says of belt slip against every tick that was ridden, with random belts. test/worn.py does the same for belts that wear out, and reads their charts back. test/refused.py checks that a refused comparison leaves its folder alone.
+test/c/parts.c tests that `Drive_new` accepts good parts, and names each number that's outside its range, and that a ramp of 10,000 points builds and rides quickly. That a reading's numbers are finite is only tested too, on thousands of scooters that are absurd or at the ends of their ranges. test/rules.py and test/rider.py build and run all this, test/city.py checks the city cycle's table, and test/readme.py runs the commands under "Try it" and the passenger's program. test/names.py reads the charts and samples back, with odd names for the variants. test/slip.py checks what the comparison says of belt slip against every tick that was ridden, with random belts. test/worn.py does the same for belts that wear out, and reads their charts back. test/refused.py checks that a refused comparison leaves its folder alone.

@@ -1,0 +1,100 @@
+// Draws random scooters and controls.
+#ifndef DRAWING_H
+#define DRAWING_H
+
+#include <math.h>
+#include "fields.h"
+
+enum { MAX_POINTS = 8 };  // In any curve here.
+
+static uint64_t seed = 1;
+
+static double uniform(double low, double high) {
+  seed = seed * 6364136223846793005u + 1442695040888963407u;
+  return low + (high - low) * (double)(seed >> 11) * 0x1p-53;
+}
+
+static belt_drive_Controls random_controls(void) {
+  belt_drive_Controls controls;
+  controls.throttle = fmin(fmax(uniform(-0.5, 1.5), 0), 1);
+  controls.brake_force = fmax(uniform(-4000, 1500), 0);
+  controls.gradient = uniform(-0.3, 0.3);
+  return controls;
+}
+
+// How far a random scooter is from stock: about one in `rarity` of its numbers is multiplied by up to
+// `factor`, or divided by it.
+typedef struct { double factor, rarity; } Spread;
+
+static double vary(double value, Spread spread) {
+  return uniform(0, spread.rarity) < 1 ? value * pow(spread.factor, uniform(-1, 1)) : value;
+}
+
+// Fills `points` with `fewest` or more, unevenly spaced over about `width`, with heights near `first`'s.
+static belt_drive_PointList random_curve(belt_drive_Point *points, int fewest, belt_drive_Point first,
+                                         double width, Spread spread) {
+  size_t size = (size_t)uniform(fewest, MAX_POINTS + 1);
+  for (size_t i = 0; i < size; i++) {
+    points[i].x = i == 0 ? first.x : points[i - 1].x + vary(width / (double)(size - 1), spread);
+    points[i].y = uniform(0, 10) < 1 ? 0 : vary(first.y, spread);
+  }
+
+  return (belt_drive_PointList){.data = points, .size = size};
+}
+
+// The parts' curves last until the next call.
+static belt_drive_Parts random_parts(Spread spread) {
+  static belt_drive_Point torque[MAX_POINTS], lining[MAX_POINTS], ramp[MAX_POINTS];
+  static belt_drive_Point fuel_open[MAX_POINTS], fuel_shut[MAX_POINTS];
+  belt_drive_Parts parts = stock_parts();
+
+  // The centers and the belt's length, which come first, have to stay close for the belt to fit.
+  for (size_t i = 2; i < COUNT(numbers); i++) *number(&parts, i) = vary(*number(&parts, i), spread);
+  parts.centers *= uniform(0.9, 1.1);
+
+  parts.variator.roller_count = (int64_t)ceil(vary(6, spread));
+  parts.clutch.shoe_count = (int64_t)ceil(vary(3, spread));
+  parts.engine.torque = random_curve(torque, 1, (belt_drive_Point){uniform(-1000, 4000), 8}, 7000, spread);
+  parts.clutch.lining = random_curve(lining, 1, (belt_drive_Point){uniform(-50, 150), 0.4}, 200, spread);
+
+  // A ramp never falls, so these heights are its rises. Some of its pieces are flat.
+  parts.variator.ramp = random_curve(ramp, 2, (belt_drive_Point){0, 0.011}, 0.01, spread);
+  ramp[0].y = vary(0.028, spread);
+  for (size_t i = 1; i < parts.variator.ramp.size; i++) {
+    ramp[i].y = ramp[i - 1].y + ramp[i].y / (double)(parts.variator.ramp.size - 1);
+  }
+
+  // A longer smoothing would only get the scooter refused.
+  parts.variator.ramp_smoothing = fmin(parts.variator.ramp_smoothing, ramp[parts.variator.ramp.size - 1].x);
+
+  // Fuel changes no ride, so it doesn't change which scooters and controls are drawn next, either.
+  uint64_t next_seed = seed;
+  parts.engine.fuel_open = random_curve(fuel_open, 1, (belt_drive_Point){uniform(-1000, 4000), 0.4}, 7000, spread);
+  parts.engine.fuel_shut = random_curve(fuel_shut, 1, (belt_drive_Point){uniform(-1000, 4000), 0.06}, 7000, spread);
+  seed = next_seed;
+  return parts;
+}
+
+static belt_drive_Setup random_setup(Spread spread) {
+  belt_drive_Setup setup;
+  setup.tick_seconds = uniform(0.0005, 0.01);
+  setup.air_celsius = uniform(-40, 20) + vary(35, spread);
+  setup.air_density = vary(1.15, spread);
+  setup.belt_wear = uniform(0, 1);
+  return setup;
+}
+
+static double extreme(void) {
+  static const double values[] = {0, 1e-9, 1, 89, 1e12};
+  return values[(int)uniform(0, COUNT(values))];
+}
+
+static belt_drive_Controls extreme_controls(void) {
+  belt_drive_Controls controls;
+  controls.throttle = fmin(extreme(), 1);
+  controls.brake_force = extreme();
+  controls.gradient = copysign(extreme(), uniform(-1, 1));
+  return controls;
+}
+
+#endif

@@ -1,0 +1,251 @@
+// Rides many scooters, and checks the rules in NOTES.md on every tick.
+#include "drawing.h"
+#include "riding.h"
+
+static void test_an_hour_in_town(void) {
+  Ride ride;
+  CHECK(begin(&ride, stock_parts(), warm_day()));
+  for (int block = 0; block < 60; block++) {
+    hold(&ride, (belt_drive_Controls){.throttle = 1}, 10000);
+    hold(&ride, (belt_drive_Controls){.throttle = 0.6, .gradient = block % 2 ? 0.05 : -0.05}, 30000);
+    hold(&ride, (belt_drive_Controls){.brake_force = 500}, 20000);
+  }
+
+  // Energy isn't lost track of, either.
+  CHECK(ride.last.ticks == 3600000 && ride.last.distance > 30000);
+  CHECK(missing_energy(&ride) < 0.001 * ride.supplied);
+  belt_drive_drop_Drive(&ride.drive);
+}
+
+static void test_random_scooters(void) {
+  const Spread spread = {.factor = 3, .rarity = 2};
+  int64_t built = 0, worn_out = 0, locked = 0, belt_slipped = 0;
+  for (ride_number = 1; ride_number <= 1000; ride_number++) {
+    belt_drive_Parts parts = random_parts(spread);
+    if (ride_number % 4 == 0) parts.belt.life = 5000;
+    if (ride_number % 5 == 0) parts.belt.friction /= 4;  // Few belts would slip otherwise.
+
+    Ride ride;
+    if (!begin(&ride, parts, random_setup(spread))) continue;
+    for (int turn = 0; turn < 30; turn++) {
+      belt_drive_Controls controls = random_controls();
+      hold(&ride, controls, (long)uniform(1, 1000));
+    }
+
+    built++;
+    worn_out += ride.last.belt_wear == 1;
+    belt_slipped += ride.belt_slip_ticks > 100;
+    locked += ride.last.clutch_ticks.locked > 0;
+    belt_drive_drop_Drive(&ride.drive);
+  }
+
+  CHECK(built > 300 && worn_out > 50 && locked > 200 && belt_slipped > 50);
+}
+
+static void test_random_goals_between_ordinary_ticks(void) {
+  const Spread spread = {.factor = 3, .rarity = 2};
+  int built = 0;
+  for (ride_number = 1; ride_number <= 400; ride_number++) {
+    belt_drive_Parts parts = random_parts(spread);
+    Ride ride;
+    if (!begin(&ride, parts, random_setup(spread))) continue;
+    for (int turn = 0; turn < 30; turn++) {
+      belt_drive_Controls controls = random_controls();
+      if (turn % 5 == 4) hold(&ride, controls, (long)uniform(1, 100));
+
+      // Half of the targets are near enough to leave the rider a choice.
+      double target = fmax(turn % 2 ? ride.last.speed + uniform(-0.6, 0.6) : uniform(-5, 25), 0);
+      belt_drive_Goal goal = {target, fmax(uniform(-500, 2000), 0), controls.gradient};
+      follow(&ride, goal, (long)uniform(1, 1000));
+    }
+
+    built++;
+    belt_drive_drop_Drive(&ride.drive);
+  }
+
+  CHECK(built > 100);
+}
+
+// Most of these changes come while the scooter is moving, and some just a tick apart.
+static void test_random_masses_between_ticks(void) {
+  const Spread spread = {.factor = 3, .rarity = 2};
+  int moving = 0, standing = 0, locked = 0;
+  for (ride_number = 1; ride_number <= 400; ride_number++) {
+    belt_drive_Parts parts = random_parts(spread);
+    Ride ride;
+    if (!begin(&ride, parts, random_setup(spread))) continue;
+    for (int turn = 0; turn < 40; turn++) {
+      moving += ride.last.speed != 0;
+      standing += ride.last.speed == 0;
+      locked += ride.last.clutch_state == belt_drive_ClutchState_locked;
+      set_mass(&ride, parts.vehicle.mass * pow(5, uniform(-1, 1)));
+
+      belt_drive_Controls controls = random_controls();
+      long ticks = turn % 5 == 4 ? 1 : (long)uniform(1, 1000);
+      double target = fmax(turn % 2 ? ride.last.speed + uniform(-0.6, 0.6) : uniform(-5, 25), 0);
+      if (turn % 3 == 2) hold(&ride, controls, ticks);
+      else follow(&ride, (belt_drive_Goal){target, fmax(uniform(-500, 2000), 0), controls.gradient}, ticks);
+    }
+
+    belt_drive_drop_Drive(&ride.drive);
+  }
+
+  CHECK(moving > 3000 && standing > 500 && locked > 1000);
+}
+
+// A few of these clutches chatter, which could walk a scooter down the hill a tick at a time.
+static void test_random_scooters_hold_a_hill(void) {
+  const Spread spread = {.factor = 3, .rarity = 2};
+  int climbing = 0, standing = 0;
+  for (ride_number = 1; ride_number <= 3000; ride_number++) {
+    belt_drive_Parts parts = random_parts(spread);
+    if (ride_number % 5 == 0) parts.belt.friction /= 4;
+    belt_drive_Setup setup = random_setup(spread);
+    setup.tick_seconds = 0.01;
+
+    Ride ride;
+    if (!begin(&ride, parts, setup)) continue;
+    double gradient = uniform(0, 0.6), hill = parts.vehicle.mass * GRAVITY * sin(atan(gradient));
+    belt_drive_Goal goal = {.target_speed = uniform(0, ride_number % 3 ? 8 : 0.6)};
+    goal.max_brake_force = hill * fmax(uniform(0, 3), 1);
+    if (ride_number % 2) follow(&ride, goal, (long)uniform(0, 500));
+
+    goal.gradient = gradient;
+    CHECK(follow(&ride, goal, 3000) <= 0.01);
+    climbing += ride.last.speed > 0;
+    standing += ride.last.speed == 0;
+    belt_drive_drop_Drive(&ride.drive);
+  }
+
+  CHECK(climbing > 300 && standing > 300);
+}
+
+// The load changes every two seconds, whether the scooter is standing or climbing. The allowed brake
+// matches the hill's pull on the heaviest one.
+static void test_random_scooters_hold_a_hill_as_the_load_changes(void) {
+  const Spread spread = {.factor = 3, .rarity = 2};
+  int stopped = 0, started = 0;
+  for (ride_number = 1; ride_number <= 1500; ride_number++) {
+    belt_drive_Parts parts = random_parts(spread);
+    belt_drive_Setup setup = random_setup(spread);
+    setup.tick_seconds = 0.01;
+
+    Ride ride;
+    if (!begin(&ride, parts, setup)) continue;
+    double gradient = uniform(0, 0.6), heaviest = 2 * parts.vehicle.mass;
+    belt_drive_Goal goal = {uniform(0, ride_number % 3 ? 8 : 0.6), heaviest * GRAVITY * sin(atan(gradient)), gradient};
+    double farthest = 0;
+    for (int turn = 0; turn < 15; turn++) {
+      set_mass(&ride, heaviest * fmin(uniform(0.2, 1.3), 1));
+      bool was_climbing = ride.last.speed > 0;
+      for (int i = 0; i < 200; i++) {
+        follow(&ride, goal, 1);
+        farthest = fmax(farthest, ride.last.distance);
+        CHECK(farthest - ride.last.distance <= 0.01);
+      }
+
+      stopped += was_climbing && ride.last.speed == 0;
+      started += !was_climbing && ride.last.speed > 0;
+    }
+
+    belt_drive_drop_Drive(&ride.drive);
+  }
+
+  CHECK(stopped > 300 && started > 300);
+}
+
+// Parts that are wrong by many powers of ten have to be refused, or give numbers. Rounding is then
+// too coarse for the checks of forces and energy. Returns whether the parts were accepted.
+static bool ride_absurdly(belt_drive_Parts parts, belt_drive_Setup setup, belt_drive_Controls (*next_controls)(void)) {
+  Ride ride;
+  if (!begin(&ride, parts, setup)) return false;
+  belt_drive_Controls controls = {.throttle = 1};
+  for (int i = 1; i <= 2000 && ride.last.belt_wear < 1; i++) {
+    if (i % 500 == 0) controls = next_controls();
+    belt_drive_TickOrStepError tick = belt_drive_Drive_step(&ride.drive, &controls);
+    CHECK(tick.kind == belt_drive_TickOrStepError_ok);
+    check_absurd_tick(&ride, &tick.ok);
+  }
+
+  belt_drive_Goal goal = {clamp(ride.last.speed + 0.3, 0.3, 1e12), controls.brake_force, controls.gradient};
+  for (int i = 0; i < 300 && ride.last.belt_wear < 1; i++) {
+    belt_drive_RiderTickOrStepError ridden = belt_drive_Drive_follow(&ride.drive, &goal);
+    CHECK(ridden.kind == belt_drive_RiderTickOrStepError_ok);
+    check_choice(&goal, ride.last.speed, &ridden.ok.controls);
+    check_absurd_tick(&ride, &ridden.ok.tick);
+  }
+
+  // The mass then jumps between the ends of its range, at whatever speed the scooter has.
+  for (int i = 0; i < 200 && ride.last.belt_wear < 1; i++) {
+    if (i % 50 == 0) set_mass(&ride, (i / 50 + ride_number) % 2 ? 1e-9 : 1e12);
+    belt_drive_RiderTickOrStepError ridden = belt_drive_Drive_follow(&ride.drive, &goal);
+    CHECK(ridden.kind == belt_drive_RiderTickOrStepError_ok);
+    check_choice(&goal, ride.last.speed, &ridden.ok.controls);
+    check_absurd_tick(&ride, &ridden.ok.tick);
+  }
+
+  belt_drive_drop_Drive(&ride.drive);
+  return true;
+}
+
+static void test_absurd_scooters(void) {
+  const Spread spread = {.factor = 1e12, .rarity = 6};
+  int built = 0;
+  for (ride_number = 1; ride_number <= 60000; ride_number++) {
+    belt_drive_Parts parts = random_parts(spread);
+    built += ride_absurdly(parts, random_setup(spread), random_controls);
+  }
+
+  CHECK(built > 3000);
+}
+
+static bool is_accepted(const belt_drive_Parts *parts, const belt_drive_Setup *setup) {
+  belt_drive_DriveOrBadValue made = belt_drive_Drive_new(parts, setup);
+  bool is_ok = made.kind == belt_drive_DriveOrBadValue_ok;
+  if (is_ok) belt_drive_drop_Drive(&made.ok);
+  else belt_drive_drop_BadValue(&made.failed);
+  return is_ok;
+}
+
+// Sets one number after another to an end of its range, and keeps each change that's accepted. That
+// reaches corners where nearly all of the numbers are extreme at once.
+static void test_scooters_at_the_limits(void) {
+  for (ride_number = 1; ride_number <= 3000; ride_number++) {
+    belt_drive_Parts parts = random_parts((Spread){.factor = 1.1, .rarity = 1});
+    belt_drive_Setup setup = warm_day();
+    if (ride_number % 2) parts.variator.roller_count = parts.clutch.shoe_count = 1000000000000;
+
+    double *all[COUNT(numbers) + 4 + 10 * MAX_POINTS] = {&setup.tick_seconds, &setup.air_celsius,
+                                                         &setup.air_density, &setup.belt_wear};
+    size_t size = 4;
+    for (size_t i = 0; i < COUNT(numbers); i++) all[size++] = number(&parts, i);
+    belt_drive_PointList curves[] = {parts.engine.torque, parts.clutch.lining, parts.variator.ramp,
+                                     parts.engine.fuel_open, parts.engine.fuel_shut};
+    for (size_t k = 0; k < COUNT(curves); k++) {
+      for (size_t i = 0; i < curves[k].size; i++) {
+        all[size++] = &curves[k].data[i].x;
+        all[size++] = &curves[k].data[i].y;
+      }
+    }
+
+    for (int changes = (int)uniform(1, 300); changes > 0; changes--) {
+      double *value = all[(size_t)uniform(0, (double)size)], before = *value;
+      *value = extreme();
+      if (!is_accepted(&parts, &setup)) *value = before;
+    }
+
+    CHECK(ride_absurdly(parts, setup, extreme_controls));
+  }
+}
+
+int main(void) {
+  test_an_hour_in_town();
+  test_random_scooters();
+  test_absurd_scooters();
+  test_scooters_at_the_limits();
+  test_random_goals_between_ordinary_ticks();
+  test_random_scooters_hold_a_hill();
+  test_random_masses_between_ticks();
+  test_random_scooters_hold_a_hill_as_the_load_changes();
+  puts("The rules held on every tick.");
+}
