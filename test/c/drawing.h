@@ -22,6 +22,14 @@ static belt_drive_Controls random_controls(void) {
   return controls;
 }
 
+// On odd turns, the target is near enough to `speed` to leave the rider a choice.
+static belt_drive_Goal random_goal(int turn, double speed, double gradient) {
+  belt_drive_Goal goal = {.gradient = gradient};
+  goal.target_speed = fmax(turn % 2 ? speed + uniform(-0.6, 0.6) : uniform(-5, 25), 0);
+  goal.max_brake_force = fmax(uniform(-500, 2000), 0);
+  return goal;
+}
+
 // How far a random scooter is from stock: about one in `rarity` of its numbers is multiplied by up to
 // `factor`, or divided by it.
 typedef struct { double factor, rarity; } Spread;
@@ -46,10 +54,15 @@ static belt_drive_PointList random_curve(belt_drive_Point *points, int fewest, b
 static belt_drive_Parts random_parts(Spread spread) {
   static belt_drive_Point torque[MAX_POINTS], lining[MAX_POINTS], ramp[MAX_POINTS];
   static belt_drive_Point fuel_open[MAX_POINTS], fuel_shut[MAX_POINTS];
-  belt_drive_Parts parts = stock_parts();
+  Scooter scooter = stock_scooter();
+  for (size_t i = 0; i < COUNT(fields); i++) {
+    // The centers and the belt's length have to stay close, for the belt to fit.
+    double *value = field(&scooter, i);
+    bool sets_the_fit = value == &scooter.parts.centers || value == &scooter.parts.belt.length;
+    if (is_part(i) && !sets_the_fit) *value = vary(*value, spread);
+  }
 
-  // The centers and the belt's length, which come first, have to stay close for the belt to fit.
-  for (size_t i = 2; i < COUNT(numbers); i++) *number(&parts, i) = vary(*number(&parts, i), spread);
+  belt_drive_Parts parts = scooter.parts;
   parts.centers *= uniform(0.9, 1.1);
 
   parts.variator.roller_count = (int64_t)ceil(vary(6, spread));

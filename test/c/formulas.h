@@ -13,6 +13,9 @@ static const double GRAVITY = 9.80665, RPM = M_PI / 30;
 // A torque that's known to lie between two values.
 typedef struct { double low, high; } Torque;
 
+// The farthest that a scooter has been, and the most that it has fallen behind its farthest point.
+typedef struct { double farthest, most; } Rollback;
+
 typedef struct {
   belt_drive_Parts parts;
   belt_drive_Setup setup;
@@ -23,6 +26,8 @@ typedef struct {
   Torque belt_torque, cam_torque;
   double preload_radius;  // The driven pulley's, with a new belt in the lowest gear.
   int64_t belt_slip_ticks;
+  Rollback rollback;
+  bool is_absurd;  // If so, rounding is too coarse for the checks of forces and energy.
 } Ride;
 
 static double square(double x) { return x * x; }
@@ -300,7 +305,8 @@ static void check_motion(Ride *ride, const belt_drive_Controls *controls, const 
   // On a tick that slows the scooter, the frictions also act over their stopping distance from the
   // speed that it shed.
   double shed = fdim(fabs(ride->last.speed), fabs(now->speed));
-  double meters = fabs(now->speed) * seconds + fmin(shed * seconds, moving_mass(vehicle) * square(shed) / resistance) / 2;
+  double stopping_meters = fmin(shed * seconds, moving_mass(vehicle) * square(shed) / resistance) / 2;
+  double meters = fabs(now->speed) * seconds + stopping_meters;
   const belt_drive_Energy *before = &ride->last.energy, *after = &now->energy;
   CHECK(has_gained(before->gears, after->gears, gears * meters));
   CHECK(has_gained(before->tires, after->tires, tires * meters));
@@ -367,7 +373,7 @@ static void check_heat(Ride *ride, const belt_drive_Reading *now) {
   ride->last_belt_joules = belt_joules;
 }
 
-static void check_tick(Ride *ride, const belt_drive_Controls *controls, const belt_drive_Tick *tick) {
+static void check_realistic_tick(Ride *ride, const belt_drive_Controls *controls, const belt_drive_Tick *tick) {
   const belt_drive_Reading *now = &tick->reading;
   check_belt(ride, now);
   check_counts(&ride->last, tick);
@@ -384,17 +390,7 @@ static void check_tick(Ride *ride, const belt_drive_Controls *controls, const be
   CHECK(missing_energy(ride) >= -1e-6);
 }
 
-static void check_choice(const belt_drive_Goal *goal, double speed, const belt_drive_Controls *chosen) {
-  double kmh_over = (speed - goal->target_speed) * 3.6;
-  if (goal->target_speed == 0 || kmh_over > 2) CHECK(chosen->throttle == 0 && chosen->brake_force == goal->max_brake_force);
-  else if (kmh_over < -2) CHECK(chosen->throttle == 1);
-
-  CHECK(0 <= chosen->throttle && chosen->throttle <= 1 && chosen->gradient == goal->gradient);
-  CHECK(0 <= chosen->brake_force && chosen->brake_force <= goal->max_brake_force);
-  CHECK(speed <= 0 || chosen->throttle == 0 || chosen->brake_force == 0);
-}
-
-static inline void check_absurd_tick(Ride *ride, const belt_drive_Tick *tick) {
+static void check_absurd_tick(Ride *ride, const belt_drive_Tick *tick) {
   const belt_drive_Reading *now = &tick->reading;
   check_belt(ride, now);
   check_counts(&ride->last, tick);
@@ -405,6 +401,22 @@ static inline void check_absurd_tick(Ride *ride, const belt_drive_Tick *tick) {
   CHECK(isfinite(now->fuel_grams) && now->fuel_grams >= ride->last.fuel_grams);
   check_totals(&ride->last, now);
   ride->last = *now;
+}
+
+static void check_tick(Ride *ride, const belt_drive_Controls *controls, const belt_drive_Tick *tick) {
+  if (ride->is_absurd) check_absurd_tick(ride, tick);
+  else check_realistic_tick(ride, controls, tick);
+}
+
+static void check_choice(const belt_drive_Goal *goal, double speed, const belt_drive_Controls *chosen) {
+  double kmh_over = (speed - goal->target_speed) * 3.6;
+  bool must_brake = goal->target_speed == 0 || kmh_over > 2;
+  if (must_brake) CHECK(chosen->throttle == 0 && chosen->brake_force == goal->max_brake_force);
+  else if (kmh_over < -2) CHECK(chosen->throttle == 1);
+
+  CHECK(0 <= chosen->throttle && chosen->throttle <= 1 && chosen->gradient == goal->gradient);
+  CHECK(0 <= chosen->brake_force && chosen->brake_force <= goal->max_brake_force);
+  CHECK(speed <= 0 || chosen->throttle == 0 || chosen->brake_force == 0);
 }
 
 #endif

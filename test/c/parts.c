@@ -3,75 +3,64 @@
 #include "fields.h"
 #include "riding.h"
 
-static void check_refused(belt_drive_Parts parts, belt_drive_Setup setup, const char *name) {
-  belt_drive_DriveOrBadValue made = belt_drive_Drive_new(&parts, &setup);
+static void check_refused(Scooter scooter, const char *name) {
+  belt_drive_DriveOrBadValue made = belt_drive_Drive_new(&scooter.parts, &scooter.setup);
   CHECK(made.kind == belt_drive_DriveOrBadValue_failed);
   CHECK(made.failed.field.size == strlen(name) && memcmp(made.failed.field.data, name, strlen(name)) == 0);
   belt_drive_drop_BadValue(&made.failed);
 }
 
-#define CHECK_REFUSED(path, value, name) \
+#define CHECK_REFUSED(part, value) \
   do { \
-    belt_drive_Parts parts = stock_parts(); \
-    belt_drive_Setup setup = warm_day(); \
-    path = value; \
-    check_refused(parts, setup, name); \
+    Scooter scooter = stock_scooter(); \
+    scooter.parts.part = value; \
+    check_refused(scooter, #part); \
   } while (0)
 
 static void test_a_bad_part_is_named(void) {
   const double bad[] = {NAN, INFINITY, -1000};
   for (size_t k = 0; k < COUNT(bad); k++) {
-    for (size_t i = 0; i < COUNT(numbers); i++) CHECK_REFUSED(*number(&parts, i), bad[k], numbers[i].name);
-    CHECK_REFUSED(setup.tick_seconds, bad[k], "setup.tick_seconds");
-    CHECK_REFUSED(setup.air_celsius, bad[k], "setup.air_celsius");
-    CHECK_REFUSED(setup.air_density, bad[k], "setup.air_density");
-    CHECK_REFUSED(setup.belt_wear, bad[k], "setup.belt_wear");
+    for (size_t i = 0; i < COUNT(fields); i++) {
+      Scooter scooter = stock_scooter();
+      *field(&scooter, i) = bad[k];
+      check_refused(scooter, fields[i].name);
+    }
   }
 
-  CHECK_REFUSED(parts.variator.roller_count, 0, "variator.roller_count");
-  CHECK_REFUSED(parts.clutch.shoe_count, INT64_MIN, "clutch.shoe_count");
-  CHECK_REFUSED(parts.engine.torque, (belt_drive_PointList){0}, "engine.torque");
-  CHECK_REFUSED(parts.variator.ramp, (belt_drive_PointList){0}, "variator.ramp");
-  CHECK_REFUSED(parts.clutch.lining, (belt_drive_PointList){0}, "clutch.lining");
+  CHECK_REFUSED(variator.roller_count, 0);
+  CHECK_REFUSED(clutch.shoe_count, INT64_MIN);
+  CHECK_REFUSED(engine.torque, (belt_drive_PointList){0});
+  CHECK_REFUSED(variator.ramp, (belt_drive_PointList){0});
+  CHECK_REFUSED(clutch.lining, (belt_drive_PointList){0});
 }
 
 static bool begins_with(belt_drive_Text text, const char *start) {
   return text.size >= strlen(start) && memcmp(text.data, start, strlen(start)) == 0;
 }
 
-// `value` is in `parts` or `setup`. At an end of its range, it may still not suit some other part.
-static void check_range(belt_drive_Parts *parts, belt_drive_Setup *setup, double *value, const char *name,
-                        double low, double high) {
-  double stock = *value;
-  for (int is_high = 0; is_high <= 1; is_high++) {
-    *value = is_high ? high : low;
-    belt_drive_DriveOrBadValue made = belt_drive_Drive_new(parts, setup);
-    if (made.kind == belt_drive_DriveOrBadValue_ok) {
-      belt_drive_drop_Drive(&made.ok);
-    } else {
-      CHECK(!(begins_with(made.failed.field, name) && begins_with(made.failed.reason, "must be from")));
-      belt_drive_drop_BadValue(&made.failed);
-    }
-
-    *value = nextafter(*value, is_high ? INFINITY : -INFINITY);
-    check_refused(*parts, *setup, name);
+// At an end of its range, a field may still not suit some other part.
+static void check_range_end(size_t i, double end, double outward) {
+  Scooter scooter = stock_scooter();
+  *field(&scooter, i) = end;
+  belt_drive_DriveOrBadValue made = belt_drive_Drive_new(&scooter.parts, &scooter.setup);
+  if (made.kind == belt_drive_DriveOrBadValue_ok) {
+    belt_drive_drop_Drive(&made.ok);
+  } else {
+    CHECK(!(begins_with(made.failed.field, fields[i].name) && begins_with(made.failed.reason, "must be from")));
+    belt_drive_drop_BadValue(&made.failed);
   }
 
-  *value = stock;
+  *field(&scooter, i) = nextafter(end, outward);
+  check_refused(scooter, fields[i].name);
 }
 
 static void test_each_range_ends_where_it_should(void) {
-  belt_drive_Parts parts = stock_parts();
-  belt_drive_Setup setup = warm_day();
-  for (size_t i = 0; i < COUNT(numbers); i++) {
-    check_range(&parts, &setup, number(&parts, i), numbers[i].name, numbers[i].low, numbers[i].high);
+  for (size_t i = 0; i < COUNT(fields); i++) {
+    check_range_end(i, fields[i].low, -INFINITY);
+    check_range_end(i, fields[i].high, INFINITY);
   }
 
-  check_range(&parts, &setup, &setup.tick_seconds, "setup.tick_seconds", 1e-9, 0.01);
-  check_range(&parts, &setup, &setup.air_celsius, "setup.air_celsius", -273.15, 1e12);
-  check_range(&parts, &setup, &setup.air_density, "setup.air_density", NOT_NEGATIVE);
-  check_range(&parts, &setup, &setup.belt_wear, "setup.belt_wear", SHARE);
-  CHECK_REFUSED(parts.clutch.shoe_count, 0, "clutch.shoe_count");
+  CHECK_REFUSED(clutch.shoe_count, 0);
 }
 
 static void test_a_new_mass_can_be_at_either_end_of_its_range(void) {
@@ -79,16 +68,14 @@ static void test_a_new_mass_can_be_at_either_end_of_its_range(void) {
     Ride ride;
     CHECK(begin(&ride, stock_parts(), warm_day()));
     double mass = is_high ? 1e12 : 1e-9;
-    belt_drive_NothingOrStepError past = belt_drive_Drive_set_mass(&ride.drive, nextafter(mass, is_high ? INFINITY : 0));
-    CHECK(past.kind == belt_drive_NothingOrStepError_failed && past.failed == belt_drive_StepError_bad_mass);
+    double just_past = nextafter(mass, is_high ? INFINITY : 0);
+    belt_drive_NothingOrStepError refused = belt_drive_Drive_set_mass(&ride.drive, just_past);
+    CHECK(refused.kind == belt_drive_NothingOrStepError_failed && refused.failed == belt_drive_StepError_bad_mass);
 
     set_mass(&ride, mass);
-    for (int i = 0; i < 1000; i++) {
-      belt_drive_TickOrStepError tick = belt_drive_Drive_step(&ride.drive, &(belt_drive_Controls){.throttle = 1});
-      CHECK(tick.kind == belt_drive_TickOrStepError_ok);
-      check_absurd_tick(&ride, &tick.ok);
-    }
-
+    ride.is_absurd = true;
+    hold(&ride, (belt_drive_Controls){.throttle = 1}, 1000);
+    CHECK(ride.last.ticks == 1000);
     belt_drive_drop_Drive(&ride.drive);
   }
 }

@@ -53,9 +53,7 @@ static void test_random_goals_between_ordinary_ticks(void) {
       belt_drive_Controls controls = random_controls();
       if (turn % 5 == 4) hold(&ride, controls, (long)uniform(1, 100));
 
-      // Half of the targets are near enough to leave the rider a choice.
-      double target = fmax(turn % 2 ? ride.last.speed + uniform(-0.6, 0.6) : uniform(-5, 25), 0);
-      belt_drive_Goal goal = {target, fmax(uniform(-500, 2000), 0), controls.gradient};
+      belt_drive_Goal goal = random_goal(turn, ride.last.speed, controls.gradient);
       follow(&ride, goal, (long)uniform(1, 1000));
     }
 
@@ -82,9 +80,8 @@ static void test_random_masses_between_ticks(void) {
 
       belt_drive_Controls controls = random_controls();
       long ticks = turn % 5 == 4 ? 1 : (long)uniform(1, 1000);
-      double target = fmax(turn % 2 ? ride.last.speed + uniform(-0.6, 0.6) : uniform(-5, 25), 0);
       if (turn % 3 == 2) hold(&ride, controls, ticks);
-      else follow(&ride, (belt_drive_Goal){target, fmax(uniform(-500, 2000), 0), controls.gradient}, ticks);
+      else follow(&ride, random_goal(turn, ride.last.speed, controls.gradient), ticks);
     }
 
     belt_drive_drop_Drive(&ride.drive);
@@ -111,7 +108,8 @@ static void test_random_scooters_hold_a_hill(void) {
     if (ride_number % 2) follow(&ride, goal, (long)uniform(0, 500));
 
     goal.gradient = gradient;
-    CHECK(follow(&ride, goal, 3000) <= 0.01);
+    follow(&ride, goal, 3000);
+    CHECK(ride.rollback.most <= 0.01);
     climbing += ride.last.speed > 0;
     standing += ride.last.speed == 0;
     belt_drive_drop_Drive(&ride.drive);
@@ -134,16 +132,11 @@ static void test_random_scooters_hold_a_hill_as_the_load_changes(void) {
     if (!begin(&ride, parts, setup)) continue;
     double gradient = uniform(0, 0.6), heaviest = 2 * parts.vehicle.mass;
     belt_drive_Goal goal = {uniform(0, ride_number % 3 ? 8 : 0.6), heaviest * GRAVITY * sin(atan(gradient)), gradient};
-    double farthest = 0;
     for (int turn = 0; turn < 15; turn++) {
       set_mass(&ride, heaviest * fmin(uniform(0.2, 1.3), 1));
       bool was_climbing = ride.last.speed > 0;
-      for (int i = 0; i < 200; i++) {
-        follow(&ride, goal, 1);
-        farthest = fmax(farthest, ride.last.distance);
-        CHECK(farthest - ride.last.distance <= 0.01);
-      }
-
+      follow(&ride, goal, 200);
+      CHECK(ride.rollback.most <= 0.01);
       stopped += was_climbing && ride.last.speed == 0;
       started += !was_climbing && ride.last.speed > 0;
     }
@@ -154,34 +147,25 @@ static void test_random_scooters_hold_a_hill_as_the_load_changes(void) {
   CHECK(stopped > 300 && started > 300);
 }
 
-// Parts that are wrong by many powers of ten have to be refused, or give numbers. Rounding is then
-// too coarse for the checks of forces and energy. Returns whether the parts were accepted.
+// Parts that are wrong by many powers of ten have to be refused, or give numbers. Returns whether
+// they were accepted.
 static bool ride_absurdly(belt_drive_Parts parts, belt_drive_Setup setup, belt_drive_Controls (*next_controls)(void)) {
   Ride ride;
   if (!begin(&ride, parts, setup)) return false;
+  ride.is_absurd = true;
   belt_drive_Controls controls = {.throttle = 1};
-  for (int i = 1; i <= 2000 && ride.last.belt_wear < 1; i++) {
-    if (i % 500 == 0) controls = next_controls();
-    belt_drive_TickOrStepError tick = belt_drive_Drive_step(&ride.drive, &controls);
-    CHECK(tick.kind == belt_drive_TickOrStepError_ok);
-    check_absurd_tick(&ride, &tick.ok);
+  for (int turn = 0; turn < 4; turn++) {
+    hold(&ride, controls, 500);
+    controls = next_controls();
   }
 
   belt_drive_Goal goal = {clamp(ride.last.speed + 0.3, 0.3, 1e12), controls.brake_force, controls.gradient};
-  for (int i = 0; i < 300 && ride.last.belt_wear < 1; i++) {
-    belt_drive_RiderTickOrStepError ridden = belt_drive_Drive_follow(&ride.drive, &goal);
-    CHECK(ridden.kind == belt_drive_RiderTickOrStepError_ok);
-    check_choice(&goal, ride.last.speed, &ridden.ok.controls);
-    check_absurd_tick(&ride, &ridden.ok.tick);
-  }
+  follow(&ride, goal, 300);
 
   // The mass then jumps between the ends of its range, at whatever speed the scooter has.
-  for (int i = 0; i < 200 && ride.last.belt_wear < 1; i++) {
-    if (i % 50 == 0) set_mass(&ride, (i / 50 + ride_number) % 2 ? 1e-9 : 1e12);
-    belt_drive_RiderTickOrStepError ridden = belt_drive_Drive_follow(&ride.drive, &goal);
-    CHECK(ridden.kind == belt_drive_RiderTickOrStepError_ok);
-    check_choice(&goal, ride.last.speed, &ridden.ok.controls);
-    check_absurd_tick(&ride, &ridden.ok.tick);
+  for (int turn = 0; turn < 4; turn++) {
+    set_mass(&ride, (turn + ride_number) % 2 ? 1e-9 : 1e12);
+    follow(&ride, goal, 50);
   }
 
   belt_drive_drop_Drive(&ride.drive);
@@ -199,8 +183,8 @@ static void test_absurd_scooters(void) {
   CHECK(built > 3000);
 }
 
-static bool is_accepted(const belt_drive_Parts *parts, const belt_drive_Setup *setup) {
-  belt_drive_DriveOrBadValue made = belt_drive_Drive_new(parts, setup);
+static bool is_accepted(const Scooter *scooter) {
+  belt_drive_DriveOrBadValue made = belt_drive_Drive_new(&scooter->parts, &scooter->setup);
   bool is_ok = made.kind == belt_drive_DriveOrBadValue_ok;
   if (is_ok) belt_drive_drop_Drive(&made.ok);
   else belt_drive_drop_BadValue(&made.failed);
@@ -211,16 +195,15 @@ static bool is_accepted(const belt_drive_Parts *parts, const belt_drive_Setup *s
 // reaches corners where nearly all of the numbers are extreme at once.
 static void test_scooters_at_the_limits(void) {
   for (ride_number = 1; ride_number <= 3000; ride_number++) {
-    belt_drive_Parts parts = random_parts((Spread){.factor = 1.1, .rarity = 1});
-    belt_drive_Setup setup = warm_day();
-    if (ride_number % 2) parts.variator.roller_count = parts.clutch.shoe_count = 1000000000000;
+    Scooter scooter = {random_parts((Spread){.factor = 1.1, .rarity = 1}), warm_day()};
+    belt_drive_Parts *parts = &scooter.parts;
+    if (ride_number % 2) parts->variator.roller_count = parts->clutch.shoe_count = 1000000000000;
 
-    double *all[COUNT(numbers) + 4 + 10 * MAX_POINTS] = {&setup.tick_seconds, &setup.air_celsius,
-                                                         &setup.air_density, &setup.belt_wear};
-    size_t size = 4;
-    for (size_t i = 0; i < COUNT(numbers); i++) all[size++] = number(&parts, i);
-    belt_drive_PointList curves[] = {parts.engine.torque, parts.clutch.lining, parts.variator.ramp,
-                                     parts.engine.fuel_open, parts.engine.fuel_shut};
+    belt_drive_PointList curves[] = {parts->engine.torque, parts->clutch.lining, parts->variator.ramp,
+                                     parts->engine.fuel_open, parts->engine.fuel_shut};
+    double *all[COUNT(fields) + COUNT(curves) * MAX_POINTS * 2];
+    size_t size = 0;
+    for (size_t i = 0; i < COUNT(fields); i++) all[size++] = field(&scooter, i);
     for (size_t k = 0; k < COUNT(curves); k++) {
       for (size_t i = 0; i < curves[k].size; i++) {
         all[size++] = &curves[k].data[i].x;
@@ -231,10 +214,10 @@ static void test_scooters_at_the_limits(void) {
     for (int changes = (int)uniform(1, 300); changes > 0; changes--) {
       double *value = all[(size_t)uniform(0, (double)size)], before = *value;
       *value = extreme();
-      if (!is_accepted(&parts, &setup)) *value = before;
+      if (!is_accepted(&scooter)) *value = before;
     }
 
-    CHECK(ride_absurdly(parts, setup, extreme_controls));
+    CHECK(ride_absurdly(scooter.parts, scooter.setup, extreme_controls));
   }
 }
 

@@ -31,20 +31,20 @@ static void hold(Ride *ride, belt_drive_Controls controls, long ticks) {
   }
 }
 
-// Has the rider follow a goal for some ticks, or until the belt is worn out. Returns the most that
-// the scooter fell behind its farthest point.
-static inline double follow(Ride *ride, belt_drive_Goal goal, long ticks) {
-  double farthest = ride->last.distance, rollback = 0;
+static void track(Rollback *rollback, double distance) {
+  rollback->farthest = fmax(rollback->farthest, distance);
+  rollback->most = fmax(rollback->most, rollback->farthest - distance);
+}
+
+// Has the rider follow a goal for some ticks, or until the belt is worn out.
+static inline void follow(Ride *ride, belt_drive_Goal goal, long ticks) {
   for (long i = 0; i < ticks && ride->last.belt_wear < 1; i++) {
     belt_drive_RiderTickOrStepError ridden = belt_drive_Drive_follow(&ride->drive, &goal);
     CHECK(ridden.kind == belt_drive_RiderTickOrStepError_ok);
     check_choice(&goal, ride->last.speed, &ridden.ok.controls);
     check_tick(ride, &ridden.ok.controls, &ridden.ok.tick);
-    farthest = fmax(farthest, ride->last.distance);
-    rollback = fmax(rollback, farthest - ride->last.distance);
+    track(&ride->rollback, ride->last.distance);
   }
-
-  return rollback;
 }
 
 // Changes the mass, for the library and for the checks. A moving load supplies its own energy.
