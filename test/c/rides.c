@@ -1,4 +1,7 @@
 // Rides many scooters, and checks the rules in NOTES.md on every tick.
+//
+// A random test ends by counting the kinds of ride that it met, so that it can't pass by meeting none.
+// Each rides enough scooters to reach those counts with other seeds too.
 #include "drawing.h"
 #include "riding.h"
 
@@ -17,19 +20,19 @@ static void test_an_hour_in_town(void) {
   belt_drive_drop_Drive(&ride.drive);
 }
 
-static void test_random_scooters(void) {
+static void test_random_scooters(Dice *dice) {
   const Spread spread = {.factor = 3, .rarity = 2};
   int64_t built = 0, worn_out = 0, locked = 0, belt_slipped = 0;
-  for (ride_number = 1; ride_number <= 1000; ride_number++) {
-    belt_drive_Parts parts = random_parts(spread);
+  for (ride_number = 1; ride_number <= 1600; ride_number++) {
+    belt_drive_Parts parts = random_parts(dice, spread);
     if (ride_number % 4 == 0) parts.belt.life = 5000;
     if (ride_number % 5 == 0) parts.belt.friction /= 4;  // Few belts would slip otherwise.
 
     Ride ride;
-    if (!begin(&ride, parts, random_setup(spread))) continue;
+    if (!begin(&ride, parts, random_setup(dice, spread))) continue;
     for (int turn = 0; turn < 30; turn++) {
-      belt_drive_Controls controls = random_controls();
-      hold(&ride, controls, (long)uniform(1, 1000));
+      belt_drive_Controls controls = random_controls(dice);
+      hold(&ride, controls, (long)uniform(dice, 1, 1000));
     }
 
     built++;
@@ -42,19 +45,19 @@ static void test_random_scooters(void) {
   CHECK(built > 300 && worn_out > 50 && locked > 200 && belt_slipped > 50);
 }
 
-static void test_random_goals_between_ordinary_ticks(void) {
+static void test_random_goals_between_ordinary_ticks(Dice *dice) {
   const Spread spread = {.factor = 3, .rarity = 2};
   int built = 0;
   for (ride_number = 1; ride_number <= 400; ride_number++) {
-    belt_drive_Parts parts = random_parts(spread);
+    belt_drive_Parts parts = random_parts(dice, spread);
     Ride ride;
-    if (!begin(&ride, parts, random_setup(spread))) continue;
+    if (!begin(&ride, parts, random_setup(dice, spread))) continue;
     for (int turn = 0; turn < 30; turn++) {
-      belt_drive_Controls controls = random_controls();
-      if (turn % 5 == 4) hold(&ride, controls, (long)uniform(1, 100));
+      belt_drive_Controls controls = random_controls(dice);
+      if (turn % 5 == 4) hold(&ride, controls, (long)uniform(dice, 1, 100));
 
-      belt_drive_Goal goal = random_goal(turn, ride.last.speed, controls.gradient);
-      follow(&ride, goal, (long)uniform(1, 1000));
+      belt_drive_Goal goal = random_goal(dice, turn, ride.last.speed, controls.gradient);
+      follow(&ride, goal, (long)uniform(dice, 1, 1000));
     }
 
     built++;
@@ -65,23 +68,23 @@ static void test_random_goals_between_ordinary_ticks(void) {
 }
 
 // Most of these changes come while the scooter is moving, and some just a tick apart.
-static void test_random_masses_between_ticks(void) {
+static void test_random_masses_between_ticks(Dice *dice) {
   const Spread spread = {.factor = 3, .rarity = 2};
   int moving = 0, standing = 0, locked = 0;
   for (ride_number = 1; ride_number <= 400; ride_number++) {
-    belt_drive_Parts parts = random_parts(spread);
+    belt_drive_Parts parts = random_parts(dice, spread);
     Ride ride;
-    if (!begin(&ride, parts, random_setup(spread))) continue;
+    if (!begin(&ride, parts, random_setup(dice, spread))) continue;
     for (int turn = 0; turn < 40; turn++) {
       moving += ride.last.speed != 0;
       standing += ride.last.speed == 0;
       locked += ride.last.clutch_state == belt_drive_ClutchState_locked;
-      set_mass(&ride, parts.vehicle.mass * pow(5, uniform(-1, 1)));
+      set_mass(&ride, parts.vehicle.mass * pow(5, uniform(dice, -1, 1)));
 
-      belt_drive_Controls controls = random_controls();
-      long ticks = turn % 5 == 4 ? 1 : (long)uniform(1, 1000);
+      belt_drive_Controls controls = random_controls(dice);
+      long ticks = turn % 5 == 4 ? 1 : (long)uniform(dice, 1, 1000);
       if (turn % 3 == 2) hold(&ride, controls, ticks);
-      else follow(&ride, random_goal(turn, ride.last.speed, controls.gradient), ticks);
+      else follow(&ride, random_goal(dice, turn, ride.last.speed, controls.gradient), ticks);
     }
 
     belt_drive_drop_Drive(&ride.drive);
@@ -91,21 +94,21 @@ static void test_random_masses_between_ticks(void) {
 }
 
 // A few of these clutches chatter, which could walk a scooter down the hill a tick at a time.
-static void test_random_scooters_hold_a_hill(void) {
+static void test_random_scooters_hold_a_hill(Dice *dice) {
   const Spread spread = {.factor = 3, .rarity = 2};
   int climbing = 0, standing = 0;
   for (ride_number = 1; ride_number <= 3000; ride_number++) {
-    belt_drive_Parts parts = random_parts(spread);
+    belt_drive_Parts parts = random_parts(dice, spread);
     if (ride_number % 5 == 0) parts.belt.friction /= 4;
-    belt_drive_Setup setup = random_setup(spread);
+    belt_drive_Setup setup = random_setup(dice, spread);
     setup.tick_seconds = 0.01;
 
     Ride ride;
     if (!begin(&ride, parts, setup)) continue;
-    double gradient = uniform(0, 0.6), hill = parts.vehicle.mass * GRAVITY * sin(atan(gradient));
-    belt_drive_Goal goal = {.target_speed = uniform(0, ride_number % 3 ? 8 : 0.6)};
-    goal.max_brake_force = hill * fmax(uniform(0, 3), 1);
-    if (ride_number % 2) follow(&ride, goal, (long)uniform(0, 500));
+    double gradient = uniform(dice, 0, 0.6), hill = parts.vehicle.mass * GRAVITY * sin(atan(gradient));
+    belt_drive_Goal goal = {.target_speed = uniform(dice, 0, ride_number % 3 ? 8 : 0.6)};
+    goal.max_brake_force = hill * fmax(uniform(dice, 0, 3), 1);
+    if (ride_number % 2) follow(&ride, goal, (long)uniform(dice, 0, 500));
 
     goal.gradient = gradient;
     follow(&ride, goal, 3000);
@@ -120,20 +123,21 @@ static void test_random_scooters_hold_a_hill(void) {
 
 // The load changes every two seconds, whether the scooter is standing or climbing. The allowed brake
 // matches the hill's pull on the heaviest one.
-static void test_random_scooters_hold_a_hill_as_the_load_changes(void) {
+static void test_random_scooters_hold_a_hill_as_the_load_changes(Dice *dice) {
   const Spread spread = {.factor = 3, .rarity = 2};
   int stopped = 0, started = 0;
-  for (ride_number = 1; ride_number <= 1500; ride_number++) {
-    belt_drive_Parts parts = random_parts(spread);
-    belt_drive_Setup setup = random_setup(spread);
+  for (ride_number = 1; ride_number <= 1800; ride_number++) {
+    belt_drive_Parts parts = random_parts(dice, spread);
+    belt_drive_Setup setup = random_setup(dice, spread);
     setup.tick_seconds = 0.01;
 
     Ride ride;
     if (!begin(&ride, parts, setup)) continue;
-    double gradient = uniform(0, 0.6), heaviest = 2 * parts.vehicle.mass;
-    belt_drive_Goal goal = {uniform(0, ride_number % 3 ? 8 : 0.6), heaviest * GRAVITY * sin(atan(gradient)), gradient};
+    double gradient = uniform(dice, 0, 0.6), heaviest = 2 * parts.vehicle.mass;
+    belt_drive_Goal goal = {.target_speed = uniform(dice, 0, ride_number % 3 ? 8 : 0.6), .gradient = gradient};
+    goal.max_brake_force = heaviest * GRAVITY * sin(atan(gradient));
     for (int turn = 0; turn < 15; turn++) {
-      set_mass(&ride, heaviest * fmin(uniform(0.2, 1.3), 1));
+      set_mass(&ride, heaviest * fmin(uniform(dice, 0.2, 1.3), 1));
       bool was_climbing = ride.last.speed > 0;
       follow(&ride, goal, 200);
       CHECK(ride.rollback.most <= 0.01);
@@ -149,14 +153,15 @@ static void test_random_scooters_hold_a_hill_as_the_load_changes(void) {
 
 // Parts that are wrong by many powers of ten have to be refused, or give numbers. Returns whether
 // they were accepted.
-static bool ride_absurdly(belt_drive_Parts parts, belt_drive_Setup setup, belt_drive_Controls (*next_controls)(void)) {
+static bool ride_absurdly(Dice *dice, belt_drive_Parts parts, belt_drive_Setup setup,
+                          belt_drive_Controls (*next_controls)(Dice *)) {
   Ride ride;
   if (!begin(&ride, parts, setup)) return false;
   ride.is_absurd = true;
   belt_drive_Controls controls = {.throttle = 1};
   for (int turn = 0; turn < 4; turn++) {
     hold(&ride, controls, 500);
-    controls = next_controls();
+    controls = next_controls(dice);
   }
 
   belt_drive_Goal goal = {clamp(ride.last.speed + 0.3, 0.3, 1e12), controls.brake_force, controls.gradient};
@@ -172,12 +177,12 @@ static bool ride_absurdly(belt_drive_Parts parts, belt_drive_Setup setup, belt_d
   return true;
 }
 
-static void test_absurd_scooters(void) {
+static void test_absurd_scooters(Dice *dice) {
   const Spread spread = {.factor = 1e12, .rarity = 6};
   int built = 0;
   for (ride_number = 1; ride_number <= 60000; ride_number++) {
-    belt_drive_Parts parts = random_parts(spread);
-    built += ride_absurdly(parts, random_setup(spread), random_controls);
+    belt_drive_Parts parts = random_parts(dice, spread);
+    built += ride_absurdly(dice, parts, random_setup(dice, spread), random_controls);
   }
 
   CHECK(built > 3000);
@@ -193,9 +198,9 @@ static bool is_accepted(const Scooter *scooter) {
 
 // Sets one number after another to an end of its range, and keeps each change that's accepted. That
 // reaches corners where nearly all of the numbers are extreme at once.
-static void test_scooters_at_the_limits(void) {
+static void test_scooters_at_the_limits(Dice *dice) {
   for (ride_number = 1; ride_number <= 3000; ride_number++) {
-    Scooter scooter = {random_parts((Spread){.factor = 1.1, .rarity = 1}), warm_day()};
+    Scooter scooter = {random_parts(dice, (Spread){.factor = 1.1, .rarity = 1}), warm_day()};
     belt_drive_Parts *parts = &scooter.parts;
     if (ride_number % 2) parts->variator.roller_count = parts->clutch.shoe_count = 1000000000000;
 
@@ -211,24 +216,38 @@ static void test_scooters_at_the_limits(void) {
       }
     }
 
-    for (int changes = (int)uniform(1, 300); changes > 0; changes--) {
-      double *value = all[(size_t)uniform(0, (double)size)], before = *value;
-      *value = extreme();
+    for (int changes = (int)uniform(dice, 1, 300); changes > 0; changes--) {
+      double *value = all[(size_t)uniform(dice, 0, (double)size)], before = *value;
+      *value = extreme(dice);
       if (!is_accepted(&scooter)) *value = before;
     }
 
-    CHECK(ride_absurdly(scooter.parts, scooter.setup, extreme_controls));
+    CHECK(ride_absurdly(dice, scooter.parts, scooter.setup, extreme_controls));
   }
 }
 
-int main(void) {
+// Each test has its own dice, so it draws the same scooters whichever tests run before it.
+static Dice dice_for(uint64_t seed, const char *test) {
+  while (*test) seed = seed * 31 + (uint64_t)*test++;
+  return (Dice){seed};
+}
+
+#define RUN(test) \
+  do { \
+    Dice dice = dice_for(seed, #test); \
+    test(&dice); \
+  } while (0)
+
+// An argument gives another seed, for other scooters.
+int main(int argc, char **argv) {
+  uint64_t seed = argc > 1 ? strtoull(argv[1], NULL, 10) : 1;
   test_an_hour_in_town();
-  test_random_scooters();
-  test_absurd_scooters();
-  test_scooters_at_the_limits();
-  test_random_goals_between_ordinary_ticks();
-  test_random_scooters_hold_a_hill();
-  test_random_masses_between_ticks();
-  test_random_scooters_hold_a_hill_as_the_load_changes();
+  RUN(test_random_scooters);
+  RUN(test_absurd_scooters);
+  RUN(test_scooters_at_the_limits);
+  RUN(test_random_goals_between_ordinary_ticks);
+  RUN(test_random_scooters_hold_a_hill);
+  RUN(test_random_masses_between_ticks);
+  RUN(test_random_scooters_hold_a_hill_as_the_load_changes);
   puts("The rules held on every tick.");
 }
