@@ -13,8 +13,8 @@ static const double GRAVITY = 9.80665, RPM = M_PI / 30;
 // A torque that's known to lie between two values.
 typedef struct { double low, high; } Torque;
 
-// The farthest that a scooter has been, and the most that it has fallen behind its farthest point.
-typedef struct { double farthest, most; } Rollback;
+// How far the rider has let a scooter fall behind its farthest point, now and at the most.
+typedef struct { double now, most; } Rollback;
 
 typedef struct {
   belt_drive_Parts parts;
@@ -26,7 +26,8 @@ typedef struct {
   Torque belt_torque, cam_torque;
   double preload_radius;  // The driven pulley's, with a new belt in the lowest gear.
   int64_t belt_slip_ticks;
-  Rollback rollback;
+  Rollback rollback, unexcused_rollback;  // The second leaves out the slips that rule 13 excuses.
+  bool is_in_excused_slip;
   bool is_absurd;  // If so, rounding is too coarse for the checks of forces and energy.
 } Ride;
 

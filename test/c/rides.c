@@ -93,10 +93,29 @@ static void test_random_masses_between_ticks(Dice *dice) {
   CHECK(moving > 3000 && standing > 500 && locked > 1000);
 }
 
+// The hill tests rely on telling rule 13's exception from any other rollback. This is README.md's
+// example of it, and then a start from rest with too weak a brake.
+static void test_only_a_late_brake_is_excused(void) {
+  belt_drive_Setup setup = warm_day();
+  setup.tick_seconds = 0.01;
+
+  Ride creeping, standing;
+  CHECK(begin(&creeping, stock_parts(), setup) && begin(&standing, stock_parts(), setup));
+  hold(&creeping, (belt_drive_Controls){.gradient = -0.02}, 1);
+  follow(&creeping, (belt_drive_Goal){.target_speed = 20 / 3.6, .max_brake_force = 1230, .gradient = 1}, 1);
+  follow(&creeping, (belt_drive_Goal){.target_speed = 0, .max_brake_force = 1230, .gradient = 1}, 1000);
+  CHECK(fabs(creeping.rollback.most - 0.091) < 0.001 && creeping.unexcused_rollback.most == 0);
+
+  follow(&standing, (belt_drive_Goal){.target_speed = 20 / 3.6, .max_brake_force = 500, .gradient = 1}, 100);
+  CHECK(standing.rollback.most > 0.01 && standing.unexcused_rollback.most == standing.rollback.most);
+  belt_drive_drop_Drive(&creeping.drive);
+  belt_drive_drop_Drive(&standing.drive);
+}
+
 // A few of these clutches chatter, which could walk a scooter down the hill a tick at a time.
 static void test_random_scooters_hold_a_hill(Dice *dice) {
   const Spread spread = {.factor = 3, .rarity = 2};
-  int climbing = 0, standing = 0;
+  int climbing = 0, standing = 0, slipped_far = 0;
   for (ride_number = 1; ride_number <= 3000; ride_number++) {
     belt_drive_Parts parts = random_parts(dice, spread);
     if (ride_number % 5 == 0) parts.belt.friction /= 4;
@@ -112,17 +131,22 @@ static void test_random_scooters_hold_a_hill(Dice *dice) {
 
     goal.gradient = gradient;
     follow(&ride, goal, 3000);
-    CHECK(ride.rollback.most <= 0.01);
+    CHECK(ride.unexcused_rollback.most <= 0.01);
+    slipped_far += ride.rollback.most > 0.01;
     climbing += ride.last.speed > 0;
     standing += ride.last.speed == 0;
     belt_drive_drop_Drive(&ride.drive);
   }
 
   CHECK(climbing > 300 && standing > 300);
+
+  // Rule 13's exception takes a scooter past 1 cm with about one seed in 50, and has to stay that rare.
+  CHECK(slipped_far <= 1);
 }
 
 // The load changes every two seconds, whether the scooter is standing or climbing. The allowed brake
-// matches the hill's pull on the heaviest one.
+// matches the hill's pull on the heaviest one. Rule 13's exception took none of these past 1 cm in 200
+// seeds, so it isn't allowed for here.
 static void test_random_scooters_hold_a_hill_as_the_load_changes(Dice *dice) {
   const Spread spread = {.factor = 3, .rarity = 2};
   int stopped = 0, started = 0;
@@ -242,6 +266,7 @@ static Dice dice_for(uint64_t seed, const char *test) {
 int main(int argc, char **argv) {
   uint64_t seed = argc > 1 ? strtoull(argv[1], NULL, 10) : 1;
   test_an_hour_in_town();
+  test_only_a_late_brake_is_excused();
   RUN(test_random_scooters);
   RUN(test_absurd_scooters);
   RUN(test_scooters_at_the_limits);

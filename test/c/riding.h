@@ -31,9 +31,21 @@ static void hold(Ride *ride, belt_drive_Controls controls, long ticks) {
   }
 }
 
-static void track(Rollback *rollback, double distance) {
-  rollback->farthest = fmax(rollback->farthest, distance);
-  rollback->most = fmax(rollback->most, rollback->farthest - distance);
+static void move(Rollback *rollback, double meters) {
+  rollback->now = fmax(rollback->now - meters, 0);
+  rollback->most = fmax(rollback->most, rollback->now);
+}
+
+// Rule 13 excuses a slip that begins when a climb stops on a tick that starts over 2 km/h too slow,
+// for as long as all the allowed brake is on after that tick.
+static void track_rollback(Ride *ride, const belt_drive_Goal *goal, const belt_drive_RiderTick *ridden) {
+  const belt_drive_Reading *last = &ride->last, *now = &ridden->tick.reading;
+  bool could_not_brake = last->speed > 0 && (goal->target_speed - last->speed) * 3.6 > 2;
+  bool is_catching_it = ride->is_in_excused_slip && ridden->controls.brake_force == goal->max_brake_force;
+  ride->is_in_excused_slip = now->speed < 0 && (could_not_brake || is_catching_it);
+
+  move(&ride->rollback, now->distance - last->distance);
+  if (!ride->is_in_excused_slip) move(&ride->unexcused_rollback, now->distance - last->distance);
 }
 
 // Has the rider follow a goal for some ticks, or until the belt is worn out.
@@ -42,8 +54,8 @@ static inline void follow(Ride *ride, belt_drive_Goal goal, long ticks) {
     belt_drive_RiderTickOrStepError ridden = belt_drive_Drive_follow(&ride->drive, &goal);
     CHECK(ridden.kind == belt_drive_RiderTickOrStepError_ok);
     check_choice(&goal, ride->last.speed, &ridden.ok.controls);
+    track_rollback(ride, &goal, &ridden.ok);
     check_tick(ride, &ridden.ok.controls, &ridden.ok.tick);
-    track(&ride->rollback, ride->last.distance);
   }
 }
 
