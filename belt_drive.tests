@@ -11,7 +11,11 @@ const stock = Parts {
   vehicle: samples.stock_vehicle,
 }
 
-const warm_day = Setup { tick_seconds: 0.005, air_celsius: 35.0, air_density: 1.15, belt_wear: 0.0 }
+// The same as `warm_day` in hosts/c/scooter.h.
+const warm_day = Setup { tick_seconds: 0.001, air_celsius: 35.0, air_density: 1.15, belt_wear: 0.0 }
+
+// Its longer ticks make a test quicker.
+const coarse_day = Setup { ..warm_day, tick_seconds: 0.005 }
 
 const coast = Controls { throttle: 0.0, brake_force: 0.0, gradient: 0.0 }
 const flat_out = Controls { ..coast, throttle: 1.0 }
@@ -21,7 +25,7 @@ fn Drive.ride(edit self, controls: Controls, seconds: F64) -> Reading {
   @reading()
 }
 
-fn after(parts: Parts, controls: Controls, seconds: F64, setup: Setup = warm_day) -> Reading {
+fn after(parts: Parts, controls: Controls, seconds: F64, setup: Setup = coarse_day) -> Reading {
   var drive = Drive(parts, setup)
   drive.ride(controls, seconds)
 }
@@ -66,7 +70,7 @@ test "with the throttle shut, it idles and stands still" {
 }
 
 test "a launch slips, locks, and then shifts up at a nearly steady engine speed" {
-  var drive = Drive(stock, warm_day)
+  var drive = Drive(stock, coarse_day)
   slipping = drive.ride(flat_out, 1.0)
   expect slipping.clutch_state == :slipping and slipping.shoe_rpm > slipping.drum_rpm > 0.0
   expect slipping.driver_radius.is_near(0.024, 1e-9)
@@ -80,7 +84,7 @@ test "a launch slips, locks, and then shifts up at a nearly steady engine speed"
 test "a reading has the pulleys' forces, which differ only by friction in a steady climb" {
   // At idle, the rollers push with 611 N * (178 / 500)², and the spring's 500 N acts through wraps
   // of 163.7 and 196.3 degrees.
-  start = Drive(stock, warm_day).reading()
+  start = Drive(stock, coarse_day).reading()
   expect start.roller_force.is_near(77.5, 0.1) and start.belt_force.is_near(416.9, 0.3)
 
   now = after(stock, Controls { ..flat_out, gradient: 0.15 }, 40.0)
@@ -102,7 +106,7 @@ test "on a hill it rolls back, unless the brakes hold it" {
 }
 
 test "braking to a stop opens the clutch, and doesn't stall the engine" {
-  var drive = Drive(stock, warm_day)
+  var drive = Drive(stock, coarse_day)
   _ = drive.ride(flat_out, 8.0)
   now = drive.ride(Controls { ..coast, brake_force: each(600.0, 1e12) }, 10.0)
   expect now.speed == 0.0 and now.clutch_state == :open and now.engine_rpm > 1615.0
@@ -110,7 +114,7 @@ test "braking to a stop opens the clutch, and doesn't stall the engine" {
 }
 
 test "a locked clutch holds by its static friction, until the brakes take more than that" {
-  var drive = Drive(stock, warm_day)
+  var drive = Drive(stock, coarse_day)
   var last_locked = drive.ride(flat_out, 8.0)
   for _ in 0..2000 {
     now = drive.step(Controls { ..flat_out, brake_force: 1000.0 }).reading
@@ -196,7 +200,7 @@ test "a small lip doesn't shake the clutch loose with long ticks" {
 // of `worn_narrowing` has let the sheave close that far.
 fn push_at_idle(parts: Parts, worn_narrowing: F64 = 0.0, wear: F64 = 0.0) -> F64 {
   belt = Belt { ..parts.belt, worn_narrowing }
-  Drive(Parts { ..parts, belt }, Setup { ..warm_day, belt_wear: wear }).reading().roller_force
+  Drive(Parts { ..parts, belt }, Setup { ..coarse_day, belt_wear: wear }).reading().roller_force
 }
 
 test "the rollers feel the ramp's average slope, at their distance on its straight lines" {
@@ -216,12 +220,12 @@ test "the rollers feel mirrored slopes past either end of the ramp" {
 test "the smoothing can be as long as the ramp, and one that's out of range is named" {
   ramp = stock.variator.ramp
   expect push_at_idle(with_ramp(ramp, 0.0126)).is_near(70.31, 0.005)
-  expect Drive(with_ramp(ramp, each(0.0, -0.001, F64.nan(), 0.0127)), warm_day) fails BadValue {
+  expect Drive(with_ramp(ramp, each(0.0, -0.001, F64.nan(), 0.0127)), coarse_day) fails BadValue {
     field: "variator.ramp_smoothing",
     ..,
   }
 
-  expect Drive(with_ramp(ramp[..1], 0.0), warm_day) fails BadValue { field: "variator.ramp", .. }
+  expect Drive(with_ramp(ramp[..1], 0.0), coarse_day) fails BadValue { field: "variator.ramp", .. }
 }
 
 test "a soft spring and a steep cam let the belt slip" {
@@ -245,7 +249,7 @@ test "the belt grips at launch however light the rollers are" {
 test "a stalled engine picks up again by itself, unless it has no torque at 0 rpm" {
   (torque, picks_up) =
     each((stock.engine.torque, true), ([Point { x: 0.0, y: 0.0 }] + stock.engine.torque, false))
-  var drive = Drive(Parts { ..stock, engine: Engine { ..stock.engine, torque } }, warm_day)
+  var drive = Drive(Parts { ..stock, engine: Engine { ..stock.engine, torque } }, coarse_day)
   drive.motion = Motion { ..drive.motion, engine_speed: 0.0, shoe_speed: 0.0 }
   rpm = drive.ride(coast, 2.0).engine_rpm
   expect if picks_up { rpm > 1615.0 } else { rpm == 0.0 }
@@ -258,7 +262,7 @@ test "the answer hardly depends on the length of a tick" {
 }
 
 test "a bad control is refused, and changes nothing" {
-  var drive = Drive(stock, warm_day)
+  var drive = Drive(stock, coarse_day)
   before = drive.ride(flat_out, 1.0)
   bad = each(F64.nan(), -F64.infinity(), 2e12)
   expect drive.step(Controls { ..coast, throttle: bad }) fails :bad_throttle
@@ -268,7 +272,7 @@ test "a bad control is refused, and changes nothing" {
 }
 
 test "of several things that are wrong with a tick, the first is named" {
-  var drive = Drive(stock, Setup { ..fine_day, belt_wear: 1.0 })
+  var drive = Drive(stock, Setup { ..warm_day, belt_wear: 1.0 })
   controls = Controls { throttle: 2.0, brake_force: -1.0, gradient: F64.nan() }
   expect drive.step(controls) fails :bad_throttle
   expect drive.step(Controls { ..controls, throttle: 1.0 }) fails :bad_brake_force
@@ -283,15 +287,15 @@ test "of several things that are wrong with a tick, the first is named" {
 }
 
 test "a bad part or setup is refused by name" {
-  expect Drive(with_rollers(0.0), warm_day) fails BadValue { field: "variator.roller_mass", .. }
-  expect Drive(stock, Setup { ..warm_day, belt_wear: 1.5 }) fails BadValue {
+  expect Drive(with_rollers(0.0), coarse_day) fails BadValue { field: "variator.roller_mass", .. }
+  expect Drive(stock, Setup { ..coarse_day, belt_wear: 1.5 }) fails BadValue {
     field: "setup.belt_wear",
     ..,
   }
 }
 
 test "a ride from stop to stop reports each change once, and counts the ticks between them" {
-  var drive = Drive(stock, warm_day), changes = List<ClutchChange>(), ticks = List<Int>()
+  var drive = Drive(stock, coarse_day), changes = List<ClutchChange>(), ticks = List<Int>()
   for i in 0..2000 {
     tick = drive.step(if i < 1000 { flat_out } else { Controls { ..coast, brake_force: 600.0 } })
     if tick.change is some(change) {
@@ -315,13 +319,13 @@ test "a ride from stop to stop reports each change once, and counts the ticks be
 
 test "shoes whose springs are too weak drag from the first tick, and the scooter creeps" {
   var drive =
-    Drive(Parts { ..stock, clutch: Clutch { ..stock.clutch, spring_force: 10.0 } }, warm_day)
+    Drive(Parts { ..stock, clutch: Clutch { ..stock.clutch, spring_force: 10.0 } }, coarse_day)
   expect drive.step(coast).change == ClutchChange { from: :open, to: :slipping }
   expect drive.ride(coast, 2.0).speed > 0.5
 }
 
 test "the clutch warms while it slips, and cools once it's locked" {
-  var drive = Drive(stock, warm_day)
+  var drive = Drive(stock, coarse_day)
   launched = drive.ride(flat_out, 2.0)
   expect launched.clutch_celsius.is_near(35.0 + launched.clutch_heat / 450.0, 0.1)
 
@@ -334,7 +338,7 @@ test "the clutch warms while it slips, and cools once it's locked" {
 }
 
 test "a clutch that's held against the brakes fades, and the engine speeds up to make up for it" {
-  var drive = Drive(stock, warm_day)
+  var drive = Drive(stock, coarse_day)
   stall = Controls { ..flat_out, brake_force: 2000.0 }
   cool = drive.ride(stall, 5.0)
   hot = drive.ride(stall, 40.0)
@@ -343,7 +347,7 @@ test "a clutch that's held against the brakes fades, and the engine speeds up to
 }
 
 test "a belt stretches as it wears, and ends the run when it's worn out" {
-  var drive = Drive(Parts { ..stock, belt: Belt { ..stock.belt, life: 1000.0 } }, warm_day)
+  var drive = Drive(Parts { ..stock, belt: Belt { ..stock.belt, life: 1000.0 } }, coarse_day)
   used = drive.ride(flat_out, 5.0)
   expect 0.1 < used.belt_wear < 1.0 and used.belt_celsius > 35.0
   expect used.belt_length.is_near(0.792 + 0.004 * used.belt_wear, 1e-12)
@@ -356,12 +360,12 @@ test "a belt stretches as it wears, and ends the run when it's worn out" {
 }
 
 test "a worn belt has a lower first gear, since the driven pulley has no stop" {
-  worn = Drive(stock, Setup { ..warm_day, belt_wear: 0.9 }).reading()
-  expect worn.ratio > Drive(stock, warm_day).reading().ratio + 0.03
+  worn = Drive(stock, Setup { ..coarse_day, belt_wear: 0.9 }).reading()
+  expect worn.ratio > Drive(stock, coarse_day).reading().ratio + 0.03
 }
 
 test "a worn belt has a lower top gear" {
-  worn = after(stock, flat_out, 25.0, Setup { ..warm_day, belt_wear: 0.9 })
+  worn = after(stock, flat_out, 25.0, Setup { ..coarse_day, belt_wear: 0.9 })
   expect worn.ratio > after(stock, flat_out, 25.0).ratio + 0.1
 }
 
@@ -381,14 +385,14 @@ test "a launch uses fuel, and rides the same when none is counted" {
 test "a fuel curve that's bad, or empty without the other, is named" {
   (open, shut) = (stock.engine.fuel_open, stock.engine.fuel_shut)
   negative = [open[0], Point { x: 3500.0, y: -0.1 }]
-  expect Drive(with_fuel(open, []), warm_day) fails BadValue { field: "engine.fuel_shut", .. }
-  expect Drive(with_fuel([], shut), warm_day) fails BadValue { field: "engine.fuel_open", .. }
-  expect Drive(with_fuel(negative, shut), warm_day) fails BadValue {
+  expect Drive(with_fuel(open, []), coarse_day) fails BadValue { field: "engine.fuel_shut", .. }
+  expect Drive(with_fuel([], shut), coarse_day) fails BadValue { field: "engine.fuel_open", .. }
+  expect Drive(with_fuel(negative, shut), coarse_day) fails BadValue {
     field: "engine.fuel_open[1].y",
     ..,
   }
 
-  expect Drive(with_fuel(open, shut.reversed()), warm_day) fails BadValue {
+  expect Drive(with_fuel(open, shut.reversed()), coarse_day) fails BadValue {
     field: "engine.fuel_shut[1].x",
     ..,
   }
@@ -403,7 +407,7 @@ fn Reading.is_balanced(self) -> Bool {
 }
 
 test "a launch accounts for the engine's work" {
-  expect Drive(stock, warm_day).reading().energy == Energy {}
+  expect Drive(stock, coarse_day).reading().energy == Energy {}
 
   end = launch(stock).end
   totals = end.energy
@@ -421,7 +425,7 @@ test "brakes that only hold the scooter on a hill lose nothing" {
 }
 
 test "brakes that stop the scooter dead get its energy" {
-  var drive = Drive(stock, warm_day)
+  var drive = Drive(stock, coarse_day)
   rolling = drive.ride(Controls { ..coast, gradient: each(-0.2, 0.2) }, 3.0)
   stopped = drive.ride(Controls { ..coast, brake_force: each(1e5, 1e12) }, 0.1)
 
@@ -429,8 +433,6 @@ test "brakes that stop the scooter dead get its energy" {
   expect stopped.speed == 0.0 and stopped.energy.climbing < 0.0
   expect is_about(stopped.energy.brakes, 0.5 * 191.7 * rolling.speed * rolling.speed)
 }
-
-const fine_day = Setup { ..warm_day, tick_seconds: 0.001 }
 
 fn at_kmh(target: F64, gradient: F64 = 0.0, max_brake_force: F64 = 1000.0) -> Goal {
   Goal { target_speed: target / 3.6, max_brake_force, gradient }
@@ -465,7 +467,7 @@ fn Drive.cruise(edit self, goal: Goal, seconds: F64) -> Leg {
 fn Reading.kmh(self) -> F64 { @speed * 3.6 }
 
 test "with a target of 0, it idles, and loses nothing to the road" {
-  var drive = Drive(stock, fine_day)
+  var drive = Drive(stock, warm_day)
   end = drive.cruise(at_kmh(0.0), 60.0).end
   expect end.distance == 0.0 and is_about(end.fuel_grams, 2.146)
   expect is_about(end.energy.engine_work, 3068.0) and end.is_balanced()
@@ -474,14 +476,14 @@ test "with a target of 0, it idles, and loses nothing to the road" {
 }
 
 test "a target that's out of reach is a launch at full throttle" {
-  var ridden = Drive(stock, fine_day), launched = Drive(stock, fine_day)
+  var ridden = Drive(stock, warm_day), launched = Drive(stock, warm_day)
   for _ in 0..20_000 {
     expect ridden.follow(at_kmh(120.0)).tick == launched.step(flat_out)
   }
 }
 
 test "the rider holds 40 km/h with a steady throttle" {
-  var drive = Drive(stock, fine_day)
+  var drive = Drive(stock, warm_day)
   settled = drive.cruise(at_kmh(40.0), 50.0).end
   last = drive.cruise(at_kmh(40.0), 10.0)
   expect last.end.kmh().is_near(40.0, 0.05) and is_about(last.end.engine_rpm, 5647.0)
@@ -490,7 +492,7 @@ test "the rider holds 40 km/h with a steady throttle" {
 }
 
 test "the rider holds 5 km/h on a slipping clutch" {
-  var drive = Drive(stock, fine_day)
+  var drive = Drive(stock, warm_day)
   settled = drive.cruise(at_kmh(5.0), 50.0).end
   last = drive.cruise(at_kmh(5.0), 10.0)
   expect last.end.kmh().is_near(5.0, 0.05) and last.end.clutch_state == :slipping
@@ -501,7 +503,7 @@ test "the rider holds 5 km/h on a slipping clutch" {
 test "a smaller hub can make the rider's throttle hunt" {
   (hub_radius, hunts) = each((0.0192, true), (0.0198, false))
   var drive =
-    Drive(Parts { ..stock, variator: Variator { ..stock.variator, hub_radius } }, fine_day)
+    Drive(Parts { ..stock, variator: Variator { ..stock.variator, hub_radius } }, warm_day)
   _ = drive.cruise(at_kmh(10.0), 50.0)
   last = drive.cruise(at_kmh(10.0), 10.0)
   if hunts {
@@ -512,7 +514,7 @@ test "a smaller hub can make the rider's throttle hunt" {
 }
 
 test "with a target of 0 and no brake allowed, the scooter coasts to a stop" {
-  var drive = Drive(stock, fine_day)
+  var drive = Drive(stock, warm_day)
   start = drive.ride(flat_out, 8.0)
   expect is_about(start.kmh(), 56.8)
 
@@ -529,7 +531,7 @@ test "with a target of 0 and no brake allowed, the scooter coasts to a stop" {
 }
 
 test "the rider brakes down a hill, with no more than it takes" {
-  var drive = Drive(stock, fine_day)
+  var drive = Drive(stock, warm_day)
   leg = drive.cruise(at_kmh(40.0, -0.15, each(1000.0, 1e12)), 60.0)
   expect leg.end.kmh().is_near(40.0, 0.05)
   expect leg.controls.throttle == 0.0 and leg.controls.brake_force.is_near(91.0, 5.0)
@@ -537,7 +539,7 @@ test "the rider brakes down a hill, with no more than it takes" {
 }
 
 test "with too little brake for a descent, the rider uses all of it" {
-  var drive = Drive(stock, fine_day)
+  var drive = Drive(stock, warm_day)
   leg = drive.cruise(at_kmh(40.0, -0.15, 50.0), 120.0)
   expect leg.end.kmh().is_near(58.2, 0.3)
   expect leg.controls.throttle == 0.0 and leg.controls.brake_force == 50.0
@@ -545,7 +547,7 @@ test "with too little brake for a descent, the rider uses all of it" {
 }
 
 test "the rider starts afresh after an ordinary tick, but not after a refused one" {
-  var ridden = Drive(stock, warm_day), replayed = Drive(stock, warm_day)
+  var ridden = Drive(stock, coarse_day), replayed = Drive(stock, coarse_day)
   for _ in 0..4000 { _ = replayed.step(ridden.follow(at_kmh(40.0)).controls) }
 
   expect ridden.step(Controls { ..coast, throttle: 2.0 }) fails :bad_throttle
@@ -558,7 +560,7 @@ test "the rider starts afresh after an ordinary tick, but not after a refused on
 }
 
 test "a bad goal or a worn-out belt is refused by name" {
-  var drive = Drive(stock, Setup { ..warm_day, belt_wear: 1.0 })
+  var drive = Drive(stock, Setup { ..coarse_day, belt_wear: 1.0 })
   bad = each(F64.nan(), -F64.infinity(), 2e12)
   largest = Goal { target_speed: 1e12, max_brake_force: 1e12, gradient: 1e12 }
   expect drive.follow(Goal { ..largest, target_speed: bad }) fails :bad_target_speed
@@ -567,10 +569,10 @@ test "a bad goal or a worn-out belt is refused by name" {
   expect drive.follow(largest) fails :belt_worn_out
 }
 
-const with_passenger = Parts { ..stock, vehicle: Vehicle { ..stock.vehicle, mass: 250.0 } }
+const stock_and_passenger = Parts { ..stock, vehicle: Vehicle { ..stock.vehicle, mass: 250.0 } }
 
 test "the rider starts on a hill without rolling back" {
-  var drive = Drive(with_passenger, fine_day)
+  var drive = Drive(stock_and_passenger, warm_day)
   expect drive.cruise(at_kmh(0.0, 0.2), 5.0).end.distance == 0.0
 
   leg = drive.cruise(at_kmh(20.0, 0.2), 30.0)
@@ -582,13 +584,13 @@ test "the rider starts on a hill without rolling back" {
 test "10 ms ticks put a steep hill start 5% short, with the stiffer clutch springs" {
   // These are README.md's figures.
   (tick_seconds, distance) = each((0.01, 65.3), (0.005, 67.8), (0.001, 69.0), (0.0001, 69.2))
-  stiffer = Parts { ..with_passenger, clutch: Clutch { ..stock.clutch, spring_force: 240.0 } }
+  stiffer = Parts { ..stock_and_passenger, clutch: Clutch { ..stock.clutch, spring_force: 240.0 } }
   var drive = Drive(stiffer, Setup { ..warm_day, tick_seconds })
   expect drive.cruise(at_kmh(120.0, 0.3), 20.0).end.distance.is_near(distance, 0.05)
 }
 
 test "the rider holds the scooter on a hill that's too steep for it" {
-  var drive = Drive(with_passenger, fine_day)
+  var drive = Drive(stock_and_passenger, warm_day)
   expect drive.cruise(at_kmh(20.0, 0.0, 1500.0), 10.0).rollback == 0.0
 
   leg = drive.cruise(at_kmh(20.0, 0.45, 1500.0), 60.0)
@@ -598,7 +600,8 @@ test "the rider holds the scooter on a hill that's too steep for it" {
 
 test "the rider catches a climbing scooter whose clutch fades away" {
   lining = [Point { x: 100.0, y: 0.4 }, Point { x: 150.0, y: 0.0 }]
-  var drive = Drive(Parts { ..with_passenger, clutch: Clutch { ..stock.clutch, lining } }, warm_day)
+  var drive =
+    Drive(Parts { ..stock_and_passenger, clutch: Clutch { ..stock.clutch, lining } }, coarse_day)
 
   // The hill pulls with 810 N.
   leg = drive.cruise(at_kmh(each(1.0, 20.0), 0.35, each(811.0, 1e12)), 60.0)
@@ -620,7 +623,7 @@ test "a climb that stops over 2 km/h too slow gets its brake a tick late, and sl
   expect end.speed == 0.0 and end.distance.is_near(-rollback, 0.15 * rollback)
 }
 
-test "that slip grows as the brake's margin shrinks" {
+test "the rollback after a late brake grows as the brake's margin shrinks" {
   // These are README.md's figures. With the tires' help, 1225.7 N would just hold the hill.
   (brake_force, rollback) = each((1248.2, 0.0176), (1230.0, 0.091), (1226.0, 1.37))
   var drive = Drive(stock, Setup { ..warm_day, tick_seconds: 0.01 })
@@ -632,7 +635,7 @@ test "that slip grows as the brake's margin shrinks" {
 }
 
 test "the rider stops a scooter that's rolling back, and then climbs" {
-  var drive = Drive(stock, warm_day)
+  var drive = Drive(stock, coarse_day)
   expect drive.ride(Controls { ..coast, gradient: 0.2 }, 2.0).speed < -3.0
 
   target = each(1.0, 20.0)
@@ -645,7 +648,7 @@ test "the rider stops a scooter that's rolling back, and then climbs" {
 fn city_goal(tick: Int) -> Goal { at_kmh(curve.at(samples.city_cycle, F64(tick) / 1000.0)) }
 
 test "the city cycle ends at rest, with its fuel and energy accounted for" {
-  var drive = Drive(stock, fine_day)
+  var drive = Drive(stock, warm_day)
   for tick in 1..=110_000 { _ = drive.follow(city_goal(tick)) }
 
   end = drive.reading()
@@ -654,9 +657,9 @@ test "the city cycle ends at rest, with its fuel and energy accounted for" {
 }
 
 test "the city cycle rides the same after refused ticks, and as a replay of its controls" {
-  var plain = Drive(stock, fine_day)
-  var refused = Drive(stock, fine_day)
-  var replayed = Drive(stock, fine_day)
+  var plain = Drive(stock, warm_day)
+  var refused = Drive(stock, warm_day)
+  var replayed = Drive(stock, warm_day)
   for tick in 1..=110_000 {
     goal = city_goal(tick)
     ridden = plain.follow(goal)
@@ -672,7 +675,7 @@ test "the city cycle rides the same after refused ticks, and as a replay of its 
 }
 
 test "the rider rides the city cycle the same when no fuel is counted" {
-  var counted = Drive(stock, fine_day), uncounted = Drive(with_fuel([], []), fine_day)
+  var counted = Drive(stock, warm_day), uncounted = Drive(with_fuel([], []), warm_day)
   for tick in 1..=110_000 {
     now = counted.follow(city_goal(tick)).tick.reading
     expect uncounted.follow(city_goal(tick)).tick.reading == Reading { ..now, fuel_grams: 0.0 }
@@ -680,7 +683,7 @@ test "the rider rides the city cycle the same when no fuel is counted" {
 }
 
 test "a mass that's given before the first tick rides like a scooter that was built with it" {
-  var changed = Drive(stock, fine_day), built = Drive(with_passenger, fine_day)
+  var changed = Drive(stock, warm_day), built = Drive(stock_and_passenger, warm_day)
   expect changed.reading().mass == 180.0
 
   changed.set_mass(250.0)
@@ -693,20 +696,20 @@ test "a mass that's given before the first tick rides like a scooter that was bu
 }
 
 // Changes the mass, and expects the reading to be as before but for that.
-fn Drive.reload(edit self, mass: F64) {
+fn Drive.change_mass(edit self, mass: F64) {
   before = @reading()
   @set_mass(mass)
   expect @reading() == Reading { ..before, mass }
 }
 
 test "a fare costs fuel and tire losses, and the belt stays warm from one cycle to the next" {
-  var drive = Drive(stock, fine_day)
+  var drive = Drive(stock, warm_day)
   for (mass, grams, tires, belt_celsius) in [
     (180.0, 13.48, 20_900.0, 47.3),
     (250.0, 14.30, 29_000.0, 52.6),
     (180.0, 13.48, 20_900.0, 54.6),
   ] {
-    drive.reload(mass)
+    drive.change_mass(mass)
     start = drive.reading()
     for tick in 1..=110_000 { _ = drive.follow(city_goal(tick)) }
 
@@ -721,37 +724,37 @@ test "a fare costs fuel and tire losses, and the belt stays warm from one cycle 
 
 test "a cooked clutch pulls away once the passenger gets off, but less well than a cold one" {
   climb = at_kmh(120.0, 0.4, 1500.0)
-  var drive = Drive(with_passenger, fine_day)
+  var drive = Drive(stock_and_passenger, warm_day)
   stuck = drive.cruise(climb, 30.0).end
   expect stuck.distance == 0.0 and stuck.clutch_state == :slipping
   expect is_about(stuck.clutch_celsius, 299.0)
 
-  drive.reload(180.0)
+  drive.change_mass(180.0)
   hot = drive.cruise(climb, 10.0).end
   expect hot.distance.is_near(29.3, 0.5) and is_about(hot.energy.climbing / hot.distance, 655.6)
   expect hot.clutch_state == :slipping and is_about(hot.clutch_celsius, 325.0)
 
-  var fresh = Drive(stock, fine_day)
+  var fresh = Drive(stock, warm_day)
   cold = fresh.cruise(climb, 10.0).end
   expect is_about(cold.distance, 36.3) and cold.clutch_state == :locked
 }
 
 test "a brake that holds one on a hill lets two roll back" {
   held = Controls { throttle: 0.0, brake_force: 400.0, gradient: 0.2 }
-  var drive = Drive(stock, fine_day)
+  var drive = Drive(stock, warm_day)
   expect drive.ride(held, 2.0).distance == 0.0
 
-  drive.reload(250.0)
+  drive.change_mass(250.0)
   now = drive.ride(held, 2.0)
   expect is_about(now.speed, -0.287) and is_about(now.distance, -0.287)
   expect is_about(now.energy.climbing, -138.0)
 }
 
 test "each stretch of climbing counts with the mass at the time" {
-  var drive = Drive(stock, fine_day)
+  var drive = Drive(stock, warm_day)
   _ = drive.cruise(at_kmh(40.0, 0.2), 20.0)
   top = drive.cruise(at_kmh(0.0, 0.2), 5.0).end
-  drive.reload(250.0)
+  drive.change_mass(250.0)
   end = drive.cruise(at_kmh(30.0, -0.2), 20.0).end
 
   rise_per_meter = 0.2 / (1.0 + 0.2 * 0.2).sqrt()
@@ -766,23 +769,23 @@ test "each stretch of climbing counts with the mass at the time" {
 test "the city cycle rides the same after bad masses, and after the mass that it already has" {
   // The scooter is standing at 10 s, and speeding up at 40 s.
   when = each(10_000, 40_000)
-  var plain = Drive(stock, fine_day), asked = Drive(stock, fine_day)
+  var plain = Drive(stock, warm_day), asked = Drive(stock, warm_day)
   for tick in 1..=110_000 {
     expect asked.follow(city_goal(tick)) == plain.follow(city_goal(tick))
     if tick != when { continue }
 
     for mass in [0.0, -70.0, F64.nan(), 2e12] { expect asked.set_mass(mass) fails :bad_mass }
-    asked.reload(180.0)
+    asked.change_mass(180.0)
   }
 }
 
 test "a load that gets on or off at speed keeps the account balanced" {
-  var drive = Drive(stock, fine_day)
+  var drive = Drive(stock, warm_day)
   before = drive.cruise(at_kmh(40.0), 50.0).end
 
   // Its own kinetic energy is 70 kg * (11.11 m/s)² / 2.
   (mass, brought) = each((250.0, 4321.0), (110.0, -4321.0))
-  drive.reload(mass)
+  drive.change_mass(mass)
   next = drive.follow(at_kmh(40.0)).tick.reading
   expect next.energy.motion.is_near(before.energy.motion, 1.0) and next.is_balanced()
 
@@ -793,29 +796,29 @@ test "a load that gets on or off at speed keeps the account balanced" {
 }
 
 test "a huge mass that's taken back before the next tick leaves the account as it was" {
-  var plain = Drive(stock, fine_day)
+  var plain = Drive(stock, warm_day)
   _ = plain.ride(flat_out, 10.0)
   var mistaken = copy plain
-  mistaken.reload(1e12)
-  mistaken.reload(180.0)
+  mistaken.change_mass(1e12)
+  mistaken.change_mass(180.0)
   motion = plain.step(flat_out).reading.energy.motion
   expect mistaken.step(flat_out).reading.energy.motion.is_near(motion, 1e-9)
 }
 
 test "the rider remembers the throttle through a change of mass, and then finds the new one" {
-  var drive = Drive(stock, fine_day)
+  var drive = Drive(stock, warm_day)
   alone = drive.cruise(at_kmh(40.0), 50.0).controls
-  drive.reload(250.0)
+  drive.change_mass(250.0)
   expect drive.follow(at_kmh(40.0)).controls.throttle.is_near(alone.throttle, 1e-4)
 
-  var built = Drive(with_passenger, fine_day)
+  var built = Drive(stock_and_passenger, warm_day)
   loaded = drive.cruise(at_kmh(40.0), 50.0)
   expect loaded.end.kmh().is_near(40.0, 0.05) and loaded.controls.throttle > alone.throttle + 0.01
   expect loaded.controls.throttle.is_near(built.cruise(at_kmh(40.0), 50.0).controls.throttle, 0.005)
 }
 
 test "a new mass doesn't revive a worn-out belt" {
-  var drive = Drive(stock, Setup { ..warm_day, belt_wear: 1.0 })
-  drive.reload(250.0)
+  var drive = Drive(stock, Setup { ..coarse_day, belt_wear: 1.0 })
+  drive.change_mass(250.0)
   expect drive.step(coast) fails :belt_worn_out
 }
