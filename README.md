@@ -140,7 +140,7 @@ In `Drive_follow`, the rider chooses the controls before all that (model/rider.s
 ## What's proved
 These hold for all parts and controls, with rounding included, unless one gives its own limits. They're proved of the Stet source, and assume that C uses its pointers and handles as the header says.
 
-**The physical formulas aren't proved.** The rules below hold of the forces that the library works out, but it's only tested that those forces are right: the pulleys' pushes, the belt's grip, when the shoes touch and how hard they grip, the engine's torque and gearing, and the road's loads. The same goes for the road speed, the distance, the heat, the rate of wear, the fuel and the energy account.
+**The physical formulas aren't proved.** The rules below hold of the forces that the library works out, but it's only tested that those forces are right: the pulleys' pushes, the belt's grip, when the shoes touch and how hard they grip, the engine's torque and gearing, and the road's forces. The same goes for the road speed, the distance, the heat, the rate of wear, the fuel and the energy account.
 
 ### The belt
 - **Both radii fit the belt's current length,** to within 0.001 mm. That length is the new belt's, plus its stretch from wear. The proof measures the belt's path by a close approximation. That this is within 0.003 mm of the exact path is only tested.

@@ -20,7 +20,7 @@ import ./model/pulleys { DrivenPulley, Pulleys, Variator }
 import ./model/rider { Choice, Goal, Pulls, Rider, Scooter }
 import ./model/shafts { Motion, Shaft, Shafts }
 import ./model/tally { Tally, TickCounts }
-import ./model/vehicle { Forces, Load, Vehicle }
+import ./model/vehicle { Conditions, Forces, Vehicle }
 
 pub data Parts {
   engine: Engine,
@@ -208,7 +208,7 @@ export fn Drive.step(edit self, controls: Controls) -> Tick fails StepError {
       and result.reading.clutch_torque.abs() <= result.reading.clutch_capacity
   }
 
-  // The decision goes by the shoes' speed and temperature as the tick starts, and by its loads.
+  // The decision goes by the shoes' speed and temperature as the tick starts, and by its torques.
   claim if succeeds {
     shafts = (old self).shafts_under(controls, @pulleys)
     identical(
@@ -472,7 +472,7 @@ fn controls_for(choice: Choice, goal: Goal) -> Controls {
 fn Drive.pulls(self, controls: Controls) -> Pulls {
   crank = @parts.engine.shaft(@engine_speed(), controls.throttle)
   grip = @parts.clutch.grip(@motion.shoe_speed, @clutch_heat.celsius)
-  (_, next) = clutch.engage(grip, @tally.state, @loaded_shafts(crank, controls))
+  (_, next) = clutch.engage(grip, @tally.state, @next_shafts(crank, controls))
   reach = @parts.vehicle.reach()
   Pulls {
     hill: @forces(controls).hill,
@@ -485,7 +485,7 @@ fn Drive.pulls(self, controls: Controls) -> Pulls {
 // the clutch was in.
 fn Drive.turn(edit self, engine_speed: F64, controls: Controls) -> ClutchState {
   crank = @parts.engine.shaft(engine_speed, controls.throttle)
-  shafts = @loaded_shafts(crank, controls)
+  shafts = @next_shafts(crank, controls)
   forces = @forces(controls)
   @grip = @parts.clutch.grip(@motion.shoe_speed, @clutch_heat.celsius)
   (state, motion) = clutch.engage(@grip, @tally.state, shafts)
@@ -498,8 +498,8 @@ fn Drive.turn(edit self, engine_speed: F64, controls: Controls) -> ClutchState {
   state
 }
 
-// Returns the three shafts as they're turning now, with the loads of the next tick.
-fn Drive.loaded_shafts(self, crank: Shaft, controls: Controls) -> Shafts {
+// Returns the three shafts as they're turning now, with the torques of the next tick.
+fn Drive.next_shafts(self, crank: Shaft, controls: Controls) -> Shafts {
   belt_grip = @pulleys.grip()
   Shafts {
     engine: crank.geared_down(@pulleys.fit.ratio()),
@@ -508,18 +508,18 @@ fn Drive.loaded_shafts(self, crank: Shaft, controls: Controls) -> Shafts {
       speed: @motion.shoe_speed,
       friction: @parts.belt.drag * belt_grip,
     },
-    drum: @parts.vehicle.shaft(@motion.drum_speed, @motion.clutch_torque, @load(controls)),
+    drum: @parts.vehicle.shaft(@motion.drum_speed, @motion.clutch_torque, @conditions(controls)),
     belt_grip,
     seconds: @setup.tick_seconds,
   }
 }
 
 fn Drive.forces(self, controls: Controls) -> Forces {
-  @parts.vehicle.forces(@motion.drum_speed, @motion.clutch_torque, @load(controls))
+  @parts.vehicle.forces(@motion.drum_speed, @motion.clutch_torque, @conditions(controls))
 }
 
-fn Drive.load(self, controls: Controls) -> Load {
-  Load {
+fn Drive.conditions(self, controls: Controls) -> Conditions {
+  Conditions {
     gradient: controls.gradient,
     brake_force: controls.brake_force,
     air_density: @setup.air_density,

@@ -42,7 +42,7 @@ pub fn Engine.check(self) {
   curve.check("engine.fuel_shut", @fuel_shut, 1)
 }
 
-// Returns the crankshaft and its loads. Its net torque goes in a straight line from the braking
+// Returns the crankshaft and its torques. Its net torque goes in a straight line from the braking
 // torque, with the throttle shut, to the torque curve, with the throttle wide open.
 pub fn Engine.shaft(self, speed: F64, throttle: F64) -> Shaft {
   proved require not @torque.is_empty()

@@ -99,7 +99,7 @@ pub fn Shafts.with_clutch_torque(self, clutch_torque: F64) -> Motion {
   Motion { engine_speed, shoe_speed, drum_speed, belt_torque, clutch_torque }
 }
 
-// Returns the shafts as a motion leaves them, still under the same loads.
+// Returns the shafts as a motion leaves them, still under the same torques.
 pub fn Shafts.after(self, motion: Motion) -> Shafts {
   Shafts {
     ..self,
@@ -129,21 +129,25 @@ pub fn Shaft.rubbed_angle(self, end_speed: F64, seconds: F64) -> F64 {
   end_speed.abs() * seconds + shed / 2.0 * slowing_seconds
 }
 
-// Returns the belt's torque, and then the speeds of the engine and of the load that it drives.
-fn Shafts.pull_belt(self, load: Shaft) -> (F64, F64, F64) {
-  needed = joining_torque(@engine, load, @seconds)
+// Returns the belt's torque, and then the speeds of the engine and of the shaft that it drives.
+fn Shafts.pull_belt(self, driven: Shaft) -> (F64, F64, F64) {
+  needed = joining_torque(@engine, driven, @seconds)
   if needed.abs() <= @belt_grip {
-    speed = @engine.joined(load).speed_after(@seconds)
+    speed = @engine.joined(driven).speed_after(@seconds)
     return (needed, speed, speed)
   }
 
   torque = needed.clamp(-@belt_grip, @belt_grip)
-  (torque, @engine.pushed(-torque).speed_after(@seconds), load.pushed(torque).speed_after(@seconds))
+  (
+    torque,
+    @engine.pushed(-torque).speed_after(@seconds),
+    driven.pushed(torque).speed_after(@seconds),
+  )
 }
 
 fn Shaft.pushed(self, torque: F64) -> Shaft { Shaft { ..self, torque: @torque + torque } }
 
-// Returns one shaft that has the momentum and the loads of both.
+// Returns one shaft that has the momentum and the torques of both.
 fn Shaft.joined(self, other: Shaft) -> Shaft {
   inertia = @inertia + other.inertia
   Shaft {

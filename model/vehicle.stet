@@ -21,7 +21,7 @@ pub data Vehicle {
 }
 
 // What the scooter is up against during a tick.
-pub data Load { gradient: F64, brake_force: F64, air_density: F64 }
+pub data Conditions { gradient: F64, brake_force: F64, air_density: F64 }
 
 // In N at the road. The hill pulls backward, and the others are frictions.
 pub data Forces { gears: F64, tires: F64, air: F64, brakes: F64, hill: F64 }
@@ -42,22 +42,22 @@ pub fn Vehicle.check(self) {
 pub fn Vehicle.reach(self) -> F64 { @wheel_radius / @final_ratio }
 
 // Returns what holds the scooter back while its drum turns at `speed` and the gears carry `torque`.
-pub fn Vehicle.forces(self, speed: F64, torque: F64, load: Load) -> Forces {
+pub fn Vehicle.forces(self, speed: F64, torque: F64, conditions: Conditions) -> Forces {
   road_speed = speed * @reach()
-  weight_on_road = @mass * gravity / (1.0 + load.gradient * load.gradient).sqrt()
+  weight_on_road = @mass * gravity / (1.0 + conditions.gradient * conditions.gradient).sqrt()
   Forces {
     gears: @gear_friction(torque) / @reach(),
     tires: @rolling_resistance * weight_on_road,
-    air: 0.5 * load.air_density * @drag_area * road_speed * road_speed,
-    brakes: load.brake_force,
-    hill: weight_on_road * load.gradient,
+    air: 0.5 * conditions.air_density * @drag_area * road_speed * road_speed,
+    brakes: conditions.brake_force,
+    hill: weight_on_road * conditions.gradient,
   }
 }
 
 // Returns the whole scooter as it's felt at the drum, while the gears carry `torque`.
-pub fn Vehicle.shaft(self, speed: F64, torque: F64, load: Load) -> Shaft {
+pub fn Vehicle.shaft(self, speed: F64, torque: F64, conditions: Conditions) -> Shaft {
   reach = @reach()
-  forces = @forces(speed, torque, load)
+  forces = @forces(speed, torque, conditions)
   Shaft {
     inertia: @drum_inertia(),
     speed,

@@ -26,7 +26,7 @@ pub proof fn a_first_mass_is_as_built(parts: Parts, setup: Setup, mass: F64) {
 // what a tick does on purpose, since it's what the tick is checked against.
 spec fn Drive.shafts_under(self, controls: Controls, shifted: Pulleys) -> Shafts {
   crank = @parts.engine.shaft(@motion.engine_speed * @pulleys.fit.ratio(), controls.throttle)
-  load = Load {
+  conditions = Conditions {
     gradient: controls.gradient,
     brake_force: controls.brake_force,
     air_density: @setup.air_density,
@@ -39,7 +39,7 @@ spec fn Drive.shafts_under(self, controls: Controls, shifted: Pulleys) -> Shafts
       speed: @motion.shoe_speed,
       friction: @parts.belt.drag * shifted.grip(),
     },
-    drum: @parts.vehicle.shaft(@motion.drum_speed, @motion.clutch_torque, load),
+    drum: @parts.vehicle.shaft(@motion.drum_speed, @motion.clutch_torque, conditions),
     belt_grip: shifted.grip(),
     seconds: @setup.tick_seconds,
   }

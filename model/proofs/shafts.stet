@@ -8,9 +8,9 @@ pub proof fn joined_clutch_obeys_newton(shafts: Shafts) {
   claim shafts.obey_newton(shafts.with_clutch_joined())
 
   (shoes, drum, seconds) = (shafts.shoes, shafts.drum, shafts.seconds)
-  load = shoes.joined(drum)
-  belt_obeys(shafts, load)
-  (belt_torque, engine_speed, speed) = shafts.pull_belt(load)
+  driven = shoes.joined(drum)
+  belt_obeys(shafts, driven)
+  (belt_torque, engine_speed, speed) = shafts.pull_belt(driven)
   clutch_obeys(shoes, drum, belt_torque, speed, seconds)
   clutch_torque = joining_torque(shoes.pushed(belt_torque), drum, seconds)
   motion = Motion { engine_speed, shoe_speed: speed, drum_speed: speed, belt_torque, clutch_torque }
@@ -21,10 +21,10 @@ pub proof fn sliding_clutch_obeys_newton(shafts: Shafts, clutch_torque: F64) {
   require shafts.are_ordinary(), clutch_torque.abs() <= 1e4
   claim shafts.obey_newton(shafts.with_clutch_torque(clutch_torque))
 
-  load = shafts.shoes.pushed(-clutch_torque)
-  prove load.is_like(2.0)
-  belt_obeys(shafts, load)
-  (belt_torque, engine_speed, shoe_speed) = shafts.pull_belt(load)
+  driven = shafts.shoes.pushed(-clutch_torque)
+  prove driven.is_like(2.0)
+  belt_obeys(shafts, driven)
+  (belt_torque, engine_speed, shoe_speed) = shafts.pull_belt(driven)
   push_still_obeys(
     shafts.shoes,
     -clutch_torque,
@@ -65,22 +65,22 @@ proof fn joined_is_like(a: Shaft, b: Shaft) {
 }
 
 // The belt either grips, as a pair of shafts that are joined, or pushes each one by its grip.
-proof fn belt_obeys(shafts: Shafts, load: Shaft) {
-  pull = shafts.pull_belt(load)
-  (torque, engine_speed, load_speed) = (pull.0, pull.1, pull.2)
+proof fn belt_obeys(shafts: Shafts, driven: Shaft) {
+  pull = shafts.pull_belt(driven)
+  (torque, engine_speed, driven_speed) = (pull.0, pull.1, pull.2)
 
-  require shafts.are_ordinary(), load.is_like(2.0)
+  require shafts.are_ordinary(), driven.is_like(2.0)
 
-  claim torque.abs() <= shafts.belt_grip, load_speed.abs() <= 5e5
+  claim torque.abs() <= shafts.belt_grip, driven_speed.abs() <= 5e5
   claim shafts.engine.obeys(-torque, engine_speed, shafts.seconds, 1e-3)
-  claim load.obeys(torque, load_speed, shafts.seconds, 1e-3)
+  claim driven.obeys(torque, driven_speed, shafts.seconds, 1e-3)
 
-  pair_obeys(shafts.engine, load, shafts.seconds)
-  needed = joining_torque(shafts.engine, load, shafts.seconds)
+  pair_obeys(shafts.engine, driven, shafts.seconds)
+  needed = joining_torque(shafts.engine, driven, shafts.seconds)
   if needed.abs() > shafts.belt_grip {
     most = needed.clamp(-shafts.belt_grip, shafts.belt_grip)
     pushed_obeys(shafts.engine, -most, shafts.seconds)
-    pushed_obeys(load, most, shafts.seconds)
+    pushed_obeys(driven, most, shafts.seconds)
   }
 }
 
