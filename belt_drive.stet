@@ -272,7 +272,7 @@ export fn Drive.step(edit self, controls: Controls) -> Tick fails StepError {
   @pulleys.shift(engine_speed, @motion.belt_torque, wear, @setup.tick_seconds)
 
   from = @tally.state
-  to = @turn(engine_speed, controls)
+  to = @finish_tick(engine_speed, controls)
   @tally.record(to)
   Tick { reading: @reading(), change: if from == to { none } else { ClutchChange { from, to } } }
 }
@@ -323,6 +323,9 @@ export fn Drive.follow(edit self, goal: Goal) -> RiderTick fails StepError {
   claim never fails :bad_mass
 
   if not 0.0 <= goal.target_speed <= limits.largest { fail :bad_target_speed }
+
+  // These controls are never ridden. They give the rest of the goal the checks of an ordinary tick,
+  // since `step` would miss a bad allowed brake if the rider chose not to use it.
   full_brake = Controls {
     throttle: 0.0,
     brake_force: goal.max_brake_force,
@@ -481,20 +484,27 @@ fn Drive.pulls(self, controls: Controls) -> Pulls {
   }
 }
 
-// Turns the shafts for one tick, at the ratio that the pulleys now have, and returns the state that
-// the clutch was in.
-fn Drive.turn(edit self, engine_speed: F64, controls: Controls) -> ClutchState {
+// Does the rest of a tick once the pulleys have shifted, and returns the clutch's state during it.
+fn Drive.finish_tick(edit self, engine_speed: F64, controls: Controls) -> ClutchState {
+  // The torques and forces go by the speeds that the tick starts with, so they're found first.
   crank = @parts.engine.shaft(engine_speed, controls.throttle)
   shafts = @next_shafts(crank, controls)
   forces = @forces(controls)
+
+  state = @turn(crank, shafts)
+  @count_distance_and_fuel(engine_speed, controls.throttle)
+  @warm(shafts.shoes.friction)
+  @count_energy(forces, shafts.drum)
+  state
+}
+
+// Turns the shafts for one tick, and returns the state that the clutch was in. `crank` is the
+// engine's shaft before the belt's ratio.
+fn Drive.turn(edit self, crank: Shaft, shafts: Shafts) -> ClutchState {
   @grip = @parts.clutch.grip(@motion.shoe_speed, @clutch_heat.celsius)
   (state, motion) = clutch.engage(@grip, @tally.state, shafts)
   @motion = motion
   @engine_torque = crank.torque - crank.friction.copysign(@motion.engine_speed)
-  @distance += @road_speed() * @setup.tick_seconds
-  @fuel_grams += @parts.engine.fuel_flow(engine_speed, controls.throttle) * @setup.tick_seconds
-  @warm(shafts.shoes.friction)
-  @count_energy(forces, shafts.drum)
   state
 }
 
@@ -534,6 +544,12 @@ fn Drive.warm(edit self, belt_drag: F64) {
   clutch_power = (@motion.clutch_torque * @motion.clutch_slip()).abs()
   @belt_heat.add(belt_power * seconds, @parts.belt.cooling, air, seconds)
   @clutch_heat.add(clutch_power * seconds, @parts.clutch.cooling, air, seconds)
+}
+
+// Adds this tick's distance and fuel. `engine_speed` is as it was when the tick started.
+fn Drive.count_distance_and_fuel(edit self, engine_speed: F64, throttle: F64) {
+  @distance += @road_speed() * @setup.tick_seconds
+  @fuel_grams += @parts.engine.fuel_flow(engine_speed, throttle) * @setup.tick_seconds
 }
 
 // Adds this tick to the account. `forces` and `drum` are as they were when it started.
