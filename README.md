@@ -72,45 +72,7 @@ For example, a 100% climb pulls on the sample scooter with 1248.2 N. With just t
 Such slips can also add up if the scooter keeps starting and stopping, as it may with a chattering clutch or a load that keeps changing.
 
 ## A passenger gets on
-Give the new mass of the scooter, its riders and their luggage together. That isn't a tick, so the run carries on with its temperatures, wear and totals, and the rider keeps what they've learned. This program builds like those in hosts/c:
-
-```c
-#include <stdio.h>
-#include "scooter.h"
-
-// Climbs a 20% hill for 20 s, and then stops for 10 s.
-static void climb(belt_drive_Drive *drive) {
-  for (int i = 0; i < 30000; i++) {
-    belt_drive_Goal goal = {.target_speed = i < 20000 ? 40 / 3.6 : 0, .max_brake_force = 1000, .gradient = 0.2};
-    if (belt_drive_Drive_follow(drive, &goal).kind == belt_drive_RiderTickOrStepError_failed) break;
-  }
-
-  belt_drive_Reading now = belt_drive_Drive_reading(drive);
-  printf("%.0f s: %.0f kg, %.0f m, clutch %.0f C\n", now.seconds, now.mass, now.distance, now.clutch_celsius);
-}
-
-int main(void) {
-  belt_drive_Parts parts = stock_parts();
-  belt_drive_Setup setup = warm_day();
-  belt_drive_DriveOrBadValue made = belt_drive_Drive_new(&parts, &setup);
-  if (made.kind == belt_drive_DriveOrBadValue_failed) return 1;
-
-  climb(&made.ok);
-
-  // A passenger of 70 kg gets on.
-  if (belt_drive_Drive_set_mass(&made.ok, 180 + 70).kind == belt_drive_NothingOrStepError_failed) return 1;
-
-  climb(&made.ok);
-  belt_drive_drop_Drive(&made.ok);
-}
-```
-
-It prints:
-
-```text
-30 s: 180 kg, 185 m, clutch 43 C
-60 s: 250 kg, 318 m, clutch 56 C
-```
+Give the new mass of the scooter, its riders and their luggage together. That isn't a tick, so the run carries on with its temperatures, wear and totals, and the rider keeps what they've learned. hosts/c/passenger.c is an example.
 
 **If the scooter is moving, it keeps its speed,** as if the load got on or off at that speed. The kinetic energy that the load brings or takes is left out of `motion`, so the account still balances. But the engine never paid to speed that load up, so change the mass at a stop when you compare fuel.
 
@@ -187,4 +149,4 @@ Those formulas follow the same model as the library, so they catch a slip in the
 
 test/c/rider.c checks that all eight variants hold speeds from 5 to 70 km/h within 0.05 km/h after 50 s, with a steady throttle and ticks of 1 or 10 ms. With other parts the throttle may hunt, even if just one is changed, so look at the controls that come back. That fuel never changes a ride is tested on a launch and the city cycle.
 
-test/c/parts.c tests that `Drive_new` accepts good parts, and names each number that's outside its range, and that a ramp of 10,000 points builds and rides quickly. That a reading's numbers are finite is only tested too, on thousands of scooters that are absurd or at the ends of their ranges. test/rules.py and test/rider.py build and run all this, test/city.py checks the city cycle's table, and test/readme.py runs the commands under "Try it" and the passenger's program. test/names.py reads the charts and samples back, with odd names for the variants. test/slip.py checks what the comparison says of belt slip against every tick that was ridden, with random belts. test/worn.py does the same for belts that wear out, and reads their charts back. test/refused.py checks that a refused comparison leaves its folder alone.
+test/c/parts.c tests that `Drive_new` accepts good parts, and names each number that's outside its range, and that a ramp of 10,000 points builds and rides quickly. That a reading's numbers are finite is only tested too, on thousands of scooters that are absurd or at the ends of their ranges. test/rules.py and test/rider.py build and run all this, test/city.py checks the city cycle's table, and test/readme.py runs the commands under "Try it". test/names.py reads the charts and samples back, with odd names for the variants. test/slip.py checks what the comparison says of belt slip against every tick that was ridden, with random belts. test/worn.py does the same for belts that wear out, and reads their charts back. test/refused.py checks that a refused comparison leaves its folder alone.

@@ -1,5 +1,5 @@
 #!/usr/bin/env python3
-# Runs the two sample programs. The .expected files are what they printed before, so they catch a
+# Runs the sample programs. The .expected files are what they printed before, so they catch a
 # change and not a wrong model.
 from pathlib import Path
 
@@ -7,9 +7,10 @@ from callers import build_caller, output_of
 from comparison import compare, keep_variants, panel_titles, read_comparison, read_panel, sample_rows
 
 
-def the_launch_prints_what_it_did():
-    printed = output_of(build_caller("hosts/c/launch.c"))
-    assert printed == Path("hosts/c/launch.expected").read_text("utf-8"), printed
+def the_small_callers_print_what_they_did():
+    for name in "launch", "passenger":
+        printed = output_of(build_caller(f"hosts/c/{name}.c"))
+        assert printed == Path(f"hosts/c/{name}.expected").read_text("utf-8"), printed
 
 
 def the_comparison_prints_what_it_did_and_draws_every_variant():
@@ -30,6 +31,6 @@ def stock_can_be_compared_alone():
         trial.check_panel("Lead over stock (m)", [[0] * 401])
 
 
-the_launch_prints_what_it_did()
+the_small_callers_print_what_they_did()
 the_comparison_prints_what_it_did_and_draws_every_variant()
 stock_can_be_compared_alone()
