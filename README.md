@@ -1,108 +1,84 @@
 # Inside a Belt Transmission
-A library for C that steps a scooter's automatic belt drive from its rollers, springs and clutch shoes, so that you can compare parts before you build them. You supply the ramp shape, the springs, the load, and either the throttle or a target speed. Each tick gives back the speed, the ratio, the heat, the belt's wear, the fuel used, where the energy went and any change of clutch state.
+This program lets you compare the parts of a scooter's automatic belt drive before you build them. It works out a ride from the rollers, springs and clutch shoes, one short tick at a time, and shows how each change alters the launch, a hill start and the fuel used in a city. It's a library that C programs call, and it comes with a C program that makes the comparison.
 
-## Try it
-    stet release --lib c belt_drive.stet -o dist/c
-    cc -O2 -iquote dist/c hosts/c/compare.c dist/c/libbelt_drive.a -lm -o dist/compare
-    dist/compare dist
+**The sample scooter is made up, and the model hasn't been compared with a real drive.**
 
-That changes one part at a time, and rides each scooter through a launch, a hill start and a city cycle. It writes dist/launch.svg, dist/hill.svg and dist/city.svg, with a .csv beside each, and prints a table for each. Part of the hill's is:
+## Compare your own parts
+First put your scooter's measurements in hosts/c/scooter.h, or keep the sample's for now. Lengths are in meters, masses in kilograms and forces in newtons.
 
-                              locks at    50 m in   end speed     engine  clutch heat
-    stock                       4.39 s    10.42 s   29.6 km/h   5655 rpm       8.9 kJ
-    11 g rollers                4.39 s    10.33 s   30.7 km/h   6053 rpm       8.9 kJ
-    16 g rollers                4.57 s    10.97 s   26.4 km/h   5075 rpm       9.0 kJ
+Then list up to eight variants of it in hosts/c/variants.h. The first is the one that the others are measured against. The file comes with eight samples, and this would replace them with three:
 
-Lighter rollers win there, and the city cycle, where all ride at the same speeds, shows their price:
+```c
+static int list_variants(Variant *variants) {
+  static const char *const names[] = {"stock", "12 g rollers", "15 g, stiffer spring"};
+  _Static_assert(COUNT(names) <= MAX_VARIANTS, "the chart has no color for more");
+  for (size_t i = 0; i < COUNT(names); i++) variants[i] = (Variant){names[i], stock_parts(), warm_day()};
 
-                               economy   worst miss   belt share  clutch share
-    stock                    36.1 km/l    1.11 km/h        35.7%          1.9%
-    11 g rollers             34.8 km/l    1.11 km/h        35.4%          1.9%
-    16 g rollers             37.7 km/l    1.11 km/h        36.0%          1.9%
+  variants[1].parts.variator.roller_mass = 0.012;
+  variants[2].parts.variator.roller_mass = 0.015;
+  variants[2].parts.driven.spring_preload = 600;
+  return COUNT(names);
+}
+```
 
-A litre is 740 g, and the shares are the belt's and the clutch's heat over the engine's work. A scooter that ever misses the target by over 2 km/h is marked with a `*`, since falling behind can save fuel.
+Now run these commands in this folder. The first also writes dist/c/belt_drive.h, which explains every field and its unit.
 
-In any trial, a row whose belt slipped on any tick, either way, says for how long in all, as in `belt slipped for 4.899 s`. The samples' last column, `belt_slip_rpm`, and the chart's "Belt slip (rpm)" say by how much, though a brief slip can fall between two samples.
+```sh
+stet release --lib c belt_drive.stet -o dist/c
+cc -O2 -iquote dist/c hosts/c/compare.c dist/c/libbelt_drive.a -lm -o dist/compare
+dist/compare dist
+```
 
-If a belt wears out before a trial ends, its row has only the time of its last tick, as in `belt wore out at 16.56 s`, and its samples and lines end at the last sample that it reached. The other variants and trials still run. If that's the first variant, everyone's lines for the lead and for the fuel over stock end where its samples do.
+The comparison rides each variant through the three trials in hosts/c/trials.h, and prints a table for each:
 
-Three of the model's rules can flatter a part in such a comparison:
-- **Less friction in the belt also means less loss,** since `belt.drag` is a share of its grip. With a `belt.friction` of 0.25 for the stock 0.45, the city cycle gives 38.5 km/l. To compare two belts at the same loss, keep `friction` times `drag` the same, if their wedge angles match. Here that takes a drag of 0.054 for the stock 0.03, and the belt then has stock's figures in all three trials.
-- **Very light rollers never lose grip at launch.** The belt grips by the spring and the cam, however little the rollers push.
-- **A worn belt gains a slightly lower first gear,** since the driven pulley has no stop. On the sample hill, the 90% worn belt is the first to 50 m.
+```text
+Launch at full throttle, on the flat, for 20 s
+                          locks at    50 m in   end speed     engine  clutch heat
+stock                       1.60 s     6.19 s   76.0 km/h   7309 rpm       2.3 kJ
+12 g rollers                1.60 s     6.18 s   76.2 km/h   7330 rpm       2.3 kJ
+15 g, stiffer spring        1.61 s     6.22 s   75.3 km/h   7238 rpm       2.3 kJ
 
-**The sample scooter is made up, and the model hasn't been compared with a real drive.** Put your measurements in hosts/c/scooter.h, and your variants in hosts/c/variants.h. If a variant's parts would be refused in any trial, the comparison names the variant and the field, and exits with 1 without creating or changing any file.
+Hill start at full throttle, up 20% with a passenger, for 20 s
+                          locks at    50 m in   end speed     engine  clutch heat
+stock                       4.39 s    10.42 s   29.6 km/h   5655 rpm       8.9 kJ
+12 g rollers                4.39 s    10.38 s   30.1 km/h   5843 rpm       8.9 kJ
+15 g, stiffer spring        4.46 s    10.57 s   29.0 km/h   5552 rpm       8.9 kJ
 
-## Call it
-Start from hosts/c/launch.c, which builds in the same way. dist/c/belt_drive.h explains each field and its unit, and lists the claims that were proved. Make it with `stet release`, as above. `stet build` skips the proofs, so its header heads the same claims "not proved".
+City cycle, on the flat, for 110 s
+                           economy   worst miss   belt share  clutch share
+stock                    36.1 km/l    1.11 km/h        35.7%          1.9%
+12 g rollers             35.5 km/l    1.11 km/h        35.6%          1.9%
+15 g, stiffer spring     35.4 km/l    1.12 km/h        39.5%          1.8%
+```
 
-| Function | What it does |
-|-|-|
-| `belt_drive_Drive_new(&parts, &setup)` | Returns a scooter at rest, or names the field that's wrong. Free either with its `belt_drive_drop_…` function. |
-| `belt_drive_Drive_step(&drive, &controls)` | Runs one tick with a throttle, a brake and a gradient, and returns a reading and the clutch's change, if any. |
-| `belt_drive_Drive_follow(&drive, &goal)` | Runs one tick with a target speed in m/s, the most brake force allowed and a gradient. Returns the `controls` that a rider chose, and the `tick` that they gave. |
-| `belt_drive_Drive_set_mass(&drive, kg)` | Changes the whole mass, before the first tick or between any two. Refuses one that isn't from 10⁻⁹ to 10¹² as `bad_mass`. |
-| `belt_drive_Drive_reading(&drive)` | Returns the latest reading again, with the latest `mass`. |
+Here the lighter rollers win on the hill, and the city cycle shows their price in fuel. Each trial also gets a chart, such as dist/hill.svg, with its samples beside it in a .csv file.
 
-A tick of either kind takes about 0.5 µs, so an hour's ride in 1 ms ticks takes about two seconds.
+### Read the results
+- "Locks at" is when the clutch first locks. The shares are the belt's and the clutch's heat over the engine's work.
+- The economy takes a litre as 740 g. It reads `no fuel` if you leave both of the engine's fuel curves empty.
+- A `*` marks a scooter that ever missed the city's target by over 2 km/h, since falling behind can save fuel.
+- A row says for how long its belt slipped, if it did on any tick. The chart and the samples show by how much, though a brief slip can fall between two samples.
+- If a belt wears out, its row says only when, and its samples and lines end there. The other variants and trials still run.
+- If a variant's parts would be refused in any trial, the comparison names the variant and the field, and exits with 1 without creating or changing any file.
 
-**Use 1 ms ticks to compare parts. Whatever the parts, halve the tick and see that the answer stays the same.** With the sample's stiffer clutch springs, 10 ms ticks put a steep hill start 5% short. This is how far that scooter gets in 20 s up a 30% climb, with 250 kg, 1000 N of brake allowed and a target of 120 km/h:
+### Before you trust a result
+**Three of the model's rules can flatter a part.**
+- A belt with less friction also loses less, since `belt.drag` is a share of its grip. A `friction` of 0.25 for the stock 0.45 gives 38.5 km/l in the city. To compare two belts of one wedge angle at the same loss, keep `friction` times `drag` the same.
+- Very light rollers never lose grip at launch, because the belt grips by the spring and the cam, however little they push.
+- A worn belt gains a slightly lower first gear, since the driven pulley has no stop. That makes the sample's worn belt the first to 50 m on the hill.
 
-| Tick | 10 ms | 5 ms | 1 ms | 0.1 ms |
-|-|-|-|-|-|
-| Distance | 65.3 m | 67.8 m | 69.0 m | 69.2 m |
+**Use 1 ms ticks, and whatever the parts, halve `setup.tick_seconds` to see that the answer stays the same.** With the sample's stiffer clutch springs, 10 ms ticks put a steep hill start 5% short.
 
-## The rider
-The rider has only the throttle and the brake, and nothing to tune. `tick_in_cycle` in hosts/c/comparison/ride.h is an example.
-- **With a target of 0, or over 2 km/h too fast,** the throttle is shut and all the allowed brake is on. So allow no more than real brakes have.
-- **Over 2 km/h too slow,** the throttle is wide open. A target needn't be reachable.
-- **In between,** the rider makes one effort, which is the throttle if it's positive, and brakes if it's negative, at 5 m/s² for an effort of -1. Each km/h too slow adds 1 to it. Over a few seconds the rider also learns the effort that holds the target, which takes out what's left of the miss.
-- **On a climb,** all the allowed brake holds the scooter, even against the throttle, until the clutch pulls as hard as the hill. It comes back on if the scooter stops or rolls back. If the allowed brake can hold the hill, the scooter rolls back no more than 1 cm, apart from the exception below.
+**Use the same `variator.ramp_smoothing` for all the ramps that you compare.** A ramp is the straight lines between its points, and the rollers feel its average slope over that stretch of the sheave's travel, so any shorter detail is blurred. The sample's is 4.2 mm.
+- Make it much longer than your error of measuring. Heights that are rounded to 0.01 mm can put the slope out by 0.01 over a stretch of 1 mm, and by 0.1 over one of 0.1 mm.
+- A very short stretch needs short ticks, or a sharp corner can shake the clutch loose. On a 0.1 mm lip, 10 ms ticks were short enough for a stretch of 1 mm, but one of 0.1 mm needed 1 ms, and one of 0.001 mm needed 0.1 ms.
 
-You can mix the two kinds of tick. After an ordinary one, or a target of 0, the rider has forgotten what they learned.
-
-**The rollback can pass 1 cm when a climb comes to a stop over 2 km/h too slow.** On that tick the throttle has to be wide open, so the brake has to be off. The scooter can end it rolling back, at up to 0.1 m/s with 10 ms ticks, and the brake comes on a tick later. **This slip has no fixed limit, and grows as the brake's margin shrinks.** The margin is the force that's allowed beyond what just holds the hill.
-
-For example, a 100% climb pulls on the sample scooter with 1248.2 N. With just that much brake allowed, 10 ms ticks and a target of 20 km/h, it slips back 12 mm. With 10% more brake that's 3 mm, and with 1 ms ticks it's 0.2 mm. It goes further if the target drops to 0 just after that tick, so that the engine doesn't help. All of these brakes can hold it standing, the weaker two with the tires' help:
-
-| Allowed brake | 1248.2 N | 1230 N | 1226 N |
-|-|-|-|-|
-| Slip, with 10 ms ticks | 17.6 mm | 91 mm | 1.37 m |
-
-Such slips can also add up if the scooter keeps starting and stopping, as it may with a chattering clutch or a load that keeps changing.
-
-## A passenger gets on
-Give the new mass of the scooter, its riders and their luggage together. That isn't a tick, so the run carries on with its temperatures, wear and totals, and the rider keeps what they've learned. hosts/c/passenger.c is an example.
-
-**If the scooter is moving, it keeps its speed,** as if the load got on or off at that speed. The kinetic energy that the load brings or takes is left out of `motion`, so the account still balances. But the engine never paid to speed that load up, so change the mass at a stop when you compare fuel.
-
-## Fuel and energy
-Give the engine `fuel_open` and `fuel_shut`, in g/s against rpm, and each reading has `fuel_grams`. Leave both empty to count no fuel.
-
-A reading's `energy` has the joules since the start. `engine_work` pays for the rest: `engine_braking`, the losses to the `gears`, `tires`, `air` and `brakes`, `climbing` and `motion`, along with the reading's `belt_heat` and `clutch_heat`. Each comes from its own forces, so they add up to slightly less than the work: by under 0.1% on the city cycle with 1 ms ticks, and by more with longer ticks or sudden stops.
-
-In `climbing`, each stretch counts with the mass at the time, so after a change of mass its sign needn't tell the height. Go up 36.2 m with 180 kg and come down 30.8 m with 250 kg, and it's −11.7 kJ, though you're still above the start.
-
-## Choose the ramp's smoothing
-A ramp is the straight lines between its points. The rollers feel its average slope over `variator.ramp_smoothing`, a stretch of the sheave's travel that's centered on where the sheave is. So a shape rides the same however many points list it. You have to give the stretch, and the sample scooter's is 4.2 mm.
-- **Use the same for all the ramps that you compare.**
-- **Make it much longer than the error of measuring.** Heights that are rounded to 0.01 mm can put the slope out by 0.01 over a stretch of 1 mm, and by 0.1 over one of 0.1 mm.
-- **Detail that's shorter than the stretch is blurred,** so a small lip's rise is spread over the travel around it.
-- **A very short stretch still needs short ticks,** or the sheave can rattle across a sharp corner and shake the clutch loose. On a 0.1 mm lip, 10 ms ticks were short enough for a stretch of 1 mm, but one of 0.1 mm needed 1 ms, and one of 0.001 mm needed 0.1 ms.
-
-## What a tick does
-1. **The belt wears** by the heat that it last took in, which makes it longer and narrower (model/belt.stet).
-2. **The pulleys shift.** The rollers push up their ramp, and the driven pulley's spring and torque cam push back through the belt. The difference moves the sheave (model/pulleys.stet), and the belt's length then fixes the other radius (model/geometry.stet).
-3. **The shafts turn.** The belt and the clutch each grip if they can carry the torque, and otherwise slide (model/shafts.stet, model/clutch.stet).
-4. **Friction becomes heat** in the belt and the clutch, which the air cools. A hot clutch fades.
-5. **The fuel and the energy are counted** (model/engine.stet, model/energy.stet).
-
-In `Drive_follow`, the rider chooses the controls before all that (model/rider.stet).
+**One changed part can make the rider's throttle hunt,** as a 19.2 mm hub does at 10 km/h. That adds clutch changes, so if you count those, look at the rider's controls too.
 
 ## What's proved
 These hold for all parts and controls, with rounding included, unless one gives its own limits. They're proved of the Stet source, and assume that C uses its pointers and handles as the header says.
 
-**The physical formulas aren't proved.** The rules below hold of the forces that the library works out, but it's only tested that those forces are right: the pulleys' pushes, the belt's grip, when the shoes touch and how hard they grip, the engine's torque and gearing, and the road's forces. The same goes for the road speed, the distance, the heat, the rate of wear, the fuel and the energy account.
+**The physical formulas aren't proved.** The rules below hold of the forces that the library works out, but it's only tested that those forces are right: the pulleys' pushes, the belt's grip, when the shoes touch and how hard they grip, the engine's torque and gearing, and the road's resistance and slope. The same goes for the road speed, the distance, the heat, the rate of wear, the fuel and the energy account.
 
 ### The belt
 - **Both radii fit the belt's current length,** to within 0.001 mm. That length is the new belt's, plus its stretch from wear. The proof measures the belt's path by a close approximation. That this is within 0.003 mm of the exact path is only tested.
@@ -135,18 +111,37 @@ These hold for all parts and controls, with rounding included, unless one gives 
 That `Drive_new` accepts good parts and names bad ones is only tested.
 
 ## What's only tested
-The forces, heat and wear are tested against hand calculations. On random ramps, with smoothings from the shortest to the longest, a point that's added on a line changes the rollers' push only by rounding, and the slopes that they feel add up to the ramp's rise. With a short smoothing, their work is checked against that rise too. test/c/rides.c also checks each tick of an hour's ride, and of hundreds of scooters with random parts, curves and air, with formulas of its own:
-- the belt's exact path, both pulley forces, and how far they move the sheave
-- the engine's torque against its curve and the throttle, and the clutch's capacity and torque
-- Newton's second law on the engine, the shoes and the scooter
-- the heat and the temperature of the belt and the clutch, and the belt's wear
-- the fuel, and each energy total, and that only climbing and motion go down
-- that no energy comes from nowhere, so the account balances
-- that the rider rolls back no more than 1 cm on climbs of up to 60%, if the allowed brake matches the hill's pull
-- all of that as the mass changes, standing or moving
+- **The forces, heat and wear** are tested against hand calculations, and the ramp's smoothing on random ramps.
+- **Whole rides** are checked on every tick, for an hour's ride and for hundreds of random scooters, also as their mass changes. That covers the belt's exact path, the forces, the heat, the wear and the fuel, and that no energy comes from nowhere. The checks have their own formulas but follow the same model, so they catch a slip in the code and not a wrong model.
+- **The rider** holds all eight sample variants within 0.05 km/h of speeds from 5 to 70 km/h, with a steady throttle. On random climbs of up to 60%, it rolls back no more than 1 cm, apart from the exception under "The rider's limits".
+- **Fuel never changes a ride,** on a launch or in the city cycle.
+- **A reading's numbers stay finite** on thousands of absurd scooters, and a ramp of 10,000 points rides quickly.
+- **The comparison** is written in C, so none of it is proved. Its tables, samples and charts are read back and checked, and so is the example above.
 
-Those formulas follow the same model as the library, so they catch a slip in the code and not a wrong model.
+`stet prove --thorough` checks the proofs, and `stet test --thorough --scripts` runs all the tests. Those expect the sample's scooter, variants and trials.
 
-test/c/rider.c checks that all eight variants hold speeds from 5 to 70 km/h within 0.05 km/h after 50 s, with a steady throttle and ticks of 1 or 10 ms. With other parts the throttle may hunt, even if just one is changed, so look at the controls that come back. That fuel never changes a ride is tested on a launch and the city cycle.
+## Call the library yourself
+Start from hosts/c/launch.c or hosts/c/passenger.c, which build like compare.c. Make the header with `stet release`, since `stet build` skips the proofs and heads the same claims "not proved".
 
-test/c/parts.c tests that `Drive_new` accepts good parts, and names each number that's outside its range, and that a ramp of 10,000 points builds and rides quickly. That a reading's numbers are finite is only tested too, on thousands of scooters that are absurd or at the ends of their ranges. test/rules.py and test/rider.py build and run all this, test/city.py checks the city cycle's table, and test/readme.py runs the commands under "Try it". test/names.py reads the charts and samples back, with odd names for the variants. test/slip.py checks what the comparison says of belt slip against every tick that was ridden, with random belts. test/worn.py does the same for belts that wear out, and reads their charts back. test/refused.py checks that a refused comparison leaves its folder alone.
+| Function | What it does |
+|-|-|
+| `belt_drive_Drive_new(&parts, &setup)` | It returns a scooter at rest, or names the field that's wrong. Free either with its `belt_drive_drop_…` function. |
+| `belt_drive_Drive_step(&drive, &controls)` | It runs one tick with a throttle, a brake and a gradient, and returns a reading and the clutch's change, if any. |
+| `belt_drive_Drive_follow(&drive, &goal)` | It runs one tick in which a rider follows a target speed, and also returns the controls that they chose. |
+| `belt_drive_Drive_set_mass(&drive, kg)` | It changes the whole mass, with the riders and luggage, and the run carries on. |
+| `belt_drive_Drive_reading(&drive)` | It returns the latest reading again. |
+
+You can mix the two kinds of tick. Each takes about 0.5 µs, so an hour's ride in 1 ms ticks takes about two seconds.
+
+### The rider's limits
+The rider uses all the allowed brake to stop, or when over 2 km/h too fast, so **allow no more than real brakes have.**
+
+If that brake can hold a hill, the scooter rolls back no more than 1 cm, with one exception. When a climb comes to a stop over 2 km/h too slow, the throttle is still wide open, so the brake comes on a tick late. **That slip has no fixed limit.** It grows as the brake's force beyond what just holds the hill shrinks, and several slips can add up. With 10 ms ticks on a 100% climb, the sample scooter slips 12 mm if the brake matches the hill's pull, and 1.37 m if it's 1.8% weaker and the target drops to 0.
+
+### The energy account's limits
+- A reading's `energy` says where the engine's work went, along with `belt_heat` and `clutch_heat`. Those add up to slightly less than the work: by under 0.1% on the city cycle with 1 ms ticks, and by more with longer ticks or sudden stops.
+- **Change the mass at a stop when you compare fuel.** A moving scooter keeps its speed, so the engine never pays to speed up the new load.
+- Each stretch of `climbing` counts with the mass at the time, so after a change of mass its sign needn't tell the height.
+
+## Find your way in the code
+belt_drive.stet has the library's functions, and model/ has a module for each part. In one tick the belt wears, the pulleys shift and the shafts turn, and then the fuel, heat and energy are counted. hosts/c/comparison/ has the comparison's workings, and test/ has the tests that go through C. NOTES.md lists the rules that must always hold, and the model's finer points.

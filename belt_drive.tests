@@ -408,7 +408,7 @@ test "the answer hardly depends on the length of a tick" {
 }
 
 test "10 ms ticks put a steep hill start 5% short, with the stiffer clutch springs" {
-  // These are README.md's figures.
+  // README.md gives this as the reason to halve the tick.
   (tick_seconds, distance) = each((0.01, 65.3), (0.005, 67.8), (0.001, 69.0), (0.0001, 69.2))
   stiffer = Parts { ..stock_and_passenger, clutch: Clutch { ..stock.clutch, spring_force: 240.0 } }
   var drive = Drive(stiffer, Setup { ..warm_day, tick_seconds })
@@ -605,7 +605,7 @@ test "the rider stops a scooter that's rolling back, and then climbs" {
 }
 
 test "a climb that stops over 2 km/h too slow gets its brake a tick late, and slips back" {
-  // The hill pulls with 1248.2 N. These are README.md's figures.
+  // The hill pulls with 1248.2 N. README.md has the first figure.
   (tick_seconds, brake_force, rollback) =
     each((0.01, 1248.2, 0.012), (0.01, 1373.0, 0.003), (0.001, 1248.2, 0.0002))
   var drive = Drive(stock, Setup { ..warm_day, tick_seconds })
@@ -620,7 +620,7 @@ test "a climb that stops over 2 km/h too slow gets its brake a tick late, and sl
 }
 
 test "the rollback after a late brake grows as the brake's margin shrinks" {
-  // These are README.md's figures. With the tires' help, 1225.7 N would just hold the hill.
+  // README.md has the last figure. With the tires' help, 1225.7 N would just hold the hill.
   (brake_force, rollback) = each((1248.2, 0.0176), (1230.0, 0.091), (1226.0, 1.37))
   var drive = Drive(stock, Setup { ..warm_day, tick_seconds: 0.01 })
   expect drive.step(Controls { ..coast, gradient: -0.02 }).reading.speed.is_near(0.00018, 0.000005)

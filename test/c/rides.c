@@ -93,8 +93,8 @@ static void test_random_masses_between_ticks(Dice *dice) {
   CHECK(moving > 3000 && standing > 500 && locked > 1000);
 }
 
-// The hill tests rely on telling rule 13's exception from any other rollback. This is README.md's
-// example of it, and then a start from rest with too weak a brake.
+// The hill tests rely on telling rule 13's exception from any other rollback. This tries a late
+// brake, and then a start from rest with too weak a brake.
 static void test_only_a_late_brake_is_excused(void) {
   belt_drive_Setup setup = warm_day();
   setup.tick_seconds = 0.01;
