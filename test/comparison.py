@@ -1,5 +1,5 @@
-# Runs the comparison with other variants or trials, and reads back what it printed and wrote. The scripts beside
-# this import it.
+# Runs the comparison with other variants or trials, and reads back what it printed and wrote.
+# The scripts beside this import it.
 import csv
 import json
 import shutil
